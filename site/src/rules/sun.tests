@@ -1,0 +1,49 @@
+import time { Date }
+
+fn daylight_at(
+  latitude: Latitude,
+  longitude: Longitude,
+  date: Str,
+  utc_hours: Int,
+  rule: NightRule = :sunset,
+) -> List<Span> {
+  day = Date.parse(date) else panic("not a date")
+  place = Place { name: "", latitude, longitude, zone: "" }
+  daylight(place, rule, day.day_number() * minutes_per_day - utc_hours * 60)
+}
+
+// Almanacs round to the minute, and so does the log, so they may differ by one.
+fn is_about(spans: [Span], sunrise: (Int, Int), sunset: (Int, Int)) -> Bool {
+  [span] = spans else return false
+  (span.from - (sunrise.0 * 60 + sunrise.1)).abs() <= 1
+    and (span.to - (sunset.0 * 60 + sunset.1)).abs() <= 1
+}
+
+test "sunrise and sunset at the solstices match the almanac in London, New York and Sydney" {
+  expect is_about(daylight_at(51.51, -0.13, "2026-06-21", 1), (4, 43), (21, 21))
+  expect is_about(daylight_at(51.51, -0.13, "2026-12-21", 0), (8, 4), (15, 53))
+  expect is_about(daylight_at(40.71, -74.01, "2026-06-21", -4), (5, 25), (20, 31))
+  expect is_about(daylight_at(40.71, -74.01, "2026-12-21", -5), (7, 17), (16, 32))
+  expect is_about(daylight_at(-33.87, 151.21, "2026-06-21", 10), (7, 0), (16, 54))
+  expect is_about(daylight_at(-33.87, 151.21, "2026-12-21", 11), (5, 41), (20, 5))
+}
+
+test "a margin lengthens the day at both ends" {
+  expect is_about(daylight_at(40.71, -74.01, "2026-12-21", -5, rule: :half_hour), (6, 47), (17, 2))
+  expect is_about(daylight_at(40.71, -74.01, "2026-12-21", -5, rule: :hour), (6, 17), (17, 32))
+}
+
+test "Tromsø has no night in June and no day in December" {
+  expect daylight_at(69.65, 18.96, "2026-06-21", 2) == [Span { from: 0, to: 1440 }]
+  expect daylight_at(69.65, 18.96, "2026-12-21", 1).is_empty()
+}
+
+test "the daylight that's shown agrees with each minute's light" (day: u16, rule: NightRule) {
+  place = Place { name: "Anchorage", latitude: 61.22, longitude: -149.9, zone: "" }
+  midnight = Int(day) * minutes_per_day + 8 * 60
+  spans = daylight(place, rule, midnight)
+  for minute in 0..minutes_per_day {
+    expect spans.any(span => span.from <= minute < span.to)
+      != is_dark(place, rule, midnight + minute)
+  }
+}
