@@ -1,0 +1,37 @@
+// Drives for the rules' tests. They're in New York in December 2026, when the sun rises at 7:17
+// and sets at 16:32 on the 21st.
+import time { Date, TimeOfDay }
+import ./conditions { Condition }
+import ./drive { Drive }
+import ./moments { Stamp }
+import ./sun { Place }
+
+pub const new_york = Place {
+  name: "New York",
+  latitude: 40.71,
+  longitude: -74.01,
+  zone: "America/New_York",
+}
+
+pub fn december(day: Int) -> Int {
+  Date { year: 2026, month: 12, day: 1 }.day_number() + day - 1
+}
+
+pub fn drive_on(
+  day: Int,
+  from: Str,
+  minutes: Int,
+  met: List<Condition> = [:side_streets, :dry, :light_traffic],
+  helped: List<Condition> = [],
+) -> Drive {
+  clock = TimeOfDay.parse(from) else panic("not a time")
+  at = december(day) * 1440 + clock.hour * 60 + clock.minute + 300
+  Drive {
+    id: "{day} {from}",
+    start: Stamp { at, offset: -300 },
+    end: Stamp { at: at + minutes, offset: -300 },
+    place: new_york,
+    met,
+    helped,
+  }
+}
