@@ -1,0 +1,120 @@
+// Decides how much of each drive counts toward the license.
+import ./drive { Drive }
+import ./legs { Leg, Split, day_minutes, divide, minutes_on, night_minutes }
+import ./sun { NightRule }
+
+// A drive and its credit. `credited` has the part of each leg that counts.
+pub type Line {
+  pub readonly drive: Drive,
+  pub readonly legs: List<Leg>,
+  pub readonly credited: List<Leg>,
+  pub readonly is_overlapping: Bool,
+}
+  claim day_minutes(@legs) + night_minutes(@legs) == @drive.end.at - @drive.start.at
+  // Nothing is credited that wasn't driven, and daylight is never credited as night.
+  claim day_minutes(@credited) <= day_minutes(@legs)
+  claim night_minutes(@credited) <= night_minutes(@legs)
+  claim if @is_overlapping { @credited.is_empty() }
+
+pub fn Line.driven(self) -> Split {
+  claim result.day + result.night == @drive.end.at - @drive.start.at
+
+  Split.of(@legs)
+}
+
+pub fn Line.credit(self) -> Split {
+  claim result.day == day_minutes(@credited) and result.night == night_minutes(@credited)
+
+  Split.of(@credited)
+}
+
+pub fn Line.minutes_over_cap(self) -> Int {
+  if @is_overlapping { 0 } else { @drive.length() - @credit().total() }
+}
+
+// Returns a line for each drive, earliest first. A day's cap goes to its earliest minutes.
+pub fn tally(drives: [Drive], rule: NightRule, daily_cap: Size) -> List<Line> {
+  claim is_permutation(result.map(line => line.drive), drives)
+  claim every i, line in result {
+    line.is_overlapping == any j, other in result { i != j and line.drive.overlaps(other.drive) }
+  }
+
+  // No day earns more than the cap, and none earns less than it should.
+  claim every day: Int {
+    credited_on(result, day) == min(daily_cap, eligible_on(result, day))
+  }
+
+  sorted = drives.sorted_by(drive => drive.start.at)
+  var lines = List<Line>(), used = Map<Int, Size>()
+  for i, drive in sorted {
+    invariant lines.map(line => line.drive) == sorted[..i]
+    invariant every k, line in lines { line.is_overlapping == overlaps_another(sorted, k) }
+    invariant every day: Int { credited_on(lines, day) == used_on(used, day) }
+    invariant every day: Int {
+      used_on(used, day) == min(daily_cap, eligible_on(lines, day))
+    }
+
+    legs = divide(drive, rule)
+    is_overlapping = overlaps_another(sorted, i)
+    credited = if is_overlapping { List<Leg>() } else { fit_under_cap(legs, daily_cap, edit used) }
+    lines.push(Line { drive, legs, credited, is_overlapping })
+  }
+
+  lines
+}
+
+spec fn credited_on(lines: [Line], day: Int) -> Int {
+  lines.sum(line => minutes_on(line.credited, day))
+}
+
+spec fn eligible_on(lines: [Line], day: Int) -> Int {
+  lines.sum(line => if line.is_overlapping { 0 } else { minutes_on(line.legs, day) })
+}
+
+fn overlaps_another(drives: [Drive], i: Size) -> Bool {
+  require i < drives.size
+  claim result == any j, other in drives { i != j and drives[i].overlaps(other) }
+
+  for j, other in drives {
+    if i != j and drives[i].overlaps(other) { return true }
+  }
+
+  false
+}
+
+fn used_on(used: Map<Int, Size>, day: Int) -> Size { used.get(day) else 0 }
+
+// Shortens each leg to what's left of its day's cap. `used` has each day's credit so far.
+fn fit_under_cap(legs: [Leg], cap: Size, edit used: Map<Int, Size>) -> List<Leg> {
+  proved require every day: Int { used_on(used, day) <= cap }
+  claim every day: Int {
+    used_on(used, day) == used_on(old used, day) + minutes_on(result, day)
+  }
+
+  claim every day: Int {
+    used_on(used, day) == min(cap, used_on(old used, day) + minutes_on(legs, day))
+  }
+
+  claim day_minutes(result) <= day_minutes(legs) and night_minutes(result) <= night_minutes(legs)
+
+  var fitted = List<Leg>()
+  for i, leg in legs {
+    invariant every day: Int {
+      used_on(used, day) == used_on(old used, day) + minutes_on(fitted, day)
+    }
+
+    invariant every day: Int {
+      used_on(used, day) == min(cap, used_on(old used, day) + minutes_on(legs[..i], day))
+    }
+
+    invariant day_minutes(fitted) <= day_minutes(legs[..i])
+    invariant night_minutes(fitted) <= night_minutes(legs[..i])
+
+    so_far = used_on(used, leg.day)
+    minutes = min(leg.minutes, cap - so_far)
+    used[leg.day] = so_far + minutes
+    fitted.push(Leg { ..leg, minutes })
+  }
+
+  fitted
+}
