@@ -1,0 +1,82 @@
+// Counts the credited time against the requirements that the family entered.
+import time { Date, days_between }
+import ./ledger { Line }
+import ./moments { minutes_per_day }
+import ./sun { NightRule }
+
+pub type Hours = Int where 0 <= it <= 1000, "Enter whole hours, from 0 to 1000."
+pub type Cap = Int where 1 <= it <= minutes_per_day, "Enter from 1 to 1440 minutes."
+
+// The hours by day, at night and in bad weather are part of the total, and 0 means none are needed.
+pub data Requirements {
+  total_hours: Hours = 50,
+  day_hours: Hours = 0,
+  night_hours: Hours = 10,
+  bad_weather_hours: Hours = 0,
+  daily_cap: Cap? = none,
+  night_rule: NightRule = :sunset,
+  finish_by: Date? = none,
+}
+
+pub fn Requirements.cap_minutes(self) -> Size { @daily_cap else minutes_per_day }
+
+pub table Measure | label: Str {
+  total           | "Total"
+  day             | "Daylight"
+  night           | "Night"
+  bad_weather     | "Bad weather"
+}
+
+// Both amounts are in minutes.
+pub data Goal { key measure: Measure, earned: Int, needed: Int }
+
+pub fn Goal.left(self) -> Int { max(0, @needed - @earned) }
+
+// It rounds down, so that 100% is never shown early.
+pub fn Goal.percent(self) -> Int {
+  require @earned >= 0
+  claim 0 <= result <= 100 and (result == 100) == (@earned >= @needed)
+
+  if @earned >= @needed { 100 } else { @earned * 100 / @needed }
+}
+
+pub data Progress { total: Goal, day: Goal, night: Goal, bad_weather: Goal }
+
+pub fn Progress.of(lines: [Line], required: Requirements) -> Progress {
+  day = lines.sum(line => line.credit().day)
+  night = lines.sum(line => line.credit().night)
+  bad_weather =
+    lines.sum(line => if line.drive.had_bad_weather() { line.credit().total() } else { 0 })
+
+  Progress {
+    total: goal(:total, day + night, required.total_hours),
+    day: goal(:day, day, required.day_hours),
+    night: goal(:night, night, required.night_hours),
+    bad_weather: goal(:bad_weather, bad_weather, required.bad_weather_hours),
+  }
+}
+
+fn goal(measure: Measure, earned: Int, hours: Hours) -> Goal {
+  Goal { measure, earned, needed: hours * 60 }
+}
+
+pub fn Progress.goals(self) -> List<Goal> { [@total, @day, @night, @bad_weather] }
+
+// The least driving that could meet every goal. Extra daylight doesn't make up for missing night.
+pub fn Progress.minutes_left(self) -> Int {
+  claim (result == 0) == @goals().all(it => it.earned >= it.needed)
+
+  max(max(@total.left(), @bad_weather.left()), @day.left() + @night.left())
+}
+
+// The whole way to the license, on which only the time that brings it nearer is progress.
+pub fn Progress.journey(self) -> Goal {
+  needed = max(max(@total.needed, @bad_weather.needed), @day.needed + @night.needed)
+  Goal { measure: :total, earned: needed - @minutes_left(), needed }
+}
+
+// The weekly driving that would finish in time, counting today. It's none once the date has passed.
+pub fn Progress.weekly_minutes(self, today: Date, finish_by: Date) -> Int? {
+  days = days_between(today, finish_by) + 1
+  if days < 1 { none } else { (@minutes_left() * 7).ceil_div(max(days, 7)) }
+}
