@@ -1,0 +1,75 @@
+import ./conditions { Kind, go_together }
+import ./drive { Drive }
+import ./examples { drive_on }
+import ./experience { count_combinations }
+import ./ledger { tally }
+
+fn lines_of(drives: [Drive]) -> List<Line> { tally(drives, :sunset, 1440) }
+
+fn aims(drives: [Drive], weather: Condition) -> List<List<Condition>> {
+  suggestions(lines_of(drives), weather).map(it => it.aim)
+}
+
+fn beginner() -> List<Drive> {
+  [
+    drive_on(1, "10:00", 30, met: [:parking_lot, :dry, :light_traffic, :stops]),
+    drive_on(2, "10:00", 30, met: [:side_streets, :dry, :light_traffic]),
+  ]
+}
+
+test "with nothing managed, there's nothing to build a drive on" {
+  expect aims([], :dry).is_empty()
+}
+
+test "new things come in the order they're taught, and the highway waits" {
+  expect aims(beginner(), :dry)
+    == [[:reversing], [:intersections], [:bay_parking], [:three_point_turn], [:country_roads]]
+}
+
+test "what needed help comes first" {
+  shaky = drive_on(3, "10:00", 30, met: [:side_streets, :hill_start], helped: [:hill_start])
+  expect aims(beginner() + [shaky], :dry)[0] == [:hill_start]
+}
+
+test "on her first wet day, the rain is the only new thing" {
+  found = suggestions(lines_of(beginner()), :rain)
+  expect found.map(it => it.conditions)
+    == [[:rain, :side_streets, :daylight, :light_traffic, :stops]]
+  expect aims(beginner(), :snow).is_empty()
+}
+
+test "two new things are never planned together" {
+  expect plan(lines_of(beginner()), [:darkness, :rain]) is none
+  expect plan(lines_of(beginner()), [:merging]) is none
+  expect plan(lines_of(beginner()), [:darkness, :stops]) is not none
+}
+
+test "following the suggestions from a first lesson covers every combination, one new thing at a time" {
+  set_time_limit(120s)
+
+  var drives: List<Drive> = [drive_on(1, "12:00", 2, met: [:parking_lot, :dry, :light_traffic])]
+  var known = Set.of([Condition.parking_lot, :dry, :light_traffic, :daylight])
+  loop {
+    lines = lines_of(drives)
+    next = first_suggestion(lines) else break
+    expect next.conditions.count(it => not known.has(it)) <= 1
+    for kind in Kind.all { expect kind == :maneuver or next.of_kind(kind).size == 1 }
+    for a in next.conditions {
+      expect next.conditions.all(b => a.kind == b.kind or go_together(a, b))
+      known.add(a)
+    }
+
+    from = if next.conditions.has(:darkness) { "23:00" } else { "12:00" }
+    drives.push(drive_on(drives.size + 1, from, 2, met: next.conditions))
+  }
+
+  expect count_combinations(lines_of(drives), :managed) == combinations.size
+}
+
+fn first_suggestion(lines: [Line]) -> Plan? {
+  for weather in Kind.weather.conditions() {
+    if suggestions(lines, weather).first() is some(found) { return found }
+  }
+
+  none
+}
