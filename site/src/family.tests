@@ -1,0 +1,23 @@
+// Steps for the page tests. Maya lives in New York, where the sun sets at 4:32 PM on December 21.
+import clock
+import test_tabs { BrowserTab, open_blank_tab }
+import time
+
+// Opens the page at noon on December 23, 2027, on a device whose clock is in another zone.
+pub fn open_page(browser: Str = "tab") -> BrowserTab {
+  _ = clock.sleep_until(time.parse("2027-12-23T17:00:00Z") else panic("not a time"))
+  tab = open_blank_tab(browser: browser)
+  tab.visit("/")
+  tab
+}
+
+pub fn start_log(cap: Str = "") -> BrowserTab {
+  tab = open_page()
+  tab.type("Learner's name", "Maya")
+  tab.type("Home town", "New York")
+  tab.type("Total hours", "10")
+  tab.type("Night hours", "2")
+  tab.type("Daily cap, in minutes", cap)
+  tab.click("Start the log")
+  tab
+}

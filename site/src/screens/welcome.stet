@@ -1,0 +1,22 @@
+import icons { Icon }
+import ../logbook
+import ../parts/profile_form { ProfileForm }
+
+pub view Welcome() {
+  <main class="welcome">
+    <div class="pitch">
+      <p class="brand"><img src="icon.svg" alt=""/>"Milepost"</p>
+      <h1>"Make the hours cover more than the trip to school."</h1>
+      <ul>
+        <li>
+          <Icon name={icons.sun_moon}/>"Log a drive, and the sun divides it into day and night."
+        </li>
+        <li><Icon name={icons.signpost}/>"Get a next drive that adds just one new thing."</li>
+        <li>
+          <Icon name={icons.signature}/>"Print a log to sign. There's no account and no server."
+        </li>
+      </ul>
+    </div>
+    <ProfileForm saved={none} submit_label="Start the log" on.save={logbook.save_profile(value)}/>
+  </main>
+}
