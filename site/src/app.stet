@@ -5,6 +5,7 @@ import site
 import widgets/dialog
 import widgets/toasts
 import ./logbook { Profile }
+import ./parts/drive_form
 import ./screens/settings { Settings }
 import ./screens/welcome { Welcome }
 
@@ -18,6 +19,7 @@ table Screen | label: Str | icon: icons.Drawing {
 live screen = Screen.from_name(router.query("screen") else "") else Screen.all[0]
 
 view Page() {
+  if logbook.is_loading { return }
   if logbook.profile is some(profile) { <Frame profile={profile}/> } else { <Welcome/> }
   <dialog.ConfirmDialog/>
   <toasts.ToastList/>
@@ -36,9 +38,16 @@ view Frame(profile: Profile) {
           </a>
         }
       </nav>
+      <div class="row">
+        <button class="primary" on.click={drive_form.open(drive_form.blank_entry(profile.home))}>
+          <Icon name={icons.plus}/>
+          "Log a drive"
+        </button>
+      </div>
     </header>
     match @screen {
       :settings => <Settings profile={profile}/>
     }
   </div>
+  <drive_form.DriveDialog/>
 }

@@ -1,6 +1,6 @@
 // Steps for the page tests. Maya lives in New York, where the sun sets at 4:32 PM on December 21.
 import clock
-import test_tabs { BrowserTab, open_blank_tab }
+import test_tabs { BrowserTab, open_blank_tab, role }
 import time
 
 // Opens the page at noon on December 23, 2027, on a device whose clock is in another zone.
@@ -20,4 +20,33 @@ pub fn start_log(cap: Str = "") -> BrowserTab {
   tab.type("Daily cap, in minutes", cap)
   tab.click("Start the log")
   tab
+}
+
+// Opens the form and fills it in for a day in December. `picks` are the chips to press.
+pub fn fill_drive(
+  tab: BrowserTab,
+  day: Int,
+  from: Str,
+  to: Str,
+  picks: [Str] = ["Side streets"],
+  supervisor: Str = "Mom",
+) {
+  tab.click(role(:button, "Log a drive"))
+  tab.type("Date", "2027-12-{day.zero_pad(2)}")
+  tab.type("Start", from)
+  tab.type("End", to)
+  tab.type(role(:field, "Supervisor"), supervisor)
+  for pick in picks { tab.click(pick) }
+}
+
+pub fn log_drive(
+  tab: BrowserTab,
+  day: Int,
+  from: Str,
+  to: Str,
+  picks: [Str] = ["Side streets"],
+  supervisor: Str = "Mom",
+) {
+  fill_drive(tab, day, from, to, picks: picks, supervisor: supervisor)
+  tab.click("Save drive")
 }

@@ -1,0 +1,174 @@
+// The dialog for logging a drive or changing one.
+import locale
+import page
+import widgets/dialog
+import widgets/toasts
+import ../logbook
+import ../rules/conditions { Condition, Kind }
+import ../rules/entry { Entry, Problem }
+import ../rules/ledger { Line }
+import ../rules/sun { Place }
+import ./condition_icon { ConditionIcon }
+import ./light_bar { LightBar }
+import ./place_picker { PlacePicker }
+import ./words
+
+// What the form started with, for as long as it's open.
+var opened: Entry? = none
+
+pub fn open(start: Entry) { @opened = start }
+
+pub fn blank_entry(home: Place) -> Entry {
+  Entry {
+    id: page.uuid(),
+    place: home,
+    date: locale.local_date(Clock.now(), zone: home.zone),
+    supervisor: logbook.lines.last()?.drive.supervisor else "",
+  }
+}
+
+pub view DriveDialog() {
+  if @opened is some(start) { <DriveForm key={start.id} start={start}/> }
+}
+
+view DriveForm(start: Entry) {
+  var draft = start
+  var tried_at: Moment? = none
+  live preview = line_for(@draft)
+  live problem: Problem? = if @tried_at is some(now) { problem_with(@draft, now) } else { none }
+  live is_logged = logbook.lines.any(line => line.drive.id == start.id)
+  live title = if @is_logged { "Edit drive" } else { "Log a drive" }
+  live was_dark = (@preview?.driven().night else 0) > 0
+  live difficulties = Condition.all.filter(
+    it => it.is_difficulty() and (@draft.met.has(it) or (it == :darkness and @was_dark))
+  )
+
+  fn save() {
+    @tried_at = Clock.now()
+    var drive = @draft.finish(Clock.now()) catch _ { return }
+    drive.helped = drive.helped.filter(it => @difficulties.has(it))
+    logbook.save_drive(drive)
+    toasts.show("Saved a drive of {words.length(drive.length())}.", kind: :success)
+    @opened = none
+  }
+
+  action close() {
+    skip if running
+
+    if @draft != start
+        and not await dialog.confirm(
+          "Discard what you've entered?",
+          accept: "Discard",
+          decline: "Keep editing",
+          is_destructive: true,
+        ) {
+      return
+    }
+
+    @opened = none
+  }
+
+  <dialog.Dialog class="drive-form" aria-label={@title} on.close={close()}>
+    <h2>{@title}</h2>
+    <form on.submit={save()}>
+      <div class="field-row times">
+        <label>"Date" <input type="date" value={edit @draft.date}/></label>
+        <label>"Start" <input type="time" value={edit @draft.from}/></label>
+        <label>"End" <input type="time" value={edit @draft.to}/></label>
+      </div>
+      <Preview line={@preview} hint={hint_for(@draft)}/>
+      for kind in [Kind.road, :weather, :traffic, :maneuver] {
+        <Chips
+          legend={kind.label}
+          offered={kind.conditions()}
+          chosen={@draft.met}
+          on.toggle={@draft.toggle(value)}
+        />
+      }
+      <Chips
+        legend="Where was help needed?"
+        offered={@difficulties}
+        chosen={@draft.helped}
+        is_help={true}
+        on.toggle={@draft.toggle_help(value)}
+      />
+      <div class="people">
+        <label>"Supervisor" <input value={edit @draft.supervisor}/></label>
+        <PlacePicker label="Near" place={edit @draft.place}/>
+      </div>
+      <label>"Notes" <input placeholder="Optional" value={edit @draft.notes}/></label>
+      <footer>
+        if @problem is some(problem) { <p class="danger" role="alert">{problem.message}</p> }
+        <button type="button" on.click={close()}>"Cancel"</button>
+        <button class="primary">"Save drive"</button>
+      </footer>
+    </form>
+  </dialog.Dialog>
+}
+
+fn line_for(draft: Entry) -> Line? {
+  logbook.line_if_saved(draft.sketch() catch _ { return none })
+}
+
+fn hint_for(draft: Entry) -> Text {
+  _ = draft.sketch() catch problem { return problem.message }
+  ""
+}
+
+fn problem_with(draft: Entry, now: Moment) -> Problem? {
+  _ = draft.finish(now) catch problem { return problem }
+  none
+}
+
+// What the drive would earn, shown before it's saved.
+view Preview(line: Line?, hint: Str) {
+  <div class="preview" role="status">
+    if line is some(shown) {
+      driven = shown.driven()
+      <p>
+        <strong>{words.length(driven.total())}</strong>
+        " = {words.length(driven.day)} of daylight + {words.length(driven.night)} of night"
+        if shown.drive.end.day() > shown.drive.start.day() { ", ending the next day" }
+      </p>
+      <LightBar legs={shown.legs}/>
+      for other in logbook.drives_overlapping(shown.drive) {
+        <p class="danger">
+          "This overlaps the drive of {words.when(other)}. Neither counts until one is fixed."
+        </p>
+      }
+      if shown.minutes_over_cap() > 0 {
+        <p class="warning">
+          "{words.length(shown.minutes_over_cap())} is over the daily cap, and won't count."
+        </p>
+      }
+    } else {
+      <p class="muted">{hint}</p>
+    }
+  </div>
+}
+
+view Chips(
+  legend: Str,
+  offered: List<Condition>,
+  chosen: List<Condition>,
+  is_help: Bool = false,
+  on.toggle: Condition,
+) {
+  <fieldset class.help={is_help}>
+    <legend>{legend}</legend>
+    for condition in offered {
+      <button
+        type="button"
+        aria-pressed={chosen.has(condition)}
+        aria-label={if is_help { "Help with {condition.label.lower_ascii()}" }}
+        on.click={on.toggle(condition)}
+      >
+        <ConditionIcon condition={condition}/>
+        {condition.label}
+      </button>
+    }
+    if offered.is_empty() {
+      <p class="muted">"What you pick above will be listed here."</p>
+    }
+  </fieldset>
+}

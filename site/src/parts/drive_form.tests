@@ -1,0 +1,90 @@
+import test_tabs { BrowserTab, css, role }
+import ../family { fill_drive, log_drive, start_log }
+
+with test_tabs
+
+fn preview(tab: BrowserTab) -> List<Text> { tab.texts(css(".preview p")) }
+
+fn refusal(tab: BrowserTab) -> Text {
+  tab.click("Save drive")
+  tab.texts(css("dialog footer p")).join("")
+}
+
+test "the form divides a drive at the town's sunset, whatever the device's zone" {
+  tab = start_log()
+  fill_drive(tab, 21, "16:00", "17:15")
+  expect preview(tab) == ["1 h 15 min = 32 min of daylight + 43 min of night"]
+  expect tab.attribute(css(".dark-leg"), "style") == "flex-grow: 43;"
+  tab.type("Near", "Miami")
+  expect preview(tab) == ["1 h 15 min = 1 h 15 min of daylight + 0 min of night"]
+}
+
+test "an end before the start is on the next day" {
+  tab = start_log()
+  fill_drive(tab, 21, "23:30", "00:10")
+  expect preview(tab) == ["40 min = 0 min of daylight + 40 min of night, ending the next day"]
+}
+
+test "a drive has its real length on the nights when the clocks change" {
+  tab = start_log()
+  fill_drive(tab, 21, "01:30", "03:15")
+  tab.type("Date", "2027-03-14")
+  expect preview(tab) == ["45 min = 0 min of daylight + 45 min of night"]
+  tab.type("End", "02:30")
+  expect refusal(tab) == Problem.no_such_time.message
+
+  tab.type("Date", "2027-11-07")
+  expect preview(tab) == ["1 h = 0 min of daylight + 1 h of night"]
+  tab.type("Start", "00:30")
+  expect preview(tab) == ["3 h = 0 min of daylight + 3 h of night"]
+}
+
+test "the form warns of an overlap and of the cap before saving" {
+  tab = start_log(cap: "60")
+  log_drive(tab, 21, "09:00", "09:45")
+  fill_drive(tab, 21, "09:44", "10:30")
+  expect preview(tab)[1..]
+    == ["This overlaps the drive of Dec 21, 9:00 AM. Neither counts until one is fixed."]
+  tab.type("Start", "09:45")
+  expect preview(tab)[1..] == ["30 min is over the daily cap, and won't count."]
+}
+
+test "each mistake is named, and nothing is saved until they're mended" {
+  tab = start_log()
+  fill_drive(tab, 23, "", "", picks: [], supervisor: " ")
+  expect refusal(tab) == Problem.no_times.message
+  tab.type("Start", "11:00")
+  for (end, problem) in [
+    ("11:00", Problem.no_length),
+    ("23:30", :too_long),
+    ("12:05", :in_future),
+    ("11:30", :no_road),
+  ] {
+    tab.type("End", end)
+    expect refusal(tab) == problem.message
+  }
+
+  tab.click("Highway")
+  expect refusal(tab) == Problem.no_supervisor.message
+  tab.type(role(:field, "Supervisor"), "Dad")
+  expect refusal(tab) == "" and tab.is_visible("Saved a drive of 30 min.")
+}
+
+test "help is offered for what the drive had, and goes with it" {
+  tab = start_log()
+  fill_drive(tab, 21, "16:00", "17:00", picks: ["Highway", "Rain", "Help with rain", "Fog", "Rain"])
+  expect tab.texts(css(".help button")) == ["Highway", "Darkness", "Rain"]
+  expect tab.attribute("Help with rain", "aria-pressed") == "false"
+}
+
+test "a half-filled form asks before it's thrown away" {
+  tab = start_log()
+  fill_drive(tab, 21, "16:00", "")
+  tab.press("escape")
+  tab.click("Keep editing")
+  expect tab.value("Start") == "16:00"
+  tab.click("Cancel")
+  tab.click("Discard")
+  tab.click("Log a drive")
+  expect tab.value("Start") == "" and tab.value("Date") == "2027-12-23"
+}

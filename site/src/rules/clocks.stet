@@ -1,0 +1,38 @@
+// Converts between moments and what a town's clocks show. The browser knows the time zones.
+import locale
+import time { Date, TimeOfDay }
+import ./moments { Minute, Offset, Stamp }
+import ./sun { NightRule, Place, Span }
+
+const ms_per_minute = 60_000
+
+// Returns none for a zone that the browser doesn't know, or a moment before 1970.
+pub fn stamp(moment: Moment, zone: Str) -> Stamp? {
+  offset = try locale.utc_offset(moment, zone: zone)
+  Stamp {
+    at: try Minute.of(moment.ms().floor_div(ms_per_minute)),
+    offset: try Offset.of(offset.ms() / ms_per_minute),
+  }
+}
+
+// The moments at which the clocks show this time. There are two in the hour when they go back, and
+// none in the hour that they skip.
+pub fn readings(date: Date, clock: TimeOfDay, zone: Str) -> List<Stamp> {
+  wall = date.at(clock)
+  var found = List<Stamp>()
+  for nearby in [wall - 24h, wall + 24h] {
+    offset = locale.utc_offset(nearby, zone: zone) else continue
+    reading = stamp(wall - offset, zone) else continue
+    if reading.offset * ms_per_minute == offset.ms() and not found.has(reading) {
+      found.push(reading)
+    }
+  }
+
+  found
+}
+
+// A day's daylight, by what the clocks show after any change in the night.
+pub fn daylight_on(date: Date, place: Place, rule: NightRule) -> List<Span> {
+  noon = readings(date, moments.time_of(12 * 60), place.zone).first() else return []
+  sun.daylight(place, rule, noon.at - noon.minute_of_day())
+}

@@ -1,0 +1,101 @@
+// A drive while it's being filled in, and the checks that turn it into a Drive.
+import time { Date, TimeOfDay }
+import unicode
+import ./clocks { readings }
+import ./conditions { Condition }
+import ./drive { Drive, max_length }
+import ./moments { Stamp }
+import ./sun { Place }
+
+pub data Entry {
+  id: Text,
+  place: Place?,
+  date: Date?,
+  from: TimeOfDay? = none,
+  to: TimeOfDay? = none,
+  met: List<Condition> = [:dry, :light_traffic],
+  helped: List<Condition> = [],
+  supervisor: Text = "",
+  notes: Text = "",
+}
+
+pub table Problem | message: Str {
+  no_times        | "Enter the date, and when the drive began and ended."
+  no_place        | "Pick the town that the drive was near."
+  no_such_time    | "The clocks never showed that time on that date."
+  no_length       | "The drive has to last at least a minute."
+  too_long        | "That's over 12 hours. Check AM and PM, or log it as two drives."
+  in_future       | "That drive hasn't ended yet. Check the date and the times."
+  no_road         | "Pick at least one road."
+  no_supervisor   | "Enter who supervised the drive."
+}
+
+pub fn Entry.of(drive: Drive) -> Entry {
+  Entry {
+    id: drive.id,
+    place: drive.place,
+    date: drive.start.date(),
+    from: drive.start.time(),
+    to: drive.end.time(),
+    met: drive.met,
+    helped: drive.helped,
+    supervisor: drive.supervisor,
+    notes: drive.notes,
+  }
+}
+
+// A drive can have several roads and maneuvers, but has one kind of weather and of traffic.
+pub fn Entry.toggle(edit self, condition: Condition) {
+  if condition.kind is :weather | :traffic { @met.retain(it => it.kind != condition.kind) }
+  flip(edit @met, condition)
+  @helped = @helped.filter(it => it == :darkness or @met.has(it))
+}
+
+pub fn Entry.toggle_help(edit self, condition: Condition) { flip(edit @helped, condition) }
+
+fn flip(edit conditions: List<Condition>, condition: Condition) {
+  conditions = Condition.all.filter(it => conditions.has(it) != (it == condition))
+}
+
+// The drive as far as it's been filled in, which needs only the times and the place.
+pub fn Entry.sketch(self) -> Drive fails Problem {
+  (some(date), some(from), some(to)) = (@date, @from, @to) else fail Problem.no_times
+  place = @place else fail Problem.no_place
+  (start, end) = read_times(date, from, to, place.zone)
+  if end.at - start.at > max_length { fail Problem.too_long }
+
+  Drive {
+    id: @id,
+    start,
+    end,
+    place,
+    met: @met,
+    helped: @helped,
+    supervisor: unicode.trim(@supervisor),
+    notes: unicode.trim(@notes),
+  }
+}
+
+pub fn Entry.finish(self, now: Moment) -> Drive fails Problem {
+  drive = @sketch()
+  if drive.end.at * 60_000 > now.ms() { fail Problem.in_future }
+  if not @met.any(it => it.kind == :road) { fail Problem.no_road }
+  if drive.supervisor.is_empty() { fail Problem.no_supervisor }
+  drive
+}
+
+// An end that's before the start is on the next day. If the clocks went back and the times can be
+// read in several ways, this takes the shortest, so that a guess never adds an hour of credit.
+fn read_times(date: Date, from: TimeOfDay, to: TimeOfDay, zone: Str) -> (Stamp, Stamp)
+    fails Problem {
+  if from == to { fail Problem.no_length }
+
+  var ends = readings(date, to, zone)
+  if to.ms_since_midnight() < from.ms_since_midnight() and date.plus_days(1) is some(next_day) {
+    ends.append(readings(next_day, to, zone))
+  }
+
+  spans = readings(date, from, zone)
+    .flat_map(start => ends.filter(end => end.at > start.at).map(end => (start, end)))
+  spans.min_by(((start, end)) => end.at - start.at) else fail Problem.no_such_time
+}
