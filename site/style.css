@@ -40,3 +40,20 @@ main.flow.narrow { max-width: 44rem }
   align-items: start;
   gap: 1rem;
 }
+
+.tags { display: flex; flex-wrap: wrap; gap: 0.3rem; margin: 0; padding: 0 }
+
+.tag {
+  position: relative;
+  display: inline-flex;
+  align-items: center;
+  gap: 0.3rem;
+  padding: 0.1rem 0.55rem;
+  border-radius: 1rem;
+  background: var(--secondary);
+  font-size: 0.8rem;
+  white-space: nowrap;
+}
+
+.tag svg { width: 1.05em; height: 1.05em }
+.tag.helped { background: var(--sign-yellow); color: var(--sign-ink) }

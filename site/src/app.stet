@@ -6,12 +6,14 @@ import widgets/dialog
 import widgets/toasts
 import ./logbook { Profile }
 import ./parts/drive_form
+import ./screens/drives { Drives }
 import ./screens/settings { Settings }
 import ./screens/welcome { Welcome }
 
 const config = site.Config { base: "./", permissions: [:feature(:geolocation)] }
 
 table Screen | label: Str | icon: icons.Drawing {
+  drives     | "Drives"   | icons.list
   settings   | "Settings" | icons.settings
 }
 
@@ -46,6 +48,7 @@ view Frame(profile: Profile) {
       </div>
     </header>
     match @screen {
+      :drives => <Drives/>
       :settings => <Settings profile={profile}/>
     }
   </div>

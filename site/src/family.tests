@@ -50,3 +50,22 @@ pub fn log_drive(
   fill_drive(tab, day, from, to, picks: picks, supervisor: supervisor)
   tab.click("Save drive")
 }
+
+// With a cap of 90 minutes, the first three drives earn 45 + 32 minutes of daylight and 13 + 40 of
+// night, and 30 minutes are over the cap. The last two overlap.
+pub fn busy_week() -> BrowserTab {
+  tab = start_log(cap: "90")
+  log_drive(
+    tab,
+    21,
+    "16:00",
+    "17:15",
+    picks: ["Main roads", "Merging", "Help with merging"],
+    supervisor: "Dad",
+  )
+  log_drive(tab, 21, "09:00", "09:45", picks: ["Side streets", "Reversing"])
+  log_drive(tab, 19, "20:00", "20:40", picks: ["Side streets", "Rain"])
+  log_drive(tab, 22, "10:00", "10:50", picks: ["Highway"])
+  log_drive(tab, 22, "10:30", "10:55", picks: ["Highway"], supervisor: "Dad")
+  tab
+}

@@ -38,3 +38,5 @@ pub fn save_profile(changed: Profile) { @saved.change(it => it.profile = copy ch
 
 // Adds the drive, or replaces the one that has its id.
 pub fn save_drive(drive: Drive) { @saved_drives.set(drive.id, drive) }
+
+pub fn remove_drive(id: Str) { @saved_drives.remove(id) }

@@ -1,0 +1,146 @@
+import fields
+import icons { Icon }
+import locale
+import extra/data_table { DataTable, column }
+import widgets/toasts
+import ../logbook
+import ../parts/drive_form
+import ../parts/light_bar { LightBar }
+import ../parts/words
+import ../rules/conditions { Condition }
+import ../rules/drive { Drive }
+import ../rules/entry { Entry }
+import ../rules/ledger { Line }
+
+// What the table sorts and searches by.
+data Row {
+  id: Text,
+  start: Int,
+  date: Text,
+  practice: Text,
+  supervisor: Text,
+  day: Int,
+  night: Int,
+  credit: Int,
+}
+
+Row is fields.Fields
+
+fn Row.of(line: Line) -> Row {
+  Row {
+    id: line.drive.id,
+    start: line.drive.start.at,
+    date: locale.date(line.drive.start.date()),
+    practice: "{words.labels(practiced(line.drive))} {line.drive.notes}",
+    supervisor: line.drive.supervisor,
+    day: line.driven().day,
+    night: line.driven().night,
+    credit: line.credit().total(),
+  }
+}
+
+fn practiced(drive: Drive) -> List<Condition> {
+  Condition.all.filter(it => it.is_difficulty() and (drive.met.has(it) or drive.helped.has(it)))
+}
+
+pub view Drives() {
+  live lines = Map.of(logbook.lines, line => (line.drive.id, line))
+  live columns = [
+    column("start", "When", searchable: false),
+    column("practice", "Practiced", sortable: false, cell_class: "wrap", also_shows: ["date"]),
+    column("supervisor", "Supervisor", filter: true),
+    column("day", "Day", searchable: false),
+    column("night", "Night", searchable: false),
+    column("credit", "Credit", searchable: false),
+    data_table.actions_column("Actions", width: 92),
+  ]
+  live table =
+    data_table.table(logbook.lines.map(Row.of), row => row.id, @columns, default_sort: "-start")
+
+  <main class="flow">
+    <hgroup>
+      <h1>"Drives"</h1>
+      <p>"Times are in hours and minutes. A yellow tag marks where help was needed."</p>
+    </hgroup>
+    <div class="panel">
+      <DataTable
+        table={@table}
+        label="Logged drives"
+        empty="No drives yet. Press “Log a drive” after the first one."
+      >
+        view cell(row, field) {
+          if @lines.get(row.id) is some(line) { <Cell line={line} field={field}/> }
+        }
+      </DataTable>
+    </div>
+  </main>
+}
+
+view Cell(line: Line, field: Str) {
+  match field {
+    "start" => <div class="when">
+      <strong>{locale.date(line.drive.start.date())}</strong>
+      <small class="muted">{words.times(line.drive)}</small>
+      <LightBar legs={line.legs}/>
+    </div>
+    "practice" => <Practice drive={line.drive}/>
+    "supervisor" => "{line.drive.supervisor}"
+    "day" => <Figure minutes={line.driven().day}/>
+    "night" => <Figure minutes={line.driven().night}/>
+    "credit" => <Credit line={line}/>
+    else => <Actions drive={line.drive}/>
+  }
+}
+
+view Practice(drive: Drive) {
+  <div class="tags">
+    for condition in practiced(drive) {
+      is_helped = drive.helped.has(condition)
+      <span class="tag" class.helped={is_helped}>
+        {condition.label}
+        if is_helped {
+          <Icon name={icons.hand}/> <span class="sr-only">", with help"</span>
+        }
+      </span>
+    }
+    if not drive.notes.is_empty() { <small class="muted">{drive.notes}</small> }
+  </div>
+}
+
+view Figure(minutes: Int) {
+  <span class="figure" class.muted={minutes == 0}>{words.hours_and_minutes(minutes)}</span>
+}
+
+view Credit(line: Line) {
+  <div class="credit">
+    <strong><Figure minutes={line.credit().total()}/></strong>
+    if line.is_overlapping { <span class="badge danger">"Overlaps"</span> }
+    if line.minutes_over_cap() > 0 {
+      <span class="badge warning">
+        "{words.hours_and_minutes(line.minutes_over_cap())} over cap"
+      </span>
+    }
+  </div>
+}
+
+view Actions(drive: Drive) {
+  <button
+    class="ghost icon"
+    aria-label="Edit {words.when(drive)}"
+    on.click={drive_form.open(Entry.of(drive))}
+  >
+    <Icon name={icons.pencil}/>
+  </button>
+  <button class="ghost icon" aria-label="Delete {words.when(drive)}" on.click={delete(drive)}>
+    <Icon name={icons.trash_2}/>
+  </button>
+}
+
+action delete(drive: Drive) {
+  overlap if running
+
+  logbook.remove_drive(drive.id)
+  if await toasts.show_with_button("Deleted the drive of {words.when(drive)}.", "Undo") {
+    logbook.save_drive(drive)
+  }
+}

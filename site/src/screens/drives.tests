@@ -1,0 +1,61 @@
+import test_tabs { BrowserTab, css, open_tab, role }
+import ../family { busy_week, fill_drive, log_drive, start_log }
+
+with test_tabs
+
+fn credits(tab: BrowserTab) -> List<Text> { tab.texts(css(".credit")) }
+
+test "each drive is listed with its day, night and credit, newest first" {
+  tab = busy_week()
+  tab.click("Drives")
+  expect tab.texts(css(".when strong"))
+    == ["Dec 22, 2027", "Dec 22, 2027", "Dec 21, 2027", "Dec 21, 2027", "Dec 19, 2027"]
+  expect tab.texts(css("td:nth-child(4)")) == ["0:25", "0:50", "0:32", "0:45", "0:00"]
+  expect tab.texts(css("td:nth-child(5)")) == ["0:00", "0:00", "0:43", "0:00", "0:40"]
+  expect credits(tab) == ["0:00 Overlaps", "0:00 Overlaps", "0:45 0:30 over cap", "0:45", "0:40"]
+  expect tab.count(css(".helped")) == 1 and tab.has_text(css(".helped"), "Merging")
+  tab.type("Search", "rain")
+  expect credits(tab) == ["0:40"]
+}
+
+test "deleting one of two overlapping entries frees the other, and Undo puts it back" {
+  tab = busy_week()
+  tab.click("Drives")
+  tab.click("Delete Dec 22, 10:30 AM")
+  expect credits(tab)[0] == "0:50"
+  tab.click("Undo")
+  expect credits(tab)[..2] == ["0:00 Overlaps", "0:00 Overlaps"]
+}
+
+test "an edit replaces its drive, doesn't overlap it, and outlasts a reload" {
+  tab = start_log()
+  log_drive(tab, 21, "16:00", "17:15", picks: ["Highway", "Help with darkness"])
+  tab.click("Drives")
+  expect tab.count(css(".helped")) == 1
+  tab.click("Edit Dec 21, 4:00 PM")
+  tab.type("End", "16:20")
+  expect tab.count(css(".preview p")) == 1
+  tab.click("Save drive")
+  tab.reload()
+  expect credits(tab) == ["0:20"] and tab.count(css(".helped")) == 0
+}
+
+test "a double click on Save logs one drive" {
+  tab = start_log()
+  tab.click("Drives")
+  expect tab.is_visible("No drives yet. Press “Log a drive” after the first one.")
+  fill_drive(tab, 21, "09:00", "09:30")
+  tab.double_click("Save drive")
+  expect credits(tab) == ["0:30"]
+}
+
+test "two tabs that log drives at the same time keep both, under one cap" {
+  first = start_log(cap: "60")
+  second = open_tab("/?screen=drives")
+  first.click("Drives")
+  fill_drive(first, 21, "09:00", "09:40")
+  fill_drive(second, 21, "12:00", "12:30")
+  first.click("Save drive")
+  second.click("Save drive")
+  for tab in [first, second] { expect credits(tab) == ["0:20 0:10 over cap", "0:40"] }
+}
