@@ -7,12 +7,14 @@ import widgets/toasts
 import ./logbook { Profile }
 import ./parts/drive_form
 import ./screens/drives { Drives }
+import ./screens/overview { Overview }
 import ./screens/settings { Settings }
 import ./screens/welcome { Welcome }
 
 const config = site.Config { base: "./", permissions: [:feature(:geolocation)] }
 
 table Screen | label: Str | icon: icons.Drawing {
+  overview   | "Progress" | icons.route
   drives     | "Drives"   | icons.list
   settings   | "Settings" | icons.settings
 }
@@ -48,6 +50,7 @@ view Frame(profile: Profile) {
       </div>
     </header>
     match @screen {
+      :overview => <Overview profile={profile}/>
       :drives => <Drives/>
       :settings => <Settings profile={profile}/>
     }

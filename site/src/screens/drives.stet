@@ -1,7 +1,8 @@
 import fields
 import icons { Icon }
 import locale
-import extra/data_table { DataTable, column }
+import router
+import extra/data_table { DataTable, Query, column }
 import widgets/toasts
 import ../logbook
 import ../parts/drive_form
@@ -22,6 +23,7 @@ data Row {
   day: Int,
   night: Int,
   credit: Int,
+  status: Text,
 }
 
 Row is fields.Fields
@@ -36,7 +38,13 @@ fn Row.of(line: Line) -> Row {
     day: line.driven().day,
     night: line.driven().night,
     credit: line.credit().total(),
+    status: status(line),
   }
+}
+
+fn status(line: Line) -> Text {
+  if line.is_overlapping { return "Overlaps" }
+  if line.minutes_over_cap() > 0 { "Over the cap" } else { "Counts in full" }
 }
 
 fn practiced(drive: Drive) -> List<Condition> {
@@ -44,6 +52,7 @@ fn practiced(drive: Drive) -> List<Condition> {
 }
 
 pub view Drives() {
+  var query = Query { filter: router.query("filter") else "" }
   live lines = Map.of(logbook.lines, line => (line.drive.id, line))
   live columns = [
     column("start", "When", searchable: false),
@@ -52,10 +61,17 @@ pub view Drives() {
     column("day", "Day", searchable: false),
     column("night", "Night", searchable: false),
     column("credit", "Credit", searchable: false),
+    column("status", "Status", filter: true, hidden: true),
     data_table.actions_column("Actions", width: 92),
   ]
-  live table =
-    data_table.table(logbook.lines.map(Row.of), row => row.id, @columns, default_sort: "-start")
+  live table = data_table.table(
+    logbook.lines.map(Row.of),
+    row => row.id,
+    @columns,
+    @query,
+    default_sort: "-start",
+    on.query: @query = value,
+  )
 
   <main class="flow">
     <hgroup>

@@ -1,0 +1,55 @@
+import locale
+import time { Date }
+import ../logbook { Profile }
+import ../parts/goals { Goals }
+import ../parts/journey { Journey }
+import ../parts/words
+import ../rules/progress { Progress }
+import ../today
+
+pub view Overview(profile: Profile) {
+  live progress = Progress.of(logbook.lines, profile.required)
+  live date = today.at(profile.home).date()
+
+  <main class="flow overview">
+    <Journey percent={@progress.journey().percent()}>
+      <div class="sign">
+        <h1>"{profile.learner}'s license"</h1>
+        <p class="distance">{describe_distance(@progress)}</p>
+        <p>{describe_pace(@progress, @date, profile.required.finish_by)}</p>
+      </div>
+    </Journey>
+    <OverlapAlert/>
+    <Goals progress={@progress}/>
+  </main>
+}
+
+fn describe_distance(progress: Progress) -> Text {
+  if progress.minutes_left() == 0 {
+    "All hours done"
+  } else {
+    "{words.length(progress.minutes_left())} to go"
+  }
+}
+
+fn describe_pace(progress: Progress, date: Date, finish_by: Date?) -> Text {
+  if progress.minutes_left() == 0 { return "The log is ready to print and sign." }
+
+  last_day = finish_by else return "{progress.journey().percent()}% of the way there"
+  weekly = progress.weekly_minutes(date, last_day)
+    else return "The aim was to finish by {locale.date(last_day)}"
+  "{words.length(weekly)} a week finishes by {locale.date(last_day)}"
+}
+
+view OverlapAlert() {
+  live count = logbook.lines.count(line => line.is_overlapping)
+
+  if @count > 0 {
+    <p class="alert warning">
+      <span>
+        "{@count} entries overlap, and count for nothing until they're fixed. "
+        <a href="?screen=drives&filter=status:Overlaps">"Fix them"</a>
+      </span>
+    </p>
+  }
+}
