@@ -15,12 +15,20 @@
 }
 
 body { background: var(--paper) }
+h1, h2, h3, p, hr { margin-block: 0 }
+hgroup > p { margin-top: 0.25rem }
 h1, h2 { letter-spacing: -0.015em }
-main.flow { max-width: 72rem }
+main.flow { max-width: 76rem }
 main.flow.narrow { max-width: 44rem }
 .brand img { width: 1.75rem; height: 1.75rem }
 
+/* Main buttons are at the bottom right, so toasts keep to the left. */
+@media (min-width: 48rem) {
+  .toasts { --toasts-inset: auto auto 1rem 1rem }
+}
+
 .panel, main.flow section.panel {
+  --background: var(--card);
   display: grid;
   grid-template-columns: minmax(0, 1fr);
   align-content: start;
@@ -57,3 +65,14 @@ main.flow.narrow { max-width: 44rem }
 
 .tag svg { width: 1.05em; height: 1.05em }
 .tag.helped { background: var(--sign-yellow); color: var(--sign-ink) }
+
+.banner {
+  display: flex;
+  flex-wrap: wrap;
+  align-items: center;
+  justify-content: center;
+  gap: 0.25rem 0.75rem;
+  padding: 0.4rem 1rem;
+  background: var(--sign-yellow);
+  color: var(--sign-ink);
+}

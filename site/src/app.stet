@@ -31,6 +31,12 @@ view Page() {
 
 view Frame(profile: Profile) {
   <title>"{@screen.label} · Milepost"</title>
+  if logbook.is_sample {
+    <p class="banner">
+      "This is a sample, and changes to it aren't saved."
+      <button class="small" on.click={logbook.close_sample()}>"Start your own log"</button>
+    </p>
+  }
   <div class="shell">
     <header>
       <a class="brand" href="?"><img src="icon.svg" alt=""/>"Milepost"</a>

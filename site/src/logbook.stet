@@ -1,12 +1,16 @@
 // All that the page saves. Other files read it, and change it only through these functions.
 import json { Json }
 import storage
+import time { Date }
 import ./rules/drive { Drive }
 import ./rules/ledger { Line }
 import ./rules/progress { Requirements }
+import ./rules/sample
 import ./rules/sun { Place }
 
 pub data Profile { learner: Text, permit: Text = "", home: Place, required: Requirements }
+
+pub data Book { profile: Profile, drives: List<Drive> }
 
 data Saved { profile: Profile? = none }
 Saved is Json
@@ -14,10 +18,20 @@ Saved is Json
 live saved = storage.slot("profile", Saved {}, area: :unsent)
 live saved_drives = storage.records<Drive>("drives")
 
+// While the sample is open, it takes the saved log's place, and changes to it aren't saved.
+var sample_book: Book? = none
+
+pub live is_sample = @sample_book is not none
+
 // This is none until the log has been set up.
-pub live profile: Profile? = @saved.value.profile
+pub live profile: Profile? = if @sample_book is some(book) {
+  book.profile
+} else {
+  @saved.value.profile
+}
+
 pub live is_loading = @saved_drives.is_loading
-pub live drives = @saved_drives.all.values()
+pub live drives = @sample_book?.drives else @saved_drives.all.values()
 pub live lines = tally(@drives)
 
 fn tally(drives: [Drive]) -> List<Line> {
@@ -34,9 +48,43 @@ pub fn drives_overlapping(drive: Drive) -> List<Drive> {
   @drives.filter(it => it.id != drive.id and it.overlaps(drive))
 }
 
-pub fn save_profile(changed: Profile) { @saved.change(it => it.profile = copy changed) }
+pub fn save_profile(changed: Profile) {
+  if edit @sample_book is some(book) {
+    book.profile = changed
+  } else {
+    @saved.change(it => it.profile = copy changed)
+  }
+}
 
 // Adds the drive, or replaces the one that has its id.
-pub fn save_drive(drive: Drive) { @saved_drives.set(drive.id, drive) }
+pub fn save_drive(drive: Drive) {
+  if edit @sample_book is some(book) {
+    book.drives = book.drives.filter(it => it.id != drive.id) + [drive]
+  } else {
+    @saved_drives.set(drive.id, drive)
+  }
+}
 
-pub fn remove_drive(id: Str) { @saved_drives.remove(id) }
+pub fn remove_drive(id: Str) {
+  if edit @sample_book is some(book) {
+    book.drives.retain(it => it.id != id)
+  } else {
+    @saved_drives.remove(id)
+  }
+}
+
+pub fn open_sample(today: Date) {
+  required = Requirements {
+    day_hours: 35,
+    bad_weather_hours: 5,
+    daily_cap: 120,
+    finish_by: today.plus_days(111),
+  }
+
+  @sample_book = Book {
+    profile: Profile { learner: "Maya Rivera", home: sample.home, required },
+    drives: sample.drives(today),
+  }
+}
+
+pub fn close_sample() { @sample_book = none }

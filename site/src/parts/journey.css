@@ -19,7 +19,8 @@
 }
 
 .course { position: relative; height: 100% }
-.traveled { position: relative; height: 100%; border-bottom: 5px solid var(--sign-yellow) }
+.traveled { position: relative; height: 100% }
+.traveled::before { content: ""; position: absolute; inset: auto 0 0 -2.75rem; height: 5px; background: var(--sign-yellow) }
 .car { position: absolute; right: -2.5rem; bottom: 0.5rem; width: 5rem; max-width: none }
 
 .milepost {

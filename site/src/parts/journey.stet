@@ -31,7 +31,7 @@ view Landscape() {
     }
   </svg>
   <svg class="hills" viewBox="0 0 1200 100" preserveAspectRatio="none" aria-hidden="true">
-    <path fill="#2f7d62" opacity="0.6" d="M0 50Q150-5 330 38T680 34T960 30T1200 20V100H0z"/>
+    <path fill="#43876f" d="M0 50Q150-5 330 38T680 34T960 30T1200 20V100H0z"/>
     <path fill="#1d6a4d" d="M0 68Q180 40 400 68T820 62T1200 62V100H0z"/>
   </svg>
 }

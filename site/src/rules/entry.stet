@@ -78,7 +78,7 @@ pub fn Entry.sketch(self) -> Drive fails Problem {
 
 pub fn Entry.finish(self, now: Moment) -> Drive fails Problem {
   drive = @sketch()
-  if drive.end.at * 60_000 > now.ms() { fail Problem.in_future }
+  if drive.end.moment() > now { fail Problem.in_future }
   if not @met.any(it => it.kind == :road) { fail Problem.no_road }
   if drive.supervisor.is_empty() { fail Problem.no_supervisor }
   drive

@@ -13,6 +13,8 @@ pub type Offset = Int where -minutes_per_day < it < minutes_per_day
 // right on the nights when the clocks change.
 pub data Stamp { at: Minute, offset: Offset }
 
+pub fn Stamp.moment(self) -> Moment { Moment.epoch() + 1m * @at }
+
 // The local calendar day, as a count of days since 1970.
 pub fn Stamp.day(self) -> Int { (@at + @offset).floor_div(minutes_per_day) }
 

@@ -16,7 +16,7 @@ import ../rules/ledger { Line }
 // What the table sorts and searches by.
 data Row {
   id: Text,
-  start: Int,
+  start: Moment,
   date: Text,
   practice: Text,
   supervisor: Text,
@@ -31,7 +31,7 @@ Row is fields.Fields
 fn Row.of(line: Line) -> Row {
   Row {
     id: line.drive.id,
-    start: line.drive.start.at,
+    start: line.drive.start.moment(),
     date: locale.date(line.drive.start.date()),
     practice: "{words.labels(practiced(line.drive))} {line.drive.notes}",
     supervisor: line.drive.supervisor,
@@ -155,8 +155,10 @@ view Actions(drive: Drive) {
 action delete(drive: Drive) {
   overlap if running
 
+  was_sample = logbook.is_sample
   logbook.remove_drive(drive.id)
-  if await toasts.show_with_button("Deleted the drive of {words.when(drive)}.", "Undo") {
-    logbook.save_drive(drive)
-  }
+  is_undone = await toasts.show_with_button("Deleted the drive of {words.when(drive)}.", "Undo")
+
+  // The toast can outlast the sample, whose drives mustn't get into a real log.
+  if is_undone and logbook.is_sample == was_sample { logbook.save_drive(drive) }
 }

@@ -1,6 +1,9 @@
 import icons { Icon }
 import ../logbook
+import ../parts/journey { Journey }
 import ../parts/profile_form { ProfileForm }
+import ../rules/sample
+import ../today
 
 pub view Welcome() {
   <main class="welcome">
@@ -16,6 +19,12 @@ pub view Welcome() {
           <Icon name={icons.signature}/>"Print a log to sign. There's no account and no server."
         </li>
       </ul>
+      <Journey percent={38}>
+        <button class="sample" on.click={logbook.open_sample(today.at(sample.home).date())}>
+          "Look around a sample log"
+          <Icon name={icons.arrow_right}/>
+        </button>
+      </Journey>
     </div>
     <ProfileForm saved={none} submit_label="Start the log" on.save={logbook.save_profile(value)}/>
   </main>

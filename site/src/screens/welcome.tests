@@ -1,0 +1,22 @@
+import test_tabs { css }
+import ../family { log_drive, open_page }
+
+with test_tabs
+
+test "nothing that's done in the sample reaches the real log" {
+  tab = open_page()
+  tab.click("Look around a sample log")
+  expect tab.texts(css(".earned")) == ["25 h 5 min", "20 h 55 min", "4 h 10 min", "1 h 25 min"]
+  log_drive(tab, 23, "09:00", "09:30")
+  expect tab.texts(css(".earned"))[0] == "25 h 35 min"
+  tab.click("Drives")
+  tab.click("Delete Dec 22, 2:00 PM")
+
+  tab.click("Start your own log")
+  tab.type("Learner's name", "Zoe")
+  tab.type("Home town", "Boston")
+  tab.click("Start the log")
+  tab.click("Undo")
+  tab.click("Progress")
+  expect tab.texts(css(".earned"))[0] == "0 min"
+}
