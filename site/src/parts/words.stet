@@ -21,5 +21,10 @@ pub fn when(drive: Drive) -> Text {
 
 pub fn labels(conditions: [Condition]) -> Text { conditions.map(it => it.label).join(", ") }
 
+pub fn combination(conditions: [Condition]) -> Text {
+  conditions[0].label + conditions[1..].map(it => " + {it.label.lower_ascii()}").join("")
+}
+
 expect [0, 59, 60, 125].map(length) == ["0 min", "59 min", "1 h", "2 h 5 min"]
 expect [5, 600].map(hours_and_minutes) == ["0:05", "10:00"]
+expect combination([:merging, :darkness]) == "Merging + darkness"

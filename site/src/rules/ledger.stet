@@ -63,6 +63,10 @@ pub fn tally(drives: [Drive], rule: NightRule, daily_cap: Size) -> List<Line> {
   lines
 }
 
+pub fn credit_on(lines: [Line], day: Int) -> Int {
+  lines.sum(line => line.credited.sum(leg => if leg.day == day { Int(leg.minutes) } else { 0 }))
+}
+
 spec fn credited_on(lines: [Line], day: Int) -> Int {
   lines.sum(line => minutes_on(line.credited, day))
 }

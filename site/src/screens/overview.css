@@ -1,5 +1,6 @@
 .overview { display: grid; grid-template-columns: minmax(0, 1fr); align-content: start; gap: 1rem }
 .overview > :global(*) { margin-block: 0 }
+.pair { display: grid; grid-template-columns: repeat(auto-fit, minmax(min(26rem, 100%), 1fr)); gap: 1rem }
 
 /* A highway's distance sign, on two posts. */
 .sign {

@@ -3,6 +3,7 @@ import time { Date }
 import ../logbook { Profile }
 import ../parts/goals { Goals }
 import ../parts/journey { Journey }
+import ../parts/next_drive { NextDrive }
 import ../parts/words
 import ../rules/progress { Progress }
 import ../today
@@ -21,6 +22,9 @@ pub view Overview(profile: Profile) {
     </Journey>
     <OverlapAlert/>
     <Goals progress={@progress}/>
+    <div class="pair">
+      <NextDrive profile={profile}/>
+    </div>
   </main>
 }
 

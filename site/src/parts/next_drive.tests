@@ -1,0 +1,42 @@
+import test_tabs { BrowserTab, css }
+import ../family { busy_week, log_drive, start_log }
+
+with test_tabs
+
+fn planned(tab: BrowserTab) -> List<Text> { tab.texts(css(".plan .tag")) }
+
+test "suggestions begin after the first drive, and mind the sunset and the cap" {
+  tab = start_log(cap: "60")
+  expect tab.has_text(css(".next-drive"), "once the first drive is logged")
+  log_drive(tab, 22, "09:00", "09:45", picks: ["Parking lot"])
+  log_drive(tab, 23, "09:00", "09:20", picks: ["Parking lot"])
+  expect planned(tab) == ["Parking lot", "Daylight", "Dry", "Light traffic", "Smooth stops"]
+  expect tab.texts(css(".plan .new")) == ["Smooth stops"]
+  expect tab.texts(css(".timing"))
+    == ["Be back by 4:33 PM, when night begins. Today's cap has 40 min left."]
+  tab.click("Another idea")
+  expect tab.texts(css(".plan .new")) == ["Side streets"]
+  tab.type("Weather outside", "Weather: Rain")
+  expect tab.is_visible("Leave rain for later, and get used to side streets first.")
+}
+
+test "unfamiliar weather is the one new thing" {
+  tab = busy_week()
+  tab.type("Weather outside", "Weather: Rain")
+  expect tab.texts(css(".plan .new")) == ["Merging"] and tab.count(css(".drop")) > 0
+  tab.type("Weather outside", "Weather: Fog")
+  expect planned(tab) == ["Side streets", "Daylight", "Fog", "Light traffic", "Reversing"]
+  expect not tab.is_visible("Another idea") and tab.count(css(".drop")) == 0
+}
+
+test "logging a suggestion without help moves on to the next" {
+  tab = busy_week()
+  expect tab.has_text(css(".plan"), "This needed help last time.")
+  tab.click("Log this drive")
+  expect tab.texts(css("dialog [aria-pressed=true]"))
+    == ["Main roads", "Dry", "Light traffic", "Merging"]
+  tab.type("Start", "10:00")
+  tab.type("End", "10:30")
+  tab.click("Save drive")
+  expect tab.texts(css(".plan h3")) == ["Parking lot"]
+}

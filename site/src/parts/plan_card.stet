@@ -1,0 +1,72 @@
+// A suggested drive, in a picture and in words.
+import locale
+import ../logbook { Profile }
+import ../rules/clocks
+import ../rules/conditions { Condition }
+import ../rules/entry { Entry }
+import ../rules/experience { handles, standing }
+import ../rules/ledger { credit_on }
+import ../rules/moments { minutes_per_day, time_of }
+import ../rules/plans { Plan }
+import ../rules/sun { Span }
+import ../today
+import ./condition_icon { ConditionIcon }
+import ./drive_form
+import ./windshield { Windshield }
+import ./words
+
+pub view PlanCard(plan: Plan, profile: Profile) {
+  live new = plan.conditions.first_where(it => not handles(logbook.lines, it))
+  live date = today.at(profile.home).date()
+  live daylight = clocks.daylight_on(@date, profile.home, profile.required.night_rule)
+
+  <div class="plan stack">
+    <Windshield plan={plan}/>
+    <hgroup>
+      <h3>{words.combination(plan.aim)}</h3>
+      <p>{explain(@new)}</p>
+    </hgroup>
+    <ul class="tags" aria-label="What the drive involves">
+      for condition in Condition.all if plan.conditions.has(condition) {
+        <li class="tag" class.new={condition == @new}>
+          <ConditionIcon condition={condition}/>{condition.label}
+        </li>
+      }
+    </ul>
+    <p class="timing muted">
+      {describe_light(@daylight, plan.conditions.has(:darkness))}
+      if profile.required.daily_cap is some(cap) {
+        " Today's cap has {words.length(cap - credit_on(logbook.lines, @date.day_number()))} left."
+      }
+    </p>
+  </div>
+}
+
+fn explain(new: Condition?) -> Text {
+  condition = new else return "Each is familiar, but they still need practice together."
+  if standing(logbook.lines, condition) == :needs_help {
+    "This needed help last time. Everything else on the drive is familiar."
+  } else {
+    "This is the one new thing. Everything else on the drive is familiar."
+  }
+}
+
+fn describe_light(daylight: [Span], is_at_night: Bool) -> Text {
+  last = daylight.last() else return "It's dark all day today."
+  if last.to == minutes_per_day { return "It's still light at midnight today." }
+
+  dusk = locale.time(time_of(last.to))
+  if is_at_night {
+    "Set out after {dusk}, when night begins."
+  } else {
+    "Be back by {dusk}, when night begins."
+  }
+}
+
+// Opens the form with the plan filled in.
+pub fn log_plan(plan: Plan, profile: Profile) {
+  drive_form.open(Entry {
+    ..drive_form.blank_entry(profile.home),
+    met: Condition.all.filter(it => it.kind != :light and plan.conditions.has(it)),
+  })
+}
