@@ -8,6 +8,7 @@ import ./logbook { Profile }
 import ./parts/drive_form
 import ./screens/drives { Drives }
 import ./screens/overview { Overview }
+import ./screens/skills { Skills }
 import ./screens/settings { Settings }
 import ./screens/welcome { Welcome }
 
@@ -16,6 +17,7 @@ const config = site.Config { base: "./", permissions: [:feature(:geolocation)] }
 table Screen | label: Str | icon: icons.Drawing {
   overview   | "Progress" | icons.route
   drives     | "Drives"   | icons.list
+  skills     | "Skills"   | icons.grid_3x3
   settings   | "Settings" | icons.settings
 }
 
@@ -58,6 +60,7 @@ view Frame(profile: Profile) {
     match @screen {
       :overview => <Overview profile={profile}/>
       :drives => <Drives/>
+      :skills => <Skills profile={profile}/>
       :settings => <Settings profile={profile}/>
     }
   </div>

@@ -48,3 +48,19 @@ pub fn suggestions(lines: [Line], weather: Condition) -> List<Plan> {
 fn can_happen_in(condition: Condition, weather: Condition) -> Bool {
   condition.kind != :weather or condition == weather
 }
+
+// A drive for a combination if she's ready for it, or else for the first thing that it needs.
+pub fn step_toward(lines: [Line], aim: List<Condition>) -> Plan? {
+  unfamiliar = aim.filter(it => not handles(lines, it)).sorted_by(it => it.level)
+  if unfamiliar.all(it => is_ready_for(lines, it)) and plan(lines, aim) is some(drive) {
+    return drive
+  }
+
+  unfamiliar.filter_map(it => plan(lines, [first_step(lines, it)])).first()
+}
+
+fn first_step(lines: [Line], goal: Condition) -> Condition {
+  var step = goal
+  while not is_ready_for(lines, step) { step = groundwork(step) else break }
+  step
+}

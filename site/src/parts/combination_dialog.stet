@@ -1,0 +1,41 @@
+import widgets/dialog
+import ../logbook { Profile }
+import ../rules/conditions { Condition }
+import ../rules/suggestions { step_toward }
+import ./plan_card { PlanCard, log_plan }
+import ./words
+
+// Offers a drive for one combination, or for the first step toward it.
+pub view CombinationDialog(pair: List<Condition>, profile: Profile, on.close) {
+  live step = step_toward(logbook.lines, pair)
+  live name = words.combination(pair)
+
+  <dialog.Dialog aria-label={@name} on.close={on.close()}>
+    <div class="stack">
+      if @step is some(plan) {
+        if plan.aim != pair {
+          <p class="alert">"{@name} is too big a step for one drive. Start with this."</p>
+        }
+        <PlanCard plan={plan} profile={profile}/>
+      } else {
+        <p class="alert">
+          "{@name} would need more than one new thing. Log some easier drives first."
+        </p>
+      }
+      <div class="row">
+        <button class="end" on.click={on.close()}>"Close"</button>
+        if @step is some(plan) {
+          <button
+            class="primary"
+            on.click={
+              log_plan(plan, profile)
+              on.close()
+            }
+          >
+            "Log this drive"
+          </button>
+        }
+      </div>
+    </div>
+  </dialog.Dialog>
+}

@@ -1,0 +1,50 @@
+import test_tabs { css, role }
+import ../family { busy_week, start_log }
+
+with test_tabs
+
+test "the squares and the counts follow the drives" {
+  tab = busy_week()
+  tab.click("Skills")
+
+  // There are 193 in all: 128 with a maneuver, 45 more with a road, and 20 with neither.
+  expect tab.texts(css(".legend strong")) == ["20", "5", "168"]
+  expect tab.count(css("td .managed")) == 3 and tab.count(css("td .needs_help")) == 4
+  expect tab.is_visible("Reversing + daylight: Managed alone")
+  expect tab.is_visible("Reversing + rain: Not met yet")
+  expect tab.is_visible("Merging + darkness: Needed help")
+  tab.click(role(:tab, "Roads"))
+  expect tab.is_visible("Side streets + rain: Managed alone")
+  expect tab.is_visible("Highway + daylight: Not met yet")
+}
+
+test "the grids have every combination once" {
+  tab = start_log()
+  tab.click("Skills")
+  var squares = 0
+  for grid in Grid.all {
+    tab.click(role(:tab, grid.label))
+    squares += tab.count(css("td .unmet"))
+  }
+
+  expect squares == combinations.size
+}
+
+test "a square offers its drive, or a smaller step, or says that it's too soon" {
+  tab = busy_week()
+  tab.click("Skills")
+  tab.click("Hill start + fog: Not met yet")
+  expect tab.is_visible("Hill start + fog is too big a step for one drive. Start with this.")
+  expect tab.texts(css(".plan .new")) == ["Hill start"]
+  tab.click("Close")
+  tab.click("Bay parking + dry: Not met yet")
+  expect tab.has_text(css("dialog"), "would need more than one new thing")
+  tab.click("Close")
+
+  tab.click("Reversing + darkness: Not met yet")
+  expect tab.texts(css(".plan .tag"))
+    == ["Side streets", "Darkness", "Dry", "Light traffic", "Reversing"]
+  expect tab.has_text(css(".timing"), "Set out after 4:33 PM")
+  tab.click("Log this drive")
+  expect tab.attribute("Reversing", "aria-pressed") == "true" and tab.count(css("dialog")) == 1
+}
