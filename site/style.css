@@ -76,3 +76,8 @@ main.flow.narrow { max-width: 44rem }
   background: var(--sign-yellow);
   color: var(--sign-ink);
 }
+
+@media print {
+  body { background: white }
+  .banner, .toasts, .shell > header { display: none }
+}

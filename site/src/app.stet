@@ -9,6 +9,7 @@ import ./parts/drive_form
 import ./screens/drives { Drives }
 import ./screens/overview { Overview }
 import ./screens/skills { Skills }
+import ./screens/sheet { Sheet }
 import ./screens/settings { Settings }
 import ./screens/welcome { Welcome }
 
@@ -18,6 +19,7 @@ table Screen | label: Str | icon: icons.Drawing {
   overview   | "Progress" | icons.route
   drives     | "Drives"   | icons.list
   skills     | "Skills"   | icons.grid_3x3
+  sheet      | "Print"    | icons.printer
   settings   | "Settings" | icons.settings
 }
 
@@ -61,6 +63,7 @@ view Frame(profile: Profile) {
       :overview => <Overview profile={profile}/>
       :drives => <Drives/>
       :skills => <Skills profile={profile}/>
+      :sheet => <Sheet profile={profile}/>
       :settings => <Settings profile={profile}/>
     }
   </div>

@@ -1,0 +1,43 @@
+import test_tabs { css }
+import ../family { busy_week, log_drive, start_log }
+
+with test_tabs
+
+test "the sheet has every drive in order, with its credit and the totals" {
+  tab = busy_week()
+  tab.click("Print")
+  expect tab.texts(css("dd"))[3..]
+    == ["Dec 23, 2027", "2 h 10 min of 10 h", "1 h 17 min", "53 min of 2 h", "40 min"]
+  expect tab.texts(css("td.number")).chunks(3).map(row => row.join(" ")) == [
+    "0:40 0:00 0:40", "0:45 0:45 0:00", "1:15 0:32 0:13", "0:50 0:00 0:00", "0:25 0:00 0:00",
+    "3:55 1:17 0:53",
+  ]
+  expect tab.texts(css(".date"))[2] == "Dec 21, 2027 4:00 PM – 5:15 PM"
+  expect tab.texts(css(".details"))[2..4] == [
+    "Main roads, Dry Merging 30 min over the daily cap.",
+    "Highway, Dry No credit, since it overlaps another entry.",
+  ]
+  expect tab.has_text(css(".method"), "No day earns more than 1 h 30 min.")
+}
+
+test "each supervisor signs once, for their own hours" {
+  tab = busy_week()
+  log_drive(tab, 23, "09:00", "09:10", supervisor: "dad ")
+  tab.click("Print")
+  expect tab.texts(css(".signature :first-child")) == [
+    "Mom, supervisor for 1 h 25 min of credit",
+    "Dad, supervisor for 55 min of credit",
+    "Maya, learner",
+  ]
+}
+
+test "only the sheet is printed, and an empty one isn't offered" {
+  tab = start_log()
+  tab.click("Print")
+  expect tab.is_disabled("Print the log")
+  log_drive(tab, 23, "09:00", "09:10")
+  expect tab.is_visible("Print the log") and tab.is_visible("Log a drive")
+  tab.set_printing(true)
+  expect tab.is_visible("Supervised driving log")
+  expect not tab.is_visible("Print the log") and not tab.is_visible("Log a drive")
+}
