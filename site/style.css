@@ -11,6 +11,8 @@
   --sign-ink: #231d06;
   --day: #e8950c;
   --night: light-dark(#4348b0, #8c92f5);
+  --day-sky: light-dark(#fff5d9, #40392a);
+  --night-sky: light-dark(#d9dbf3, #1d2044);
   --wet: light-dark(#1f8bb5, #55b8de);
 }
 
@@ -22,7 +24,10 @@ main.flow { max-width: 76rem }
 main.flow.narrow { max-width: 44rem }
 .brand img { width: 1.75rem; height: 1.75rem }
 
-/* Main buttons are at the bottom right, so toasts keep to the left. */
+/* Toasts keep away from the main buttons, and let clicks through to whatever they cover. */
+.toasts, .toast { pointer-events: none }
+.toast button { pointer-events: auto }
+
 @media (min-width: 48rem) {
   .toasts { --toasts-inset: auto auto 1rem 1rem }
 }

@@ -4,6 +4,7 @@ import router
 import site
 import widgets/dialog
 import widgets/toasts
+import widgets/tooltips
 import ./logbook { Profile }
 import ./parts/drive_form
 import ./screens/drives { Drives }
@@ -31,6 +32,7 @@ view Page() {
   if logbook.profile is some(profile) { <Frame profile={profile}/> } else { <Welcome/> }
   <dialog.ConfirmDialog/>
   <toasts.ToastList/>
+  <tooltips.Tooltips/>
 }
 
 view Frame(profile: Profile) {

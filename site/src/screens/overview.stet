@@ -4,6 +4,7 @@ import ../logbook { Profile }
 import ../parts/goals { Goals }
 import ../parts/journey { Journey }
 import ../parts/next_drive { NextDrive }
+import ../parts/sun_chart { SunChart }
 import ../parts/words
 import ../rules/progress { Progress }
 import ../today
@@ -24,6 +25,7 @@ pub view Overview(profile: Profile) {
     <Goals progress={@progress}/>
     <div class="pair">
       <NextDrive profile={profile}/>
+      <SunChart profile={profile}/>
     </div>
   </main>
 }
