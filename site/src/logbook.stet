@@ -11,6 +11,7 @@ import ./rules/sun { Place }
 pub data Profile { learner: Text, permit: Text = "", home: Place, required: Requirements }
 
 pub data Book { profile: Profile, drives: List<Drive> }
+pub Book is Json { is_saved = true }
 
 data Saved { profile: Profile? = none }
 Saved is Json
@@ -31,6 +32,7 @@ pub live profile: Profile? = if @sample_book is some(book) {
 }
 
 pub live is_loading = @saved_drives.is_loading
+pub live unreadable_count = @saved_drives.unreadable.size
 pub live drives = @sample_book?.drives else @saved_drives.all.values()
 pub live lines = tally(@drives)
 
@@ -63,6 +65,14 @@ pub fn save_drive(drive: Drive) {
   } else {
     @saved_drives.set(drive.id, drive)
   }
+}
+
+// Adds the drives that the log doesn't have, leaves the others as they are, and returns how many.
+pub fn add_missing(offered: [Drive]) -> Int {
+  known = Set.of(@drives.map(it => it.id))
+  missing = offered.filter(it => not known.has(it.id))
+  for drive in missing { save_drive(drive) }
+  missing.size
 }
 
 pub fn remove_drive(id: Str) {

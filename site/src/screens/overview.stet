@@ -22,6 +22,12 @@ pub view Overview(profile: Profile) {
       </div>
     </Journey>
     <OverlapAlert/>
+    if logbook.unreadable_count > 0 {
+      <p class="alert danger">
+        "{logbook.unreadable_count.with_noun("saved drive", "saved drives")} couldn't be read. "
+        "Opening a backup in Settings restores what it has."
+      </p>
+    }
     <Goals progress={@progress}/>
     <div class="pair">
       <NextDrive profile={profile}/>

@@ -1,5 +1,6 @@
 import icons { Icon }
 import ../logbook
+import ../parts/backup
 import ../parts/journey { Journey }
 import ../parts/profile_form { ProfileForm }
 import ../rules/sample
@@ -25,6 +26,9 @@ pub view Welcome() {
           <Icon name={icons.arrow_right}/>
         </button>
       </Journey>
+      <div class="row">
+        <span class="muted">"Have a log on another device?"</span><backup.OpenButton/>
+      </div>
     </div>
     <ProfileForm saved={none} submit_label="Start the log" on.save={logbook.save_profile(value)}/>
   </main>
