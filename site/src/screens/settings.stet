@@ -1,10 +1,15 @@
+import widgets/dialog
 import widgets/toasts
 import ../logbook { Profile }
 import ../parts/backup
 import ../parts/profile_form { ProfileForm }
+import ../parts/words
+import ../rules/entry { Entry }
+import ../rules/sun { Place }
 
 pub view Settings(profile: Profile) {
   fn save(changed: Profile) {
+    if changed.home != profile.home { offer_to_move_drives(profile.home, changed.home) }
     logbook.save_profile(changed)
     toasts.show("Settings saved.", kind: :success)
   }
@@ -25,4 +30,36 @@ pub view Settings(profile: Profile) {
       </section>
     }
   </main>
+}
+
+// Each drive keeps its own town. That's right if the family has moved, but not if the town was a
+// mistake, and only they know which.
+action offer_to_move_drives(from: Place, to: Place) {
+  queue if running
+
+  count = logbook.drives.count(drive => drive.place == from)
+  if count == 0 { return }
+
+  question = "Move {count.with_noun("drive", "drives")} from {from.name} to {to.name}?"
+  detail = "Do this if the old town was a mistake. The clock times stay, and day and night are worked out again."
+  if not await dialog.confirm(
+    question,
+    detail: detail,
+    accept: "Move",
+    decline: "Leave as logged",
+  ) {
+    return
+  }
+
+  for drive in logbook.drives.filter(it => it.place == from) {
+    moved = Entry { ..Entry.of(drive), place: to }.sketch() catch problem {
+      toasts.show(
+        "The drive of {words.when(drive)} wasn't moved. {problem.message}",
+        kind: :warning,
+      )
+      continue
+    }
+
+    logbook.save_drive(moved)
+  }
 }

@@ -1,5 +1,5 @@
-import test_tabs { role }
-import ../family { open_page, start_log }
+import test_tabs { css, role }
+import ../family { log_drive, open_page, start_log }
 
 with test_tabs
 
@@ -33,4 +33,20 @@ test "settings outlast a reload, and a cap that's out of range isn't saved" {
   tab.reload()
   expect tab.value("Home town") == "New York, NY" and tab.value("Night hours") == "15"
   expect tab.value("Daily cap, in minutes") == "90"
+}
+
+test "a new home town divides the old drives again only if the family says so" {
+  set_time_limit(120s)
+  (answer, night) = each(("Leave as logged", "43 min"), ("Move", "53 min"))
+  tab = start_log()
+  log_drive(tab, 21, "16:00", "17:15")
+  tab.click("Settings")
+
+  // The sun sets there at 4:22 PM, by a clock that's an hour behind New York's.
+  tab.type("Home town", "Chicago")
+  tab.click("Save settings")
+  expect tab.is_visible("Move 1 drive from New York, NY to Chicago, IL?")
+  tab.click(answer)
+  tab.click("Progress")
+  expect tab.texts(css(".goal-night .earned")) == [night]
 }
