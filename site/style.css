@@ -33,7 +33,6 @@ main.flow.narrow { max-width: 44rem }
 }
 
 .panel, main.flow section.panel {
-  --background: var(--card);
   display: grid;
   grid-template-columns: minmax(0, 1fr);
   align-content: start;
@@ -45,6 +44,7 @@ main.flow.narrow { max-width: 44rem }
   background: var(--card);
 }
 
+.panel :is(th, td) { background-color: var(--card) }
 .panel > header { display: flex; flex-wrap: wrap; gap: 0.5rem 1rem; align-items: center; justify-content: space-between }
 
 .field-row {

@@ -7,7 +7,7 @@ pub var now = Clock.now()
 
 task tick {
   loop {
-    await sleep(10s)
+    await sleep(1m)
     @now = Clock.now()
   }
 }

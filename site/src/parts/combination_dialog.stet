@@ -10,7 +10,7 @@ pub view CombinationDialog(pair: List<Condition>, profile: Profile, on.close) {
   live step = step_toward(logbook.lines, pair)
   live name = words.combination(pair)
 
-  <dialog.Dialog aria-label={@name} on.close={on.close()}>
+  <dialog.Dialog style.width="34rem" aria-label={@name} on.close={on.close()}>
     <div class="stack">
       if @step is some(plan) {
         if plan.aim != pair {
@@ -18,9 +18,7 @@ pub view CombinationDialog(pair: List<Condition>, profile: Profile, on.close) {
         }
         <PlanCard plan={plan} profile={profile}/>
       } else {
-        <p class="alert">
-          "{@name} would need more than one new thing. Log some easier drives first."
-        </p>
+        <p class="alert">"{@name} is more than one step away. Log some easier drives first."</p>
       }
       <div class="row">
         <button class="end" on.click={on.close()}>"Close"</button>

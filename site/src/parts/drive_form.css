@@ -1,4 +1,5 @@
 .drive-form { width: min(48rem, 100vw - 1rem); max-width: none; padding-bottom: 0; scroll-padding-bottom: 5rem }
+h2 { margin-bottom: 1rem }
 form { display: flex; flex-wrap: wrap; gap: 0.9rem 1.5rem }
 form > :not(fieldset), .help { width: 100% }
 

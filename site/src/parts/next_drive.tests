@@ -1,4 +1,4 @@
-import test_tabs { BrowserTab, css }
+import test_tabs { BrowserTab, css, wait }
 import ../family { busy_week, log_drive, start_log }
 
 with test_tabs
@@ -20,6 +20,15 @@ test "suggestions begin after the first drive, and mind the sunset and the cap" 
   expect tab.is_visible("Leave rain for later, and get used to side streets first.")
 }
 
+test "a page that's left open follows the clock" {
+  tab = start_log(cap: "60")
+  log_drive(tab, 23, "09:00", "09:20")
+  wait(5h)
+  expect tab.has_text(css(".timing"), "It's dark now, so save this for daylight.")
+  wait(8h)
+  expect tab.has_text(css(".timing"), "Today's cap has 1 h left.")
+}
+
 test "unfamiliar weather is the one new thing" {
   tab = busy_week()
   tab.type("Weather outside", "Weather: Rain")
@@ -31,7 +40,7 @@ test "unfamiliar weather is the one new thing" {
 
 test "logging a suggestion without help moves on to the next" {
   tab = busy_week()
-  expect tab.has_text(css(".plan"), "This needed help last time.")
+  expect tab.has_text(css(".plan"), "Help was needed with merging last time.")
   tab.click("Log this drive")
   expect tab.texts(css("dialog [aria-pressed=true]"))
     == ["Main roads", "Dry", "Light traffic", "Merging"]

@@ -18,10 +18,11 @@ import ./words
 pub view PlanCard(plan: Plan, profile: Profile) {
   live new = plan.conditions.first_where(it => not handles(logbook.lines, it))
   live date = today.at(profile.home).date()
+  live minute = today.at(profile.home).minute_of_day()
   live daylight = clocks.daylight_on(@date, profile.home, profile.required.night_rule)
 
   <div class="plan stack">
-    <Windshield plan={plan}/>
+    <Windshield plan={plan} sign={@new else plan.aim[0]}/>
     <hgroup>
       <h3>{words.combination(plan.aim)}</h3>
       <p>{explain(@new)}</p>
@@ -34,7 +35,7 @@ pub view PlanCard(plan: Plan, profile: Profile) {
       }
     </ul>
     <p class="timing muted">
-      {describe_light(@daylight, plan.conditions.has(:darkness))}
+      {describe_light(@daylight, plan.conditions.has(:darkness), @minute)}
       if profile.required.daily_cap is some(cap) {
         " Today's cap has {words.length(cap - credit_on(logbook.lines, @date.day_number()))} left."
       }
@@ -45,15 +46,18 @@ pub view PlanCard(plan: Plan, profile: Profile) {
 fn explain(new: Condition?) -> Text {
   condition = new else return "Each is familiar, but they still need practice together."
   if standing(logbook.lines, condition) == :needs_help {
-    "This needed help last time. Everything else on the drive is familiar."
+    "Help was needed with {condition.label.lower_ascii()} last time. The rest is familiar."
   } else {
-    "This is the one new thing. Everything else on the drive is familiar."
+    "The one new thing is {condition.label.lower_ascii()}. The rest is familiar."
   }
 }
 
-fn describe_light(daylight: [Span], is_at_night: Bool) -> Text {
+fn describe_light(daylight: [Span], is_at_night: Bool, minute_now: Int) -> Text {
   last = daylight.last() else return "It's dark all day today."
   if last.to == minutes_per_day { return "It's still light at midnight today." }
+  if minute_now >= last.to {
+    return if is_at_night { "It's dark now." } else { "It's dark now, so save this for daylight." }
+  }
 
   dusk = locale.time(time_of(last.to))
   if is_at_night {

@@ -1,9 +1,9 @@
-// A picture of a planned drive from the driver's seat, with its aim on a warning sign.
+// A picture of a planned drive from the driver's seat, with what to watch for on a warning sign.
 import ../rules/conditions { Condition }
 import ../rules/plans { Plan }
 import ./condition_icon { ConditionIcon }
 
-pub view Windshield(plan: Plan) {
+pub view Windshield(plan: Plan, sign: Condition) {
   live road = plan.of_kind(:road)[0]
 
   <div
@@ -30,7 +30,7 @@ pub view Windshield(plan: Plan) {
       <Weather weather={plan.of_kind(:weather)[0]}/>
     </svg>
     <span class="post"></span>
-    <span class="diamond"><ConditionIcon condition={plan.aim[0]}/></span>
+    <span class="diamond"><ConditionIcon condition={sign}/></span>
   </div>
 }
 

@@ -62,7 +62,7 @@ pub view Drives() {
     column("night", "Night", searchable: false),
     column("credit", "Credit", searchable: false),
     column("status", "Status", filter: true, hidden: true),
-    data_table.actions_column("Actions", width: 92),
+    data_table.actions_column("Actions", width: 100),
   ]
   live table = data_table.table(
     logbook.lines.map(Row.of),
@@ -104,7 +104,7 @@ view Cell(line: Line, field: Str) {
     "day" => <Figure minutes={line.driven().day}/>
     "night" => <Figure minutes={line.driven().night}/>
     "credit" => <Credit line={line}/>
-    else => <Actions drive={line.drive}/>
+    else => <div class="actions"><Actions drive={line.drive}/></div>
   }
 }
 

@@ -15,3 +15,13 @@ button.square:hover { outline: 2px solid var(--ring); cursor: pointer }
 .matrix :global(td:not(:first-child)) { position: relative }
 .matrix :global(th:not(:first-child)) { width: 10%; text-align: center; white-space: normal }
 .matrix :global(th:first-child) { width: 16% }
+
+/* With its headings on their sides, a whole grid fits across a phone. */
+@media (max-width: 44rem) {
+  .matrix { font-size: 0.78rem }
+  .matrix .square { min-width: 1.4rem }
+  .matrix :global(td), .matrix :global(th) { padding: 2px }
+  .matrix :global(th:not(:first-child)) { text-align: end; white-space: nowrap; writing-mode: vertical-rl }
+  .skill { padding: 0; font-size: 0.78rem; line-height: 1.15; white-space: normal }
+  .skill :global(svg) { display: none }
+}

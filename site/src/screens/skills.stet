@@ -13,7 +13,7 @@ import ../rules/experience { Standing, combinations, count_combinations, pair_st
 // Between them, the grids have each combination once.
 table Grid   | label: Str {
   maneuvers  | "Maneuvers"
-  places     | "Maneuvers by road"
+  places     | "By road"
   roads      | "Roads"
   conditions | "Conditions"
 }

@@ -38,7 +38,7 @@ test "a square offers its drive, or a smaller step, or says that it's too soon" 
   expect tab.texts(css(".plan .new")) == ["Hill start"]
   tab.click("Close")
   tab.click("Bay parking + dry: Not met yet")
-  expect tab.has_text(css("dialog"), "would need more than one new thing")
+  expect tab.has_text(css("dialog"), "is more than one step away")
   tab.click("Close")
 
   tab.click("Reversing + darkness: Not met yet")
