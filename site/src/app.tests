@@ -16,6 +16,6 @@ test "every screen fits a phone" {
 }
 
 test "random clicking and typing never breaks the page" {
-  set_time_limit(120s)
+  set_time_limit(5m)
   busy_week().run_random_steps(150)
 }

@@ -39,15 +39,28 @@ pub fn tally(drives: [Drive], rule: NightRule, daily_cap: Size) -> List<Line> {
     line.is_overlapping == any j, other in result { i != j and line.drive.overlaps(other.drive) }
   }
 
+  claim every line in result { line.legs == divide(line.drive, rule) }
+
   // No day earns more than the cap, and none earns less than it should.
   claim every day: Int {
     credited_on(result, day) == min(daily_cap, eligible_on(result, day))
+  }
+
+  // Whatever counts as an overlap, nobody ever signs for the same minute twice.
+  claim every i, a in result {
+    every j, b in result {
+      i == j
+        or a.credited.is_empty()
+        or a.drive.end.at <= b.drive.start.at
+        or b.drive.end.at <= a.drive.start.at
+    }
   }
 
   sorted = drives.sorted_by(drive => drive.start.at)
   var lines = List<Line>(), used = Map<Int, Size>()
   for i, drive in sorted {
     invariant lines.map(line => line.drive) == sorted[..i]
+    invariant every line in lines { line.legs == divide(line.drive, rule) }
     invariant every k, line in lines { line.is_overlapping == overlaps_another(sorted, k) }
     invariant every day: Int { credited_on(lines, day) == used_on(used, day) }
     invariant every day: Int {

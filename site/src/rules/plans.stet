@@ -9,15 +9,17 @@ pub type Plan { pub readonly aim: List<Condition>, pub readonly conditions: List
 // Every drive has a road, some light, some weather and some traffic.
 const setting: List<Kind> = [:road, :light, :weather, :traffic]
 
+// Of any two conditions on the drive, she has managed at least one without help.
+pub spec fn has_at_most_one_new(lines: [Line], drive: Plan) -> Bool {
+  every a in drive.conditions {
+    every b in drive.conditions { a == b or has_managed(lines, a) or has_managed(lines, b) }
+  }
+}
+
 // Returns none if there's no way to practice `aim` without meeting two new things at once.
 // `given` is what the drive will have in any case, such as today's weather.
 pub fn plan(lines: [Line], aim: List<Condition>, given: List<Condition> = []) -> Plan? {
-  // A suggested drive has at most one condition that she hasn't managed without help.
-  claim if result is some(drive) {
-    every a in drive.conditions {
-      every b in drive.conditions { a == b or has_managed(lines, a) or has_managed(lines, b) }
-    }
-  }
+  claim if result is some(drive) { has_at_most_one_new(lines, drive) }
 
   // It doesn't get there by leaving anything out.
   claim if result is some(drive) {

@@ -2,7 +2,7 @@
 import ./conditions { Condition }
 import ./experience { combinations, handles, pair_standing, standing }
 import ./ledger { Line }
-import ./plans { Plan, plan }
+import ./plans { Plan, has_at_most_one_new, plan }
 
 const max_suggestions = 5
 
@@ -26,6 +26,8 @@ pub fn is_ready_for(lines: [Line], condition: Condition) -> Bool {
 // Drives for a day with this weather, best first. What needed help comes before what's new, and
 // both come before new combinations of things that she already handles.
 pub fn suggestions(lines: [Line], weather: Condition) -> List<Plan> {
+  claim every drive in result { has_at_most_one_new(lines, drive) }
+
   var found = List<Plan>()
   unfamiliar = Condition.all.filter(it => not handles(lines, it))
   for condition in unfamiliar.sorted_by(it => (standing(lines, it) == :unmet, it.level)) {
@@ -51,6 +53,8 @@ fn can_happen_in(condition: Condition, weather: Condition) -> Bool {
 
 // A drive for a combination if she's ready for it, or else for the first thing that it needs.
 pub fn step_toward(lines: [Line], aim: List<Condition>) -> Plan? {
+  claim if result is some(step) { has_at_most_one_new(lines, step) }
+
   unfamiliar = aim.filter(it => not handles(lines, it)).sorted_by(it => it.level)
   if unfamiliar.all(it => is_ready_for(lines, it)) and plan(lines, aim) is some(drive) {
     return drive
