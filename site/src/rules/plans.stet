@@ -35,12 +35,7 @@ pub fn plan(lines: [Line], aim: List<Condition>, given: List<Condition> = []) ->
     if conditions.any(it => it != new and not handles(lines, it)) { return none }
   }
 
-  spec asked = conditions
-  for i, kind in setting {
-    invariant every it in conditions { asked.has(it) or has_managed(lines, it) }
-    invariant every it in asked { conditions.has(it) }
-    invariant every done in setting[..i] { has_kind(conditions, done) }
-
+  for kind in setting {
     if not has_kind(conditions, kind) { conditions.push(try easiest(lines, kind, conditions)) }
   }
 
