@@ -88,3 +88,12 @@ test "a half-filled form asks before it's thrown away" {
   tab.click("Log a drive")
   expect tab.value("Start") == "" and tab.value("Date") == "2027-12-23"
 }
+
+test "a half-typed or far-off year is refused" {
+  tab = start_log()
+  fill_drive(tab, 21, "23:30", "00:10")
+  for date in ["0001-01-01", "0202-12-21", "1969-06-01", "9999-12-31"] {
+    tab.type("Date", date)
+    expect refusal(tab) == Problem.no_such_time.message
+  }
+}

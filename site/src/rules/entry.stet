@@ -22,7 +22,7 @@ pub data Entry {
 pub table Problem | message: Str {
   no_times        | "Enter the date, and when the drive began and ended."
   no_place        | "Pick the town that the drive was near."
-  no_such_time    | "The clocks never showed that time on that date."
+  no_such_time    | "Check the year, and that the clocks didn't skip that time."
   no_length       | "The drive has to last at least a minute."
   too_long        | "That's over 12 hours. Check AM and PM, or log it as two drives."
   in_future       | "That drive hasn't ended yet. Check the date and the times."
