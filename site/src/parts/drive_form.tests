@@ -92,7 +92,15 @@ test "a half-filled form asks before it's thrown away" {
 test "a half-typed or far-off year is refused" {
   tab = start_log()
   fill_drive(tab, 21, "23:30", "00:10")
-  for date in ["0001-01-01", "0202-12-21", "1969-06-01", "9999-12-31"] {
+
+  // The date field itself stops the form while its year is half typed.
+  for date in ["0001-01-01", "0202-12-21"] {
+    tab.type("Date", date)
+    tab.click("Save drive")
+    expect tab.count(css("dialog input[type=date]:invalid")) == 1
+  }
+
+  for date in ["1969-06-01", "9999-12-31"] {
     tab.type("Date", date)
     expect refusal(tab) == Problem.no_such_time.message
   }
