@@ -3,9 +3,9 @@ import clock
 import test_tabs { BrowserTab, open_blank_tab, role }
 import time
 
-// Opens the page at noon on December 23, 2027, on a device whose clock is in another zone.
-pub fn open_page(browser: Str = "tab") -> BrowserTab {
-  _ = clock.sleep_until(time.parse("2027-12-23T17:00:00Z") else panic("not a time"))
+// Opens the page on a device whose clock is in another zone, by default at noon on December 23, 2027.
+pub fn open_page(browser: Str = "tab", at: Str = "2027-12-23T17:00:00Z") -> BrowserTab {
+  _ = clock.sleep_until(time.parse(at) else panic("not a time"))
   tab = open_blank_tab(browser: browser)
   tab.visit("/")
   tab
@@ -22,7 +22,7 @@ pub fn start_log(cap: Str = "") -> BrowserTab {
   tab
 }
 
-// Opens the form and fills it in for a day in December. `picks` are the chips to press.
+// Opens the form and fills it in for a day in 2027. `picks` are the chips to press.
 pub fn fill_drive(
   tab: BrowserTab,
   day: Int,
@@ -30,9 +30,10 @@ pub fn fill_drive(
   to: Str,
   picks: [Str] = ["Side streets"],
   supervisor: Str = "Mom",
+  month: Int = 12,
 ) {
   tab.click(role(:button, "Log a drive"))
-  tab.type("Date", "2027-12-{day.zero_pad(2)}")
+  tab.type("Date", "2027-{month.zero_pad(2)}-{day.zero_pad(2)}")
   tab.type("Start", from)
   tab.type("End", to)
   tab.type(role(:field, "Supervisor"), supervisor)
@@ -46,8 +47,9 @@ pub fn log_drive(
   to: Str,
   picks: [Str] = ["Side streets"],
   supervisor: Str = "Mom",
+  month: Int = 12,
 ) {
-  fill_drive(tab, day, from, to, picks: picks, supervisor: supervisor)
+  fill_drive(tab, day, from, to, picks: picks, supervisor: supervisor, month: month)
   tab.click("Save drive")
 }
 

@@ -1,7 +1,9 @@
+import clock { FakeClock }
 import test_tabs { BrowserTab, css, role }
-import ../family { busy_week, log_drive, start_log }
+import ../family { busy_week, log_drive, open_page, start_log }
 
-with test_tabs
+// The clock starts as 2027 does, since a test can only wait for a later date.
+with test_tabs, Clock = FakeClock { ms: 1_798_761_600_000 }
 
 fn sign(tab: BrowserTab) -> List<Text> { tab.texts(css(".sign p")) }
 
@@ -54,4 +56,63 @@ test "new requirements apply to the drives that are already logged" {
     "2 h 20 min left of 3 h",
   ]
   expect sign(tab)[1] == "1 h 50 min a week finishes by Jan 19, 2028"
+}
+
+// Starts a log that needs 10 hours at night, by default at noon on January 8, 2027, in New York.
+fn aim_for(
+  finish_by: Str,
+  cap: Str,
+  hours: Str = "50",
+  at: Str = "2027-01-08T17:00:00Z",
+) -> BrowserTab {
+  tab = open_page(at: at)
+  tab.type("Learner's name", "Maya")
+  tab.type("Home town", "New York")
+  tab.type("Total hours", hours)
+  tab.type("Night hours", "10")
+  tab.type("Daily cap, in minutes", cap)
+  tab.type("Finish by", finish_by)
+  tab.click("Start the log")
+  tab
+}
+
+test "a date that the cap rules out gets the earliest finish, and no pace" {
+  expect sign(aim_for("2027-01-29", "60"))
+    == ["50 h to go", "The daily cap puts the earliest finish at Feb 26, 2027"]
+}
+
+test "a date that's one day too soon gets no pace" {
+  expect sign(aim_for("2027-02-25", "60"))
+    == ["50 h to go", "The daily cap puts the earliest finish at Feb 26, 2027"]
+}
+
+test "a date that the cap just allows gets its pace" {
+  expect sign(aim_for("2027-02-26", "60")) == ["50 h to go", "7 h a week finishes by Feb 26, 2027"]
+}
+
+test "today earns no more once its cap is used" {
+  tab = aim_for("2027-02-25", "60")
+  log_drive(tab, 8, "08:00", "09:30", month: 1)
+  expect sign(tab) == ["49 h to go", "The daily cap puts the earliest finish at Feb 26, 2027"]
+}
+
+test "today can still earn the rest of its cap" {
+  tab = aim_for("2027-02-26", "60")
+  log_drive(tab, 8, "08:00", "08:45", month: 1)
+  expect sign(tab) == ["49 h 15 min to go", "6 h 54 min a week finishes by Feb 26, 2027"]
+}
+
+test "the earliest finish waits for the night hours, though the total is met" {
+  tab = aim_for("2027-01-11", "120", hours: "10")
+  for day in 1..=5 { log_drive(tab, day, "10:00", "12:00", month: 1) }
+  expect sign(tab) == ["10 h to go", "The daily cap puts the earliest finish at Jan 12, 2027"]
+}
+
+test "without a cap, any date gets a pace" {
+  expect sign(aim_for("2027-01-29", ""))
+    == ["50 h to go", "15 h 55 min a week finishes by Jan 29, 2027"]
+}
+
+test "a date that has passed gets neither a pace nor an earliest finish" {
+  expect sign(aim_for("2027-01-07", "60")) == ["50 h to go", "The aim was to finish by Jan 7, 2027"]
 }
