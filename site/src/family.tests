@@ -3,7 +3,8 @@ import clock
 import test_tabs { BrowserTab, open_blank_tab, role }
 import time
 
-// Opens the page on a device whose clock is in another zone, by default at noon on December 23, 2027.
+// Opens the page on a device whose clock is in another zone, by default at noon on December 23,
+// 2027.
 pub fn open_page(browser: Str = "tab", at: Str = "2027-12-23T17:00:00Z") -> BrowserTab {
   _ = clock.sleep_until(time.parse(at) else panic("not a time"))
   tab = open_blank_tab(browser: browser)

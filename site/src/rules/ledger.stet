@@ -84,6 +84,11 @@ spec fn credited_on(lines: [Line], day: Int) -> Int {
   lines.sum(line => minutes_on(line.credited, day))
 }
 
+// The most that the days from `first` through `last` can still earn.
+pub spec fn room_through(lines: [Line], cap: Int, first: Int, last: Int) -> Int {
+  range_list(first, last + 1).sum(day => max(0, cap - credited_on(lines, day)))
+}
+
 spec fn eligible_on(lines: [Line], day: Int) -> Int {
   lines.sum(line => if line.is_overlapping { 0 } else { minutes_on(line.legs, day) })
 }

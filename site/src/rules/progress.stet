@@ -1,6 +1,6 @@
 // Counts the credited time against the requirements that the family entered.
 import time { Date, days_between }
-import ./ledger { Line }
+import ./ledger { Line, room_through }
 import ./moments { minutes_per_day }
 import ./sun { NightRule }
 
@@ -75,8 +75,36 @@ pub fn Progress.journey(self) -> Goal {
   Goal { measure: :total, earned: needed - @minutes_left(), needed }
 }
 
+// What can be said of a finish date.
+pub type Outlook = date_passed | pace(weekly_minutes: Int)
+
+pub fn Progress.outlook(
+  self,
+  lines: [Line],
+  daily_cap: Cap?,
+  today: Date,
+  finish_by: Date,
+) -> Outlook {
+  spec first = today.day_number()
+  spec last = finish_by.day_number()
+
+  claim (result is :date_passed) == (last < first)
+
+  // There's a pace just when the time to go can be earned by the date.
+  claim (result is :pace(_))
+    == (first <= last and match daily_cap {
+      none => true
+      some(cap) => room_through(lines, cap, first, last) >= @minutes_left()
+    })
+
+  // Nobody is told to drive more in a week than a week can earn.
+  claim if result is :pace(weekly) and daily_cap is some(cap) { weekly <= 7 * cap }
+
+  :pace(@weekly_minutes(today, finish_by) else return :date_passed)
+}
+
 // The weekly driving that would finish in time, counting today. It's none once the date has passed.
-pub fn Progress.weekly_minutes(self, today: Date, finish_by: Date) -> Int? {
+fn Progress.weekly_minutes(self, today: Date, finish_by: Date) -> Int? {
   days = days_between(today, finish_by) + 1
   if days < 1 { none } else { (@minutes_left() * 7).ceil_div(max(days, 7)) }
 }

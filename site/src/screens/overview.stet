@@ -6,7 +6,8 @@ import ../parts/journey { Journey }
 import ../parts/next_drive { NextDrive }
 import ../parts/sun_chart { SunChart }
 import ../parts/words
-import ../rules/progress { Progress }
+import ../rules/ledger { Line }
+import ../rules/progress { Progress, Requirements }
 import ../today
 
 pub view Overview(profile: Profile) {
@@ -18,7 +19,7 @@ pub view Overview(profile: Profile) {
       <div class="sign">
         <h1>"{profile.learner}'s license"</h1>
         <p class="distance">{describe_distance(@progress)}</p>
-        <p>{describe_pace(@progress, @date, profile.required.finish_by)}</p>
+        <p>{describe_pace(@progress, logbook.lines, profile.required, @date)}</p>
       </div>
     </Journey>
     <OverlapAlert/>
@@ -44,13 +45,14 @@ fn describe_distance(progress: Progress) -> Text {
   }
 }
 
-fn describe_pace(progress: Progress, date: Date, finish_by: Date?) -> Text {
+fn describe_pace(progress: Progress, lines: [Line], required: Requirements, date: Date) -> Text {
   if progress.minutes_left() == 0 { return "The log is ready to print and sign." }
 
-  last_day = finish_by else return "{progress.journey().percent()}% of the way there"
-  weekly = progress.weekly_minutes(date, last_day)
-    else return "The aim was to finish by {locale.date(last_day)}"
-  "{words.length(weekly)} a week finishes by {locale.date(last_day)}"
+  last_day = required.finish_by else return "{progress.journey().percent()}% of the way there"
+  match progress.outlook(lines, required.daily_cap, date, last_day) {
+    :date_passed => "The aim was to finish by {locale.date(last_day)}"
+    :pace(weekly) => "{words.length(weekly)} a week finishes by {locale.date(last_day)}"
+  }
 }
 
 view OverlapAlert() {
