@@ -77,7 +77,30 @@ pub fn tally(drives: [Drive], rule: NightRule, daily_cap: Size) -> List<Line> {
 }
 
 pub fn credit_on(lines: [Line], day: Int) -> Int {
+  claim result == credited_on(lines, day)
+
   lines.sum(line => line.credited.sum(leg => if leg.day == day { Int(leg.minutes) } else { 0 }))
+}
+
+// The first day, from today on, by whose end this many more minutes could be earned. Tomorrow may
+// have credit already, from a drive in a town whose clock is ahead.
+pub fn first_day_to_earn(lines: [Line], cap: Size, today: Int, minutes: Int) -> Int {
+  require cap >= 1
+  claim result >= today and room_through(lines, cap, today, result) >= minutes
+  claim every day in today..result { room_through(lines, cap, today, day) < minutes }
+
+  // A small cap can take thousands of days, so they don't each read the whole log.
+  recent = lines.filter(line => line.credited.any(leg => leg.day >= today))
+  var day = today, room = 0
+  loop {
+    invariant day >= today and room == room_through(lines, cap, today, day - 1)
+    invariant every earlier in today..day { room_through(lines, cap, today, earlier) < minutes }
+
+    prove credited_on(recent, day) == credited_on(lines, day)
+    room += max(0, cap - credit_on(recent, day))
+    if room >= minutes { return day }
+    day += 1
+  }
 }
 
 spec fn credited_on(lines: [Line], day: Int) -> Int {
@@ -85,8 +108,12 @@ spec fn credited_on(lines: [Line], day: Int) -> Int {
 }
 
 // The most that the days from `first` through `last` can still earn.
-pub spec fn room_through(lines: [Line], cap: Int, first: Int, last: Int) -> Int {
-  range_list(first, last + 1).sum(day => max(0, cap - credited_on(lines, day)))
+pub spec fn room_through(lines: [Line], cap: Size, first: Int, last: Int) -> Int {
+  claim if first <= last { result <= cap * (last - first + 1) }
+
+  days = range_list(first, last + 1)
+  proof sum_bounds(days, day => max(0, cap - credited_on(lines, day)), 0, cap)
+  days.sum(day => max(0, cap - credited_on(lines, day)))
 }
 
 spec fn eligible_on(lines: [Line], day: Int) -> Int {

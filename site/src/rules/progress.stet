@@ -1,6 +1,6 @@
 // Counts the credited time against the requirements that the family entered.
 import time { Date, days_between }
-import ./ledger { Line, room_through }
+import ./ledger { Line, first_day_to_earn, room_through }
 import ./moments { minutes_per_day }
 import ./sun { NightRule }
 
@@ -76,7 +76,7 @@ pub fn Progress.journey(self) -> Goal {
 }
 
 // What can be said of a finish date.
-pub type Outlook = date_passed | pace(weekly_minutes: Int)
+pub type Outlook = date_passed | pace(weekly_minutes: Int) | capped(earliest: Date)
 
 pub fn Progress.outlook(
   self,
@@ -100,7 +100,19 @@ pub fn Progress.outlook(
   // Nobody is told to drive more in a week than a week can earn.
   claim if result is :pace(weekly) and daily_cap is some(cap) { weekly <= 7 * cap }
 
-  :pace(@weekly_minutes(today, finish_by) else return :date_passed)
+  // The earliest finish can be reached under the cap, and no earlier day can.
+  claim if result is :capped(earliest) and daily_cap is some(cap) {
+    earliest.day_number() > last
+      and room_through(lines, cap, first, earliest.day_number()) >= @minutes_left()
+      and every day in first..earliest.day_number() {
+        room_through(lines, cap, first, day) < @minutes_left()
+      }
+  }
+
+  weekly = @weekly_minutes(today, finish_by) else return :date_passed
+  cap = daily_cap else return :pace(weekly)
+  day = first_day_to_earn(lines, cap, today.day_number(), @minutes_left())
+  if day <= finish_by.day_number() { :pace(weekly) } else { :capped(Date.from_day_number(day)) }
 }
 
 // The weekly driving that would finish in time, counting today. It's none once the date has passed.

@@ -52,6 +52,7 @@ fn describe_pace(progress: Progress, lines: [Line], required: Requirements, date
   match progress.outlook(lines, required.daily_cap, date, last_day) {
     :date_passed => "The aim was to finish by {locale.date(last_day)}"
     :pace(weekly) => "{words.length(weekly)} a week finishes by {locale.date(last_day)}"
+    :capped(earliest) => "The daily cap puts the earliest finish at {locale.date(earliest)}"
   }
 }
 

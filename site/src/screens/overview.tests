@@ -1,6 +1,6 @@
 import clock { FakeClock }
-import test_tabs { BrowserTab, css, role }
-import ../family { busy_week, log_drive, open_page, start_log }
+import test_tabs { BrowserTab, css, role, wait }
+import ../family { busy_week, fill_drive, log_drive, open_page, start_log }
 
 // The clock starts as 2027 does, since a test can only wait for a later date.
 with test_tabs, Clock = FakeClock { ms: 1_798_761_600_000 }
@@ -115,4 +115,36 @@ test "without a cap, any date gets a pace" {
 
 test "a date that has passed gets neither a pace nor an earliest finish" {
   expect sign(aim_for("2027-01-07", "60")) == ["50 h to go", "The aim was to finish by Jan 7, 2027"]
+}
+
+test "all the hours done is all that's said, on the last day and with its cap used" {
+  tab = aim_for("2027-01-08", "300", hours: "10")
+  for day in 7..=8 { log_drive(tab, day, "01:00", "06:00", month: 1) }
+  expect sign(tab) == ["All hours done", "The log is ready to print and sign."]
+}
+
+test "today has its whole cap until midnight in the home town" {
+  tab = aim_for("2027-02-26", "60", at: "2027-01-09T04:58:00Z")
+  expect sign(tab)[1] == "7 h a week finishes by Feb 26, 2027"
+  wait(3m)
+  expect sign(tab)[1] == "The daily cap puts the earliest finish at Feb 27, 2027"
+}
+
+// It's 9 PM on the 8th in New York, and already the 9th in London.
+test "a drive that has used tomorrow's cap doesn't bring the finish nearer" {
+  tab = aim_for("2027-02-25", "60", at: "2027-01-09T02:00:00Z")
+  fill_drive(tab, 9, "00:30", "01:30", month: 1)
+  tab.type("Near", "London, UK")
+  tab.click("Save drive")
+  expect sign(tab) == ["49 h to go", "The daily cap puts the earliest finish at Feb 26, 2027"]
+}
+
+test "the earliest finish fits the sign on a phone" {
+  set_time_limit(120s)
+  tab = aim_for("2027-01-29", "60")
+  tab.resize(320, 640)
+  expect sign(tab)[1] == "The daily cap puts the earliest finish at Feb 26, 2027"
+  expect not tab.overflows_horizontally(css(".sign"))
+  expect not tab.overflows_horizontally(css(".sky"))
+  expect not tab.overflows_horizontally(css("html"))
 }
