@@ -17,13 +17,6 @@ Enter the learner, her town and what your licensing office asks for, or look aro
 
 The page is written in Stet, whose pages are experimental. It has been tried only in Chromium.
 
-## Open questions
-
-The brief leaves these open, so the page takes the stricter reading of each.
-
-- **Does an overlapping entry lose only the shared minutes?** Here both entries earn nothing, and show no skill, until one is corrected or deleted. The form warns of this before saving.
-- **Are daylight and a dry road conditions that have to be managed first?** Here they are, and so is each maneuver. Any first drive has several new conditions, so there's no suggestion until one has been logged.
-
 ## The rules, and what's proved
 
 These are proved for every log, for calls that return. The claims are in site/src/rules.
@@ -42,10 +35,12 @@ Everything else is only tested: reading typed times across time zones and clock 
 - Night goes by the sun at the drive's town, from sunset to sunrise, or with 30 or 60 minutes more daylight at each end. A rule that goes by the clock, such as "after 9 PM", can't be entered.
 - Times are by the town's clock. Coordinates are taken to be in the device's time zone.
 - An end before the start is on the next day. A drive lasts at most 12 hours, and can't end in the future. When the clocks go back and its times can be read in two ways, the shorter is taken.
+- Both of two overlapping entries earn nothing, and show no skill, until one is corrected or deleted. The form warns of this before saving.
 - The cap goes to a day's earliest minutes, and starts afresh at midnight. Time beyond it still counts as experience.
 - For the earliest finish, today can still earn its cap less the credit that it has, whatever the hour, and goes by the home town's clock. Each later day can earn the whole cap, less any credit that it already has from a drive in a town whose clock is ahead. Only the cap is counted, and not whether there will be enough darkness or bad weather.
 - New requirements apply to the drives that are already logged. A new home town does only if you say so.
 - A drive has one weather, and rain, fog and snow are bad weather. All that's logged on one drive counts as met together, so log two entries where that would mislead.
+- Daylight, a dry road and each maneuver are conditions. Any first drive has several new ones, so there's no suggestion until one has been logged.
 - Daylight or darkness is met after 15 minutes of it, or half of a shorter drive.
 - The latest drive with a condition decides whether she handles it, so help that's needed again makes it unfamiliar again.
 - Some conditions wait for others, as the highway does for merging. The table is `groundwork` in suggestions.stet.
