@@ -26,7 +26,7 @@ These are proved for every log, for calls that return. The claims are in site/sr
 3. **No day earns more than the cap.** A day's credit is exactly the cap, or all of its entries that don't overlap if that's less. No drive is credited with more daylight or more night than it had (ledger.stet). Which calendar day a minute is in is only tested.
 4. **A suggested drive has at most one condition that she hasn't managed without help.** It always names a road, a light, a weather and a kind of traffic, so it can't keep the rule by leaving one out (plans.stet, suggestions.stet). What counts as meeting a condition is only tested. So is that there's anything to suggest: one test follows the suggestions from a first lesson until every combination is covered.
 5. **The time left is zero only when every goal is met,** and no goal is at 100% early (progress.stet). Adding up the drives' credit for each goal is only tested.
-6. **The sign never gives a pace for a date that the daily cap rules out.** It names the earliest finish instead: the cap leaves room for the time to go by the end of that day, and of no earlier one. Every other date that hasn't passed gets a pace, which is never more than seven days' cap (progress.stet). The pace's exact figure, which day is today, and the sign's words are only tested. A test also logs each day's whole cap, and sees the hours end on the day that was named.
+6. **The sign never gives a pace for a date that the daily cap rules out.** It names the earliest finish instead: the cap leaves room for the time to go by the end of that day, and of no earlier one. While there's time to go, every other date that hasn't passed gets a pace, which is never more than seven days' cap (progress.stet). The pace's exact figure, which day is today, and that the screen passes on the right log and cap and shows the answer are only tested. A test also logs each day's whole cap, and sees the hours end on the day that was named.
 
 Everything else is only tested: reading typed times across time zones and clock changes, the order of suggestions, saving, backups, and what each screen shows. Credit is also compared with a slow model that walks through every minute. "Locate me" is tested only for a browser that refuses it.
 
