@@ -1,6 +1,9 @@
 // What the learner has met so far, alone and in combination, and how it went.
 import ./conditions { Condition, go_together }
-import ./ledger { Line }
+import ./drive { Drive }
+import ./ledger { Line, tally }
+import ./legs { day_minutes, night_minutes }
+import ./sun { NightRule }
 
 // Getting home just after sunset isn't experience of the dark. A light counts once it lasts this
 // long, or for half of a shorter drive.
@@ -13,6 +16,8 @@ pub table Standing | label: Str {
 }
 
 pub fn met(line: Line, condition: Condition) -> Bool {
+  claim result == was_on(line, condition)
+
   match condition {
     :daylight => lasted(line, line.driven().day)
     :darkness => lasted(line, line.driven().night) or line.drive.helped.has(:darkness)
@@ -24,19 +29,58 @@ fn lasted(line: Line, minutes: Int) -> Bool {
   minutes >= minutes_to_meet_a_light or minutes * 2 >= line.drive.length()
 }
 
+// The README's rule for meeting a condition. Help with the darkness shows that there was some.
+spec fn was_on(line: Line, condition: Condition) -> Bool {
+  half_minutes = min(30, line.drive.end.at - line.drive.start.at)
+  if condition == :daylight { return 2 * day_minutes(line.legs) >= half_minutes }
+  if condition != :darkness { return line.drive.met.has(condition) }
+  2 * night_minutes(line.legs) >= half_minutes or line.drive.helped.has(:darkness)
+}
+
+// Whether an entry says anything about how she copes with two conditions at once.
+spec fn shows(line: Line, a: Condition, b: Condition) -> Bool {
+  not line.is_overlapping and was_on(line, a) and was_on(line, b)
+}
+
+// The latest entry that shows both has no help with either.
+pub spec fn has_managed_together(lines: [Line], a: Condition, b: Condition) -> Bool {
+  latest = lines.last_where(line => shows(line, a, b)) else return false
+  not latest.drive.helped.has(a) and not latest.drive.helped.has(b)
+}
+
 // What the brief means by "managed without help".
 pub spec fn has_managed(lines: [Line], condition: Condition) -> Bool {
-  any line in lines {
-    met(line, condition) and not line.drive.helped.has(condition)
+  has_managed_together(lines, condition, condition)
+}
+
+// The same from the learner's side, by the clock and not by any list's order. What's taken for
+// familiar she has done alone, on a drive that nothing contradicts, since she last needed help.
+pub proof fn familiar_means_done_alone(
+  drives: [Drive],
+  rule: NightRule,
+  cap: Size,
+  condition: Condition,
+) {
+  spec lines = tally(drives, rule, cap)
+
+  claim has_managed(lines, condition) == any alone in lines {
+    not alone.is_overlapping
+      and was_on(alone, condition)
+      and every other in lines {
+        if not other.is_overlapping
+            and was_on(other, condition)
+            and other.drive.helped.has(condition) {
+          other.drive.end.at <= alone.drive.start.at
+        }
+      }
   }
 }
 
 // Goes by the latest drive that had both, so a skill that has slipped needs practice again.
 // Overlapping entries are left out, since at least one of them is wrong.
 pub fn pair_standing(lines: [Line], a: Condition, b: Condition) -> Standing {
-  claim if result == :managed { has_managed(lines, a) and has_managed(lines, b) }
-  claim (result == :unmet)
-    == every line in lines { line.is_overlapping or not met(line, a) or not met(line, b) }
+  claim (result == :managed) == has_managed_together(lines, a, b)
+  claim (result == :unmet) == every line in lines { not shows(line, a, b) }
 
   for line in reverse lines {
     if line.is_overlapping or not met(line, a) or not met(line, b) { continue }
@@ -51,7 +95,7 @@ pub fn standing(lines: [Line], condition: Condition) -> Standing {
 }
 
 pub fn handles(lines: [Line], condition: Condition) -> Bool {
-  claim if result { has_managed(lines, condition) }
+  claim result == has_managed(lines, condition)
 
   standing(lines, condition) == :managed
 }

@@ -35,6 +35,10 @@ pub fn Line.minutes_over_cap(self) -> Int {
 // Returns a line for each drive, earliest first. A day's cap goes to its earliest minutes.
 pub fn tally(drives: [Drive], rule: NightRule, daily_cap: Size) -> List<Line> {
   claim is_permutation(result.map(line => line.drive), drives)
+  claim every later in 0..result.size {
+    every earlier in 0..later { result[earlier].drive.start.at <= result[later].drive.start.at }
+  }
+
   claim every i, line in result {
     line.is_overlapping == any j, other in result { i != j and line.drive.overlaps(other.drive) }
   }

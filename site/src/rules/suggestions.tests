@@ -73,3 +73,13 @@ fn first_suggestion(lines: [Line]) -> Plan? {
 
   none
 }
+
+test "a skill that has slipped, or that only an overlapping entry shows, is a new thing" {
+  wet = drive_on(3, "10:00", 30, met: [:side_streets, :rain, :light_traffic])
+  expect plan(lines_of(beginner() + [wet]), [:darkness, :rain]) is not none
+
+  spoiler = each(drive_on(3, "10:29", 30), drive_on(4, "10:00", 30, met: wet.met, helped: [:rain]))
+  lines = lines_of([spoiler] + beginner() + [wet])
+  expect plan(lines, [:darkness, :rain]) is none
+  expect suggestions(lines, :rain).map(it => it.aim) == [[:rain]]
+}
