@@ -49,3 +49,12 @@ test "logging a suggestion without help moves on to the next" {
   tab.click("Save drive")
   expect tab.texts(css(".plan h3")) == ["Parking lot"]
 }
+
+test "rain is offered on the main roads, if heavy traffic is all that she knows" {
+  tab = start_log()
+  picks = ["Side streets", "Main roads", "Intersections", "Heavy traffic"]
+  log_drive(tab, 22, "10:00", "10:30", picks: picks)
+  tab.type("Weather outside", "Weather: Rain")
+  expect planned(tab) == ["Main roads", "Daylight", "Rain", "Heavy traffic", "Intersections"]
+  expect tab.texts(css(".plan .new")) == ["Rain"]
+}

@@ -39,7 +39,11 @@ pub table Condition | kind: Kind | level: Int | label: Str {
   passing           | :maneuver  | 21         | "Passing"
 }
 
-pub fn Kind.conditions(self) -> List<Condition> { Condition.all.filter(it => it.kind == self) }
+pub fn Kind.conditions(self) -> List<Condition> {
+  claim every it: Condition { result.has(it) == (it.kind == self) }
+
+  Condition.all.filter(it => it.kind == self)
+}
 
 // Nobody needs help with daylight, a dry road or light traffic as such.
 pub fn Condition.is_difficulty(self) -> Bool { @level > 0 }
@@ -47,7 +51,7 @@ pub fn Condition.is_difficulty(self) -> Bool { @level > 0 }
 pub fn Condition.is_bad_weather(self) -> Bool { @kind == :weather and self != :dry }
 
 // Whether a condition can be practiced on a road. Light and weather come to every road.
-table has_room_for(road: Condition, other: Condition) -> Bool {
+pub table has_room_for(road: Condition, other: Condition) -> Bool {
   :parking_lot or :side_streets        | :reversing                               => true
   :parking_lot                         | :bay_parking                             => true
   :parking_lot or :side_streets        | :three_point_turn                        => true
@@ -64,9 +68,15 @@ table has_room_for(road: Condition, other: Condition) -> Bool {
   _                                    | _                                        => false
 }
 
+spec fn is_on(road: Condition, other: Condition) -> Bool {
+  road.kind == :road and (other == road or has_room_for(road, other))
+}
+
 // Whether two conditions make a combination that's worth practicing. Parallel parking on the
 // highway isn't a gap in anyone's experience.
 pub fn go_together(a: Condition, b: Condition) -> Bool {
+  claim result == (a.kind != b.kind and any road: Condition { is_on(road, a) and is_on(road, b) })
+
   a.kind != b.kind
     and Kind.road.conditions()
       .any(road => (a == road or has_room_for(road, a)) and (b == road or has_room_for(road, b)))

@@ -64,15 +64,13 @@ pub proof fn familiar_means_done_alone(
   spec lines = tally(drives, rule, cap)
 
   claim has_managed(lines, condition) == any alone in lines {
-    not alone.is_overlapping
-      and was_on(alone, condition)
-      and every other in lines {
-        if not other.is_overlapping
-            and was_on(other, condition)
-            and other.drive.helped.has(condition) {
-          other.drive.end.at <= alone.drive.start.at
-        }
+    not alone.is_overlapping and was_on(alone, condition) and every other in lines {
+      if not other.is_overlapping
+          and was_on(other, condition)
+          and other.drive.helped.has(condition) {
+        other.drive.end.at <= alone.drive.start.at
       }
+    }
   }
 }
 

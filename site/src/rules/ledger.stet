@@ -36,7 +36,9 @@ pub fn Line.minutes_over_cap(self) -> Int {
 pub fn tally(drives: [Drive], rule: NightRule, daily_cap: Size) -> List<Line> {
   claim is_permutation(result.map(line => line.drive), drives)
   claim every later in 0..result.size {
-    every earlier in 0..later { result[earlier].drive.start.at <= result[later].drive.start.at }
+    every earlier in 0..later {
+      result[earlier].drive.start.at <= result[later].drive.start.at
+    }
   }
 
   claim every i, line in result {

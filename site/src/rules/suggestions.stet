@@ -26,7 +26,7 @@ pub fn is_ready_for(lines: [Line], condition: Condition) -> Bool {
 // Drives for a day with this weather, best first. What needed help comes before what's new, and
 // both come before new combinations of things that she already handles.
 pub fn suggestions(lines: [Line], weather: Condition) -> List<Plan> {
-  claim every drive in result { has_at_most_one_new(lines, drive) }
+  claim every drive in result { has_at_most_one_new(lines, drive.conditions) }
 
   var found = List<Plan>()
   unfamiliar = Condition.all.filter(it => not handles(lines, it))
@@ -53,7 +53,7 @@ fn can_happen_in(condition: Condition, weather: Condition) -> Bool {
 
 // A drive for a combination if she's ready for it, or else for the first thing that it needs.
 pub fn step_toward(lines: [Line], aim: List<Condition>) -> Plan? {
-  claim if result is some(step) { has_at_most_one_new(lines, step) }
+  claim if result is some(step) { has_at_most_one_new(lines, step.conditions) }
 
   unfamiliar = aim.filter(it => not handles(lines, it)).sorted_by(it => it.level)
   if unfamiliar.all(it => is_ready_for(lines, it)) and plan(lines, aim) is some(drive) {

@@ -83,3 +83,23 @@ test "a skill that has slipped, or that only an overlapping entry shows, is a ne
   expect plan(lines, [:darkness, :rain]) is none
   expect suggestions(lines, :rain).map(it => it.aim) == [[:rain]]
 }
+
+// Her only traffic has been heavy, and side streets have none of that.
+fn rush_hour() -> List<Drive> {
+  [
+    drive_on(1, "10:00", 30, met: [
+      :side_streets, :main_roads, :intersections, :dry, :heavy_traffic,
+    ]),
+  ]
+}
+
+test "a harder road is taken when the easiest would bring a second new thing" {
+  expect suggestions(lines_of(rush_hour()), :rain).map(it => it.conditions)
+    == [[:rain, :main_roads, :daylight, :heavy_traffic, :intersections]]
+}
+
+test "what can't be on one drive isn't planned" {
+  expect plan(lines_of(rush_hour()), [:side_streets, :heavy_traffic]) is none
+  expect plan(lines_of(rush_hour()), [:side_streets, :main_roads]) is none
+  expect plan(lines_of(rush_hour()), [:rain], given: [:dry]) is none
+}
