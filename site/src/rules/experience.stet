@@ -42,6 +42,10 @@ spec fn shows(line: Line, a: Condition, b: Condition) -> Bool {
   not line.is_overlapping and was_on(line, a) and was_on(line, b)
 }
 
+pub spec fn has_met(lines: [Line], condition: Condition) -> Bool {
+  any line in lines { shows(line, condition, condition) }
+}
+
 // The latest entry that shows both has no help with either.
 pub spec fn has_managed_together(lines: [Line], a: Condition, b: Condition) -> Bool {
   latest = lines.last_where(line => shows(line, a, b)) else return false
@@ -94,12 +98,16 @@ pub fn standing(lines: [Line], condition: Condition) -> Standing {
 
 pub fn handles(lines: [Line], condition: Condition) -> Bool {
   claim result == has_managed(lines, condition)
+  claim if result { has_met(lines, condition) }
 
   standing(lines, condition) == :managed
 }
 
 // Every combination that can be driven, once each, with the easiest first.
-pub const combinations: List<(Condition, Condition)> = all_combinations()
+pub const combinations: Combinations = all_combinations()
+
+// The build tests this, which is how a proof knows that the constant leaves nothing out.
+pub type Combinations = List<(Condition, Condition)> where has_every_pair(it)
 
 fn all_combinations() -> List<(Condition, Condition)> {
   var pairs = List<(Condition, Condition)>()
@@ -110,6 +118,22 @@ fn all_combinations() -> List<(Condition, Condition)> {
   }
 
   pairs.sorted_by(((a, b)) => a.level + b.level)
+}
+
+fn has_every_pair(pairs: [(Condition, Condition)]) -> Bool {
+  Condition.all.all(a => Condition.all.all(b => is_listed(pairs, a, b) == go_together(a, b)))
+}
+
+fn is_listed(pairs: [(Condition, Condition)], a: Condition, b: Condition) -> Bool {
+  pairs.has((a, b)) or pairs.has((b, a))
+}
+
+pub proof fn lists_every_combination(a: Condition, b: Condition) {
+  claim is_listed(combinations, a, b) == go_together(a, b)
+
+  prove has_every_pair(combinations)
+  prove Condition.all[Int(a)] == a and Condition.all[Int(b)] == b
+  prove Condition.all.all(other => is_listed(combinations, a, other) == go_together(a, other))
 }
 
 pub fn count_combinations(lines: [Line], wanted: Standing) -> Int {

@@ -1,8 +1,9 @@
 // Chooses what to practice next. Whatever is chosen here, `plan` keeps it to one new thing.
-import ./conditions { Condition }
-import ./experience { combinations, handles, pair_standing, standing }
+import ./conditions { Condition, go_together }
+import ./experience { combinations, handles, has_managed, has_managed_together, has_met }
+import ./experience { lists_every_combination, pair_standing, standing }
 import ./ledger { Line }
-import ./plans { Plan, has_at_most_one_new, plan }
+import ./plans { Plan, has_at_most_one_new, is_built_around, is_drivable, plan }
 
 const max_suggestions = 5
 
@@ -19,52 +20,231 @@ pub table groundwork(condition: Condition) -> Condition? {
 }
 
 pub fn is_ready_for(lines: [Line], condition: Condition) -> Bool {
+  claim result == has_groundwork(lines, condition)
+
   first = groundwork(condition) else return true
   handles(lines, first) or standing(lines, condition) != :unmet
+}
+
+spec fn has_groundwork(lines: [Line], condition: Condition) -> Bool {
+  first = groundwork(condition) else return true
+  has_managed(lines, first) or has_met(lines, condition)
+}
+
+// A real drive with at most one new thing, and nothing that should wait for something else.
+spec fn is_within_reach(lines: [Line], drive: [Condition]) -> Bool {
+  is_drivable(drive)
+    and has_at_most_one_new(lines, drive)
+    and every it in drive { has_groundwork(lines, it) }
+}
+
+// It has a condition or a combination that she has yet to manage.
+spec fn fills_a_gap(lines: [Line], drive: [Condition]) -> Bool {
+  (any it in drive { not has_managed(lines, it) }) or any a in drive {
+    any b in drive { go_together(a, b) and not has_managed_together(lines, a, b) }
+  }
+}
+
+spec fn is_worth_suggesting(lines: [Line], weather: Condition, drive: [Condition]) -> Bool {
+  drive.has(weather) and is_within_reach(lines, drive) and fills_a_gap(lines, drive)
 }
 
 // Drives for a day with this weather, best first. What needed help comes before what's new, and
 // both come before new combinations of things that she already handles.
 pub fn suggestions(lines: [Line], weather: Condition) -> List<Plan> {
+  require weather.kind == :weather
   claim every drive in result { has_at_most_one_new(lines, drive.conditions) }
+  claim every drive in result { is_worth_suggesting(lines, weather, drive.conditions) }
+
+  // The page never says that there's no such drive when there is one.
+  claim if result.is_empty() {
+    every drive: List<Condition> { not is_worth_suggesting(lines, weather, drive) }
+  }
 
   var found = List<Plan>()
   unfamiliar = Condition.all.filter(it => not handles(lines, it))
-  for condition in unfamiliar.sorted_by(it => (standing(lines, it) == :unmet, it.level)) {
+  by_need = unfamiliar.sorted_by(it => (standing(lines, it) == :unmet, it.level))
+  prove every it: Condition { unfamiliar.has(it) != has_managed(lines, it) }
+  prove is_permutation(by_need, unfamiliar)
+  prove every it: Condition { by_need.has(it) == unfamiliar.has(it) }
+  for done, condition in by_need {
+    invariant every drive in found { is_worth_suggesting(lines, weather, drive.conditions) }
+    invariant if found.is_empty() {
+      every tried in by_need[..done] { is_out_of_reach(lines, [tried] + [weather]) }
+    }
+
     if found.size == max_suggestions { return found }
-    if not can_happen_in(condition, weather) or not is_ready_for(lines, condition) { continue }
-    if plan(lines, [condition], given: [weather]) is some(drive) { found.push(drive) }
+    if plan_if_ready(lines, [condition], given: [weather]) is some(drive) { found.push(drive) }
   }
 
+  prove if found.is_empty() { has_nothing_new(lines, weather) }
+  proof nothing_is_missed(lines, weather)
   if unfamiliar.has(weather) { return found }
-  for (a, b) in combinations {
+  for done, (a, b) in combinations {
+    invariant every drive in found { is_worth_suggesting(lines, weather, drive.conditions) }
+    invariant if found.is_empty() { has_nothing_new(lines, weather) }
+    invariant if found.is_empty() {
+      every tried in combinations[..done] { is_settled(lines, weather, tried.0, tried.1) }
+    }
+
+    proof lists_every_combination(a, b)
     if found.size == max_suggestions { return found }
-    if [a, b].any(it => unfamiliar.has(it) or not can_happen_in(it, weather)) { continue }
-    if pair_standing(lines, a, b) == :managed { continue }
-    if plan(lines, [a, b], given: [weather]) is some(drive) { found.push(drive) }
+    if unfamiliar.has(a) or unfamiliar.has(b) or pair_standing(lines, a, b) == :managed { continue }
+    if plan_if_ready(lines, [a, b], given: [weather]) is some(drive) { found.push(drive) }
   }
 
   found
 }
 
-fn can_happen_in(condition: Condition, weather: Condition) -> Bool {
-  condition.kind != :weather or condition == weather
+fn plan_if_ready(lines: [Line], aim: List<Condition>, given: List<Condition> = []) -> Plan? {
+  claim if result is some(drive) {
+    drive.aim == aim
+      and is_within_reach(lines, drive.conditions)
+      and (every it in aim { drive.conditions.has(it) })
+      and every it in given { drive.conditions.has(it) }
+  }
+
+  claim if result is none { is_out_of_reach(lines, aim + given) }
+
+  if (aim + given).all(it => is_ready_for(lines, it)) {
+    plan(lines, aim, given: given)
+  } else {
+    none
+  }
 }
 
 // A drive for a combination if she's ready for it, or else for the first thing that it needs.
 pub fn step_toward(lines: [Line], aim: List<Condition>) -> Plan? {
   claim if result is some(step) { has_at_most_one_new(lines, step.conditions) }
+  claim if result is some(step) { is_within_reach(lines, step.conditions) }
 
-  unfamiliar = aim.filter(it => not handles(lines, it)).sorted_by(it => it.level)
-  if unfamiliar.all(it => is_ready_for(lines, it)) and plan(lines, aim) is some(drive) {
-    return drive
+  // She's put off with a smaller step, or with none, only if no drive for the aim is within reach.
+  claim every drive: List<Condition> {
+    if is_within_reach(lines, drive) and aim.all(it => drive.has(it)) {
+      result is some(step) and step.aim == aim and aim.all(it => step.conditions.has(it))
+    }
   }
 
-  unfamiliar.filter_map(it => plan(lines, [first_step(lines, it)])).first()
+  if plan_if_ready(lines, aim) is some(drive) { return drive }
+
+  // If the aim is familiar, the one new thing can be the road or the traffic that it needs.
+  extras = Condition.all.sorted_by(it => it.level)
+  for done, extra in extras {
+    invariant every tried in extras[..done] { is_out_of_reach(lines, aim + [tried]) }
+
+    if plan_if_ready(lines, aim, given: [extra]) is some(drive) { return drive }
+  }
+
+  proof one_extra_is_enough(lines, aim)
+  unfamiliar = aim.filter(it => not handles(lines, it)).sorted_by(it => it.level)
+  unfamiliar.filter_map(it => plan_if_ready(lines, [first_step(lines, it)])).first()
 }
 
 fn first_step(lines: [Line], goal: Condition) -> Condition {
+  claim terminates
+
   var step = goal
-  while not is_ready_for(lines, step) { step = groundwork(step) else break }
+  while not is_ready_for(lines, step) {
+    decreases step.level
+
+    step = groundwork(step) else break
+  }
+
   step
+}
+
+// The rest of this file proves that the searches above miss no drive.
+
+// No drive within reach has all of these, and nothing else that's new.
+spec fn is_out_of_reach(lines: [Line], wanted: [Condition]) -> Bool {
+  opaque
+
+  every drive: List<Condition> {
+    not (is_within_reach(lines, drive) and is_built_around(lines, drive, wanted))
+  }
+}
+
+spec fn has_nothing_new(lines: [Line], weather: Condition) -> Bool {
+  every it: Condition {
+    has_managed(lines, it) or is_out_of_reach(lines, [it] + [weather])
+  }
+}
+
+// A combination that gives no drive of familiar things to suggest.
+spec fn is_settled(lines: [Line], weather: Condition, a: Condition, b: Condition) -> Bool {
+  not has_managed(lines, a)
+    or not has_managed(lines, b)
+    or has_managed_together(lines, a, b)
+    or is_out_of_reach(lines, [a, b, weather])
+}
+
+spec fn has_tried_everything(lines: [Line], weather: Condition) -> Bool {
+  has_nothing_new(lines, weather)
+    and if has_managed(lines, weather) {
+      every pair in combinations { is_settled(lines, weather, pair.0, pair.1) }
+    }
+}
+
+proof fn nothing_is_missed(lines: [Line], weather: Condition) {
+  claim if has_tried_everything(lines, weather) {
+    every drive: List<Condition> { not is_worth_suggesting(lines, weather, drive) }
+  }
+
+  if has_tried_everything(lines, weather) {
+    prove every drive: List<Condition> { not is_worth_suggesting(lines, weather, drive) } by {
+      rule_out(lines, weather, drive)
+    }
+  }
+}
+
+// The drive would have been found by its one new thing, or else by a combination that it has.
+proof fn rule_out(lines: [Line], weather: Condition, drive: List<Condition>) {
+  require has_nothing_new(lines, weather)
+  require if has_managed(lines, weather) {
+    every pair in combinations { is_settled(lines, weather, pair.0, pair.1) }
+  }
+
+  claim not is_worth_suggesting(lines, weather, drive)
+
+  if is_worth_suggesting(lines, weather, drive) {
+    prove every it in drive { has_managed(lines, it) } by {
+      if not has_managed(lines, it) {
+        prove is_built_around(lines, drive, [it] + [weather])
+        prove not is_out_of_reach(lines, [it] + [weather])
+      }
+    }
+
+    prove every a in drive {
+      every b in drive {
+        if go_together(a, b) { has_managed_together(lines, a, b) }
+      }
+    } by {
+      lists_every_combination(a, b)
+      prove is_built_around(lines, drive, [a, b, weather])
+        and is_built_around(lines, drive, [b, a, weather])
+      prove not is_out_of_reach(lines, [a, b, weather])
+        and not is_out_of_reach(lines, [b, a, weather])
+      prove has_managed_together(lines, a, b) == has_managed_together(lines, b, a)
+    }
+  }
+}
+
+// A drive within reach has at most one new thing beside its aim, so trying each extra finds it.
+proof fn one_extra_is_enough(lines: [Line], aim: List<Condition>) {
+  require is_out_of_reach(lines, aim)
+  require every extra: Condition { is_out_of_reach(lines, aim + [extra]) }
+  claim every drive: List<Condition> {
+    not (is_within_reach(lines, drive) and aim.all(it => drive.has(it)))
+  }
+
+  prove every drive: List<Condition> {
+    not (is_within_reach(lines, drive) and aim.all(it => drive.has(it)))
+  } by {
+    if drive.first_where(it => not has_managed(lines, it)) is some(new) {
+      prove is_out_of_reach(lines, aim + [new])
+      prove if is_within_reach(lines, drive) and aim.all(it => drive.has(it)) {
+        is_built_around(lines, drive, aim + [new])
+      }
+    }
+  }
 }

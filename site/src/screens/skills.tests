@@ -1,5 +1,5 @@
 import test_tabs { css, role }
-import ../family { busy_week, start_log }
+import ../family { busy_week, log_drive, start_log }
 
 with test_tabs
 
@@ -47,4 +47,15 @@ test "a square offers its drive, or a smaller step, or says that it's too soon" 
   expect tab.has_text(css(".timing"), "Set out after 4:33 PM")
   tab.click("Log this drive")
   expect tab.attribute("Reversing", "aria-pressed") == "true" and tab.count(css("dialog")) == 1
+}
+
+test "a square whose two halves are familiar can have its traffic as the one new thing" {
+  tab = start_log()
+  log_drive(tab, 21, "10:00", "10:30", picks: ["Side streets", "Heavy traffic"])
+  log_drive(tab, 22, "20:00", "20:30", picks: ["Main roads", "Heavy traffic"])
+  tab.click("Skills")
+  tab.click(role(:tab, "Roads"))
+  tab.click("Side streets + darkness: Not met yet")
+  expect tab.texts(css(".plan .tag")) == ["Side streets", "Darkness", "Dry", "Light traffic"]
+  expect tab.texts(css(".plan .new")) == ["Light traffic"]
 }
