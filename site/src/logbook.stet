@@ -3,6 +3,7 @@ import json { Json }
 import storage
 import time { Date }
 import ./rules/drive { Drive }
+import ./rules/entry { Checked }
 import ./rules/ledger { Line }
 import ./rules/progress { Requirements }
 import ./rules/sample
@@ -59,7 +60,9 @@ pub fn save_profile(changed: Profile) {
 }
 
 // Adds the drive, or replaces the one that has its id.
-pub fn save_drive(drive: Drive) {
+pub fn save_drive(checked: Checked) { put(checked.drive) }
+
+fn put(drive: Drive) {
   if edit @sample_book is some(book) {
     book.drives = book.drives.filter(it => it.id != drive.id) + [drive]
   } else {
@@ -68,19 +71,30 @@ pub fn save_drive(drive: Drive) {
 }
 
 // Adds the drives that the log doesn't have, leaves the others as they are, and returns how many.
-pub fn add_missing(offered: [Drive]) -> Int {
+pub fn add_missing(offered: [Checked]) -> Int {
   known = Set.of(@drives.map(it => it.id))
-  missing = offered.filter(it => not known.has(it.id))
-  for drive in missing { save_drive(drive) }
+  missing = offered.filter(it => not known.has(it.drive.id))
+  for checked in missing { save_drive(checked) }
   missing.size
 }
 
-pub fn remove_drive(id: Str) {
+// A drive that was in the log, and so can go back without being checked again.
+pub type Removed { drive: Drive, was_sample: Bool }
+
+pub fn remove_drive(id: Str) -> Removed? {
+  drive: Drive = try @drives.first_where(it => it.id == id)
   if edit @sample_book is some(book) {
     book.drives.retain(it => it.id != id)
   } else {
     @saved_drives.remove(id)
   }
+
+  Removed { drive, was_sample: @is_sample }
+}
+
+// An offer to undo can outlast the sample, whose drives mustn't get into a real log.
+pub fn put_back(removed: Removed) {
+  if removed.was_sample == @is_sample { put(removed.drive) }
 }
 
 pub fn open_sample(today: Date) {

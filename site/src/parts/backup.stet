@@ -8,6 +8,7 @@ import widgets/dialog
 import widgets/toasts
 import ../logbook { Book, Profile }
 import ../rules/clocks
+import ../rules/entry { Checked, recheck }
 import ../today
 
 pub view DownloadButton(profile: Profile) {
@@ -34,7 +35,7 @@ action open_backup(file: File) {
   queue if running
 
   text = (await Files.read_text(file)) else ""
-  book = read_book(text, Clock.now()) else {
+  (profile, drives) = read_book(text, Clock.now()) else {
     toasts.show(
       "That file isn't a Milepost backup, or it's damaged. Nothing was changed.",
       kind: :error,
@@ -42,19 +43,23 @@ action open_backup(file: File) {
     return
   }
 
-  if logbook.profile is none { logbook.save_profile(book.profile) }
-  if not await is_for_this_learner(book.profile.learner) { return }
+  if logbook.profile is none { logbook.save_profile(profile) }
+  if not await is_for_this_learner(profile.learner) { return }
 
-  added = logbook.add_missing(book.drives)
+  added = logbook.add_missing(drives)
   toasts.show("Added {added.with_noun("drive", "drives")} from the backup.", kind: :success)
 }
 
-// A file gets no credit for drives that haven't happened, any more than the form does.
-fn read_book(text: Str, now: Moment) -> Book? {
-  book = try json.try_decode<Book>(text)
-  if clocks.stamp(now, book.profile.home.zone) is none { return none }
-  if book.drives.any(drive => drive.end.moment() > now) { return none }
-  book
+// A file gets nothing into the log that the forms would refuse.
+fn read_book(text: Str, now: Moment) -> (Profile, List<Checked>)? {
+  Book { profile, drives } = try json.try_decode<Book>(text)
+  if unicode.trim(profile.learner).is_empty() or profile.required.total_hours == 0 { return none }
+  if not clocks.is_zone(profile.home.zone) { return none }
+  if Set.of(drives.map(it => it.id)).size < drives.size { return none }
+
+  var checked = List<Checked>()
+  for drive in drives { checked.push(try recheck(drive, now)) }
+  (profile, checked)
 }
 
 // A family may have a brother's or a sister's backup in the same folder.

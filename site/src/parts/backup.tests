@@ -1,5 +1,6 @@
 import test_tabs { BrowserTab, css }
-import ../family { busy_week, log_drive, open_page, start_log }
+import ../family { busy_week, fill_drive, log_drive, open_page, start_log }
+import ../rules/drive { Drive }
 
 with test_tabs
 
@@ -56,4 +57,83 @@ test "another learner's drives are added only after a yes" {
   open(tab, text)
   tab.click("Add them")
   expect tab.is_visible("Added 1 drive from the backup.")
+}
+
+// One drive, from 9:00 to 9:30 AM on December 21 in New York, where the offset is -300.
+fn small_backup() -> Text {
+  tab = start_log(cap: "30")
+  log_drive(tab, 21, "09:00", "09:30", picks: ["Side streets", "Reversing", "Help with reversing"])
+  download(tab)
+}
+
+test "a backup with anything that a form would refuse changes nothing" {
+  set_time_limit(120s)
+  text = small_backup()
+  (_, some(drives)) = text.cut_text(`"drives":[`) else panic("no drives")
+  drive = drives.strip_suffix("]}") else panic("the drives aren't last")
+  phone = open_page(browser: "phone")
+  for bad in [
+    text.replace(`"side_streets",`, ""),
+    text.replace(`"Mom"`, `""`),
+    text.replace(`"Mom"`, `" "`),
+    text.replace(`"dry"`, `"dry","rain","snow"`),
+    text.replace(`"dry",`, ""),
+    text.replace(`"light_traffic"`, `"light_traffic","heavy_traffic"`),
+    text.replace(`"dry"`, `"darkness","dry"`),
+    text.replace(`"helped":["reversing"]`, `"helped":["merging"]`),
+    text.replace(`"helped":["reversing"]`, `"helped":["dry"]`),
+    text.replace(drive, drive.replace("America/New_York", "Mars/Olympus")),
+    text.replace(`"offset":-300`, `"offset":600`),
+    text.replace(`"offset":-300},"end"`, `"offset":-239},"end"`),
+    text.replace(`"offset":-300},"place"`, `"offset":-361},"place"`),
+    text.replace(drive, "{drive},{drive}"),
+    text.replace(drive, drive.replace("America/New_York", "").replace(":-300", ":0")),
+    text.replace(drive, "").replace("America/New_York", ""),
+    text.replace(`"Maya"`, `" "`),
+    text.replace(`"total_hours":10`, `"total_hours":0`),
+  ] {
+    expect bad != text
+    phone.reload()
+    open(phone, bad)
+    expect phone.has_text(css(".toast"), "Nothing was changed.")
+      and phone.is_visible("Start the log")
+  }
+
+  open(phone, text)
+  expect phone.is_visible("Added 1 drive from the backup.")
+}
+
+test "an offset that's an hour out is put right, and gets no second cap" {
+  tab = start_log(cap: "30")
+  log_drive(tab, 21, "09:00", "09:30")
+  log_drive(tab, 21, "23:15", "23:45")
+  phone = open_page(browser: "phone")
+  open(phone, download(tab).replace(`"offset":-300`, `"offset":-240`))
+  phone.click("Print")
+  expect phone.texts(css(".date"))
+    == ["Dec 21, 2027 9:00 AM – 9:30 AM", "Dec 21, 2027 11:15 PM – 11:45 PM"]
+  expect phone.texts(css(".totals .number")) == ["1:00", "0:30", "0:00"]
+}
+
+test "drives through midnight, a change of the clocks or another town come back as they were" {
+  set_time_limit(120s)
+  tab = start_log()
+  log_drive(tab, 14, "01:30", "03:15", month: 3)
+  log_drive(tab, 7, "01:10", "01:20", month: 11)
+  log_drive(tab, 7, "01:50", "01:05", picks: ["Highway", "Help with darkness"], month: 11)
+  log_drive(tab, 20, "22:00", "10:00", picks: ["Downtown", "Snow or ice", "Heavy traffic"])
+  fill_drive(tab, 22, "23:50", "00:10")
+  tab.type("Near", "Adelaide")
+  tab.click("Save drive")
+  text = download(tab)
+
+  phone = open_page(browser: "phone")
+  open(phone, text)
+  expect phone.is_visible("Added 5 drives from the backup.")
+  expect drives_in(download(phone)) == drives_in(text)
+}
+
+fn drives_in(text: Str) -> List<Drive> {
+  book = json.try_decode<Book>(text) else panic("not a backup")
+  book.drives.sorted_by(it => it.start.at)
 }

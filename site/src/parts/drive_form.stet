@@ -45,10 +45,10 @@ view DriveForm(start: Entry) {
 
   fn save() {
     @tried_at = Clock.now()
-    var drive = @draft.finish(Clock.now()) catch _ { return }
-    drive.helped = drive.helped.filter(it => @difficulties.has(it))
-    logbook.save_drive(drive)
-    toasts.show("Saved a drive of {words.length(drive.length())}.", kind: :success)
+    helped = @draft.helped.filter(it => @difficulties.has(it))
+    checked = Entry { ..@draft, helped }.finish(Clock.now()) catch _ { return }
+    logbook.save_drive(checked)
+    toasts.show("Saved a drive of {words.length(checked.drive.length())}.", kind: :success)
     @opened = none
   }
 

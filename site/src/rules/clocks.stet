@@ -15,6 +15,19 @@ pub fn stamp(moment: Moment, zone: Str) -> Stamp? {
   }
 }
 
+// An empty name would mean whichever zone the device is in.
+pub fn is_zone(name: Str) -> Bool {
+  not name.is_empty() and locale.utc_offset(Moment.epoch(), zone: name) is not none
+}
+
+// A stamp from a file, with this browser's offset, or none if the file's can't be honest. Browsers
+// disagree by an hour for a while after a law changes the clocks, which mustn't cost a whole log.
+pub fn confirm(claimed: Stamp, zone: Str) -> Stamp? {
+  if not is_zone(zone) { return none }
+  actual = try stamp(claimed.moment(), zone)
+  if (actual.offset - claimed.offset).abs() <= 60 { actual } else { none }
+}
+
 // The moments at which the clocks show this time. There are two in the hour when they go back, and
 // none in the hour that they skip.
 pub fn readings(date: Date, clock: TimeOfDay, zone: Str) -> List<Stamp> {

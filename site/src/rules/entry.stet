@@ -2,7 +2,7 @@
 import time { Date, TimeOfDay }
 import unicode
 import ./clocks { readings }
-import ./conditions { Condition }
+import ./conditions { Condition, Kind }
 import ./drive { Drive, max_length }
 import ./moments { Stamp }
 import ./sun { Place }
@@ -27,6 +27,7 @@ pub table Problem | message: Str {
   too_long        | "That's over 12 hours. Check AM and PM, or log it as two drives."
   in_future       | "That drive hasn't ended yet. Check the date and the times."
   no_road         | "Pick at least one road."
+  bad_conditions  | "Pick one weather and one kind of traffic, and mark help only for what was met."
   no_supervisor   | "Enter who supervised the drive."
 }
 
@@ -76,12 +77,43 @@ pub fn Entry.sketch(self) -> Drive fails Problem {
   }
 }
 
-pub fn Entry.finish(self, now: Moment) -> Drive fails Problem {
+// A drive that has passed the form's checks. Only `finish` makes one, and the log takes no other.
+pub type Checked { pub readonly drive: Drive }
+  claim is_complete(@drive)
+
+spec fn is_complete(drive: Drive) -> Bool {
+  (any it in drive.met { it.kind == :road })
+    and drive.met.count(it => it.kind == :weather) == 1
+    and drive.met.count(it => it.kind == :traffic) == 1
+    and (every it in drive.met { it.kind != :light })
+    and (every it in drive.helped { it == :darkness or drive.met.has(it) })
+    and (every it in drive.helped { it != :dry and it != :light_traffic })
+    and not drive.supervisor.is_empty()
+}
+
+pub fn Entry.finish(self, now: Moment) -> Checked fails Problem {
+  claim if succeeds { result.drive.end.moment() <= now }
+
   drive = @sketch()
-  if drive.end.moment() > now { fail Problem.in_future }
-  if not @met.any(it => it.kind == :road) { fail Problem.no_road }
-  if drive.supervisor.is_empty() { fail Problem.no_supervisor }
-  drive
+  if find_problem(drive, now) is some(problem) { fail problem }
+  Checked { drive }
+}
+
+fn find_problem(drive: Drive, now: Moment) -> Problem? {
+  claim (result is none) == (is_complete(drive) and drive.end.moment() <= now)
+
+  if drive.end.moment() > now { return :in_future }
+  if not drive.met.any(it => it.kind == :road) { return :no_road }
+  if [Kind.weather, :traffic].any(kind => drive.met.count(it => it.kind == kind) != 1)
+      or drive.met.any(it => it.kind == :light)
+      or drive.helped.any(
+        it => it != :darkness and not (it.is_difficulty() and drive.met.has(it))
+      ) {
+    return :bad_conditions
+  }
+
+  if drive.supervisor.is_empty() { return :no_supervisor }
+  none
 }
 
 // An end that's before the start is on the next day. If the clocks went back and the times can be
@@ -98,4 +130,17 @@ fn read_times(date: Date, from: TimeOfDay, to: TimeOfDay, zone: Str) -> (Stamp, 
   spans = readings(date, from, zone)
     .flat_map(start => ends.filter(end => end.at > start.at).map(end => (start, end)))
   spans.min_by(((start, end)) => end.at - start.at) else fail Problem.no_such_time
+}
+
+// Puts a drive from a file through the form, as though someone had typed in its times.
+pub fn recheck(drive: Drive, now: Moment) -> Checked? {
+  claim if result is some(checked) { checked.drive.end.moment() <= now }
+
+  start = try clocks.confirm(drive.start, drive.place.zone)
+  end = try clocks.confirm(drive.end, drive.place.zone)
+  Entry { ..Entry.of(drive), date: start.date(), from: start.time(), to: end.time() }.finish(
+    now
+  ) catch _ {
+    return none
+  }
 }

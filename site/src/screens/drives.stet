@@ -155,10 +155,7 @@ view Actions(drive: Drive) {
 action delete(drive: Drive) {
   overlap if running
 
-  was_sample = logbook.is_sample
-  logbook.remove_drive(drive.id)
+  removed = logbook.remove_drive(drive.id) else return
   is_undone = await toasts.show_with_button("Deleted the drive of {words.when(drive)}.", "Undo")
-
-  // The toast can outlast the sample, whose drives mustn't get into a real log.
-  if is_undone and logbook.is_sample == was_sample { logbook.save_drive(drive) }
+  if is_undone { logbook.put_back(removed) }
 }

@@ -52,7 +52,7 @@ action offer_to_move_drives(from: Place, to: Place) {
   }
 
   for drive in logbook.drives.filter(it => it.place == from) {
-    moved = Entry { ..Entry.of(drive), place: to }.sketch() catch problem {
+    moved = Entry { ..Entry.of(drive), place: to }.finish(Clock.now()) catch problem {
       toasts.show(
         "The drive of {words.when(drive)} wasn't moved. {problem.message}",
         kind: :warning,

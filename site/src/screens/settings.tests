@@ -1,5 +1,6 @@
 import test_tabs { css, role }
 import ../family { log_drive, open_page, start_log }
+import ../rules/entry { Problem }
 
 with test_tabs
 
@@ -49,4 +50,18 @@ test "a new home town divides the old drives again only if the family says so" {
   tab.click(answer)
   tab.click("Progress")
   expect tab.texts(css(".goal-night .earned")) == [night]
+}
+
+// It's noon in New York, and 11 AM in Chicago.
+test "a drive isn't moved to a town where it hasn't ended yet" {
+  tab = start_log()
+  log_drive(tab, 23, "11:00", "11:30")
+  tab.click("Settings")
+  tab.type("Home town", "Chicago")
+  tab.click("Save settings")
+  tab.click("Move")
+  expect tab.is_visible("The drive of Dec 23, 11:00 AM wasn't moved. {Problem.in_future.message}")
+  tab.click("Drives")
+  tab.click("Edit Dec 23, 11:00 AM")
+  expect tab.value("Near") == "New York, NY"
 }
