@@ -1,7 +1,7 @@
 // One supervised drive, as the family logged it.
 import json { Json }
 import ./conditions { Condition }
-import ./moments { Stamp, minutes_per_day }
+import ./moments { Stamp, is_in_day, minutes_per_day }
 import ./sun { Place }
 
 // Mixing up AM and PM adds twelve hours to a drive, so this limit catches every such slip.
@@ -26,6 +26,8 @@ pub fn Drive.length(self) -> Int { @end.at - @start.at }
 
 // The calendar day of one of the drive's minutes, by the clock on which it began.
 pub fn Drive.day_of(self, minute: Int) -> Int {
+  claim is_in_day(minute, @start.offset, result)
+
   (minute + @start.offset).floor_div(minutes_per_day)
 }
 

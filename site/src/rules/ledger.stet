@@ -1,6 +1,7 @@
 // Decides how much of each drive counts toward the license.
 import ./drive { Drive }
 import ./legs { Leg, Split, day_minutes, divide, minutes_on, night_minutes }
+import ./moments { is_in_day }
 import ./sun { NightRule }
 
 // A drive and its credit. `credited` has the part of each leg that counts.
@@ -15,6 +16,15 @@ pub type Line {
   claim day_minutes(@credited) <= day_minutes(@legs)
   claim night_minutes(@credited) <= night_minutes(@legs)
   claim if @is_overlapping { @credited.is_empty() }
+  // Nor is one day's driving credited to another, or its daylight to another day's night.
+  claim @is_overlapping or is_part_of(@credited, @legs)
+
+// The same legs, each of which may have been shortened.
+spec fn is_part_of(credited: [Leg], legs: [Leg]) -> Bool {
+  credited.size == legs.size and every i, leg in credited {
+    leg.day == legs[i].day and leg.is_dark == legs[i].is_dark and leg.minutes <= legs[i].minutes
+  }
+}
 
 pub fn Line.driven(self) -> Split {
   claim result.day + result.night == @drive.end.at - @drive.start.at
@@ -29,6 +39,13 @@ pub fn Line.credit(self) -> Split {
 }
 
 pub fn Line.minutes_over_cap(self) -> Int {
+  claim result >= 0
+  claim if @is_overlapping {
+    result == 0
+  } else {
+    result + day_minutes(@credited) + night_minutes(@credited) == @drive.end.at - @drive.start.at
+  }
+
   if @is_overlapping { 0 } else { @drive.length() - @credit().total() }
 }
 
@@ -52,6 +69,9 @@ pub fn tally(drives: [Drive], rule: NightRule, daily_cap: Size) -> List<Line> {
     credited_on(result, day) == min(daily_cap, eligible_on(result, day))
   }
 
+  // And a day is what the calendar says, from one midnight to the next by the drive's clock.
+  claim every day: Int { eligible_on(result, day) == driven_on(result, day) }
+
   // Whatever counts as an overlap, nobody ever signs for the same minute twice.
   claim every i, a in result {
     every j, b in result {
@@ -68,6 +88,7 @@ pub fn tally(drives: [Drive], rule: NightRule, daily_cap: Size) -> List<Line> {
     invariant lines.map(line => line.drive) == sorted[..i]
     invariant every line in lines { line.legs == divide(line.drive, rule) }
     invariant every k, line in lines { line.is_overlapping == overlaps_another(sorted, k) }
+    invariant every day: Int { eligible_on(lines, day) == driven_on(lines, day) }
     invariant every day: Int { credited_on(lines, day) == used_on(used, day) }
     invariant every day: Int {
       used_on(used, day) == min(daily_cap, eligible_on(lines, day))
@@ -126,6 +147,16 @@ spec fn eligible_on(lines: [Line], day: Int) -> Int {
   lines.sum(line => if line.is_overlapping { 0 } else { minutes_on(line.legs, day) })
 }
 
+// Goes by the drives' own times, and not by their legs.
+spec fn driven_on(lines: [Line], day: Int) -> Int {
+  lines.sum(line => if line.is_overlapping {
+    0
+  } else {
+    range_list(line.drive.start.at, line.drive.end.at)
+      .count(minute => is_in_day(minute, line.drive.start.offset, day))
+  })
+}
+
 fn overlaps_another(drives: [Drive], i: Size) -> Bool {
   require i < drives.size
   claim result == any j, other in drives { i != j and drives[i].overlaps(other) }
@@ -151,6 +182,7 @@ fn fit_under_cap(legs: [Leg], cap: Size, edit used: Map<Int, Size>) -> List<Leg>
   }
 
   claim day_minutes(result) <= day_minutes(legs) and night_minutes(result) <= night_minutes(legs)
+  claim is_part_of(result, legs)
 
   var fitted = List<Leg>()
   for i, leg in legs {
@@ -162,6 +194,7 @@ fn fit_under_cap(legs: [Leg], cap: Size, edit used: Map<Int, Size>) -> List<Leg>
       used_on(used, day) == min(cap, used_on(old used, day) + minutes_on(legs[..i], day))
     }
 
+    invariant is_part_of(fitted, legs[..i])
     invariant day_minutes(fitted) <= day_minutes(legs[..i])
     invariant night_minutes(fitted) <= night_minutes(legs[..i])
 

@@ -1,5 +1,5 @@
-import ./examples { drive_on }
-import ./moments { time_of }
+import ./examples { december, drive_on }
+import ./moments { Offset, Stamp, time_of }
 import ./sun { is_dark }
 
 fn credits(drives: [Drive], cap: Size) -> List<(Int, Int)> {
@@ -15,6 +15,15 @@ test "the cap goes to the day's earliest minutes, in whatever order they were lo
 test "the cap starts afresh at local midnight, even in the middle of a drive" {
   drives = [drive_on(21, "18:00", 50), drive_on(21, "23:30", 70), drive_on(22, "12:00", 60)]
   expect credits(drives, 60) == [(0, 50), (0, 50), (20, 0)]
+}
+
+test "midnight is the town's, east or west of Greenwich" {
+  offset: Offset = each(-600, -210, 0, 570, 780)
+  late = drive_on(21, "23:30", 70)
+  at = late.start.at - 300 - offset
+  drive = Drive { ..late, start: Stamp { at, offset }, end: Stamp { at: at + 70, offset } }
+  lines = tally([drive], :sunset, 35)
+  expect [20, 21, 22, 23].map(day => credit_on(lines, december(day))) == [0, 30, 35, 0]
 }
 
 test "entries that share even a minute earn nothing, and leave the cap to the others" {

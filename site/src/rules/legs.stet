@@ -1,5 +1,6 @@
 // Divides a drive into daylight and darkness, and into calendar days.
 import ./drive { Drive }
+import ./moments { is_in_day }
 import ./sun { NightRule, is_dark }
 
 // A stretch of a drive that has one light and one day. So dusk, dawn and midnight each end a leg.
@@ -42,7 +43,7 @@ pub fn divide(drive: Drive, rule: NightRule) -> List<Leg> {
   // Night has just the minutes that were dark, and each day has just its own minutes.
   claim night_minutes(result) == minutes.count(minute => is_dark(drive.place, rule, minute))
   claim every day: Int {
-    minutes_on(result, day) == minutes.count(minute => drive.day_of(minute) == day)
+    minutes_on(result, day) == minutes.count(minute => is_in_day(minute, drive.start.offset, day))
   }
 
   var legs = List<Leg>()
@@ -52,7 +53,7 @@ pub fn divide(drive: Drive, rule: NightRule) -> List<Leg> {
     invariant day_minutes(legs) + night_minutes(legs) == minute - drive.start.at
     invariant night_minutes(legs) == done.count(it => is_dark(drive.place, rule, it))
     invariant every day: Int {
-      minutes_on(legs, day) == done.count(it => drive.day_of(it) == day)
+      minutes_on(legs, day) == done.count(it => is_in_day(it, drive.start.offset, day))
     }
 
     add_minute(edit legs, drive.day_of(minute), is_dark(drive.place, rule, minute))

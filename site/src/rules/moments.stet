@@ -16,11 +16,24 @@ pub data Stamp { at: Minute, offset: Offset }
 pub fn Stamp.moment(self) -> Moment { Moment.epoch() + 1m * @at }
 
 // The local calendar day, as a count of days since 1970.
-pub fn Stamp.day(self) -> Int { (@at + @offset).floor_div(minutes_per_day) }
+pub fn Stamp.day(self) -> Int {
+  claim is_in_day(@at, @offset, result)
+
+  (@at + @offset).floor_div(minutes_per_day)
+}
+
+// Whether a clock with this offset has reached the day's midnight at that minute, and not the next.
+pub spec fn is_in_day(minute: Int, offset: Int, day: Int) -> Bool {
+  day * 24 * 60 <= minute + offset < (day + 1) * 24 * 60
+}
 
 pub fn Stamp.minute_of_day(self) -> Int { (@at + @offset).floor_mod(minutes_per_day) }
 
-pub fn Stamp.date(self) -> Date { Date.from_day_number(@day()) }
+pub fn Stamp.date(self) -> Date {
+  claim is_in_day(@at, @offset, result.day_number())
+
+  Date.from_day_number(@day())
+}
 
 pub fn Stamp.time(self) -> TimeOfDay { time_of(@minute_of_day()) }
 

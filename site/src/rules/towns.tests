@@ -1,5 +1,6 @@
 import time { Date }
 import tzdata
+import ./drive { max_length }
 
 test "a town is found whatever its case and accents" {
   expect search("portland", "UTC").map(it => it.name) == ["Portland, ME", "Portland, OR"]
@@ -19,4 +20,28 @@ test "each town's winter clock is within an hour of its longitude" {
     hours = F64(zone.offset_at(winter.start_of_day()).seconds) / 3600.0
     expect hours.is_near(town.longitude / 15.0, 1.0)
   }
+}
+
+// A drive's days go by the clock on which it began. That's the town's own calendar unless the
+// clocks change close to midnight.
+test "no listed town changes its clocks so that a drive's minute falls on the wrong day" {
+  var changes = 0
+  first = Date { year: 2026, month: 1, day: 1 }.start_of_day()
+  for name in Set.of(towns.map(it => it.zone)) {
+    zone = tzdata.load(name) else panic("unknown zone")
+    for half_hour in 0..2 * 24 * 365 {
+      start = first + 30m * half_hour
+      offset = zone.offset_at(start).seconds
+      if zone.offset_at(start + 1m * max_length).seconds == offset { continue }
+
+      changes += 1
+      for minute in 0..max_length by 15 {
+        moment = start + 1m * minute
+        expect time.date(moment + 1s * offset)
+          == time.date(moment + 1s * zone.offset_at(moment).seconds)
+      }
+    }
+  }
+
+  expect changes > 0
 }
