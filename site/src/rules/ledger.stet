@@ -1,6 +1,6 @@
 // Decides how much of each drive counts toward the license.
 import ./drive { Drive }
-import ./legs { Leg, Split, day_minutes, divide, minutes_on, night_minutes }
+import ./legs { Leg, Split, day_minutes, divide, legs_add_up_by_days, minutes_on, night_minutes }
 import ./moments { is_in_day }
 import ./sun { NightRule }
 
@@ -148,13 +148,38 @@ spec fn eligible_on(lines: [Line], day: Int) -> Int {
 }
 
 // Goes by the drives' own times, and not by their legs.
-spec fn driven_on(lines: [Line], day: Int) -> Int {
+pub spec fn driven_on(lines: [Line], day: Int) -> Int {
   lines.sum(line => if line.is_overlapping {
     0
   } else {
     range_list(line.drive.start.at, line.drive.end.at)
       .count(minute => is_in_day(minute, line.drive.start.offset, day))
   })
+}
+
+// Adding up the credit by drives or by days gives the same total.
+pub proof fn adds_up_by_days(lines: [Line], first: Int, last: Int) {
+  require every day: Int { first <= day <= last or credited_on(lines, day) == 0 }
+  claim lines.sum(line => day_minutes(line.credited))
+      + lines.sum(line => night_minutes(line.credited))
+    == range_list(first, last + 1).sum(day => credited_on(lines, day))
+
+  spec days = range_list(first, last + 1)
+  prove every line in lines {
+    day_minutes(line.credited) + night_minutes(line.credited)
+      == days.sum(day => minutes_on(line.credited, day))
+  } by {
+    prove every day: Int { minutes_on(line.credited, day) <= credited_on(lines, day) }
+    legs_add_up_by_days(line.credited, first, last)
+  }
+
+  sum_by_rows_or_columns(
+    lines,
+    days,
+    (line, day) => minutes_on(line.credited, day),
+    line => day_minutes(line.credited) + night_minutes(line.credited),
+    day => credited_on(lines, day),
+  )
 }
 
 fn overlaps_another(drives: [Drive], i: Size) -> Bool {

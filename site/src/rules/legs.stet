@@ -18,6 +18,35 @@ pub spec fn minutes_on(legs: [Leg], day: Int) -> Int {
   legs.sum(leg => if leg.day == day { Int(leg.minutes) } else { 0 })
 }
 
+pub proof fn legs_add_up_by_days(legs: [Leg], first: Int, last: Int) {
+  require every day: Int { first <= day <= last or minutes_on(legs, day) == 0 }
+  claim day_minutes(legs) + night_minutes(legs)
+    == range_list(first, last + 1).sum(day => minutes_on(legs, day))
+
+  spec days = range_list(first, last + 1)
+  prove every leg in legs {
+    leg.minutes == days.sum(day => if leg.day == day { Int(leg.minutes) } else { 0 })
+  } by {
+    prove leg.minutes <= minutes_on(legs, leg.day)
+    if first <= leg.day <= last {
+      sum_differs_at(
+        days,
+        leg.day - first,
+        day => if leg.day == day { Int(leg.minutes) } else { 0 },
+        day => 0,
+      )
+    }
+  }
+
+  sum_by_rows_or_columns(
+    legs,
+    days,
+    (leg, day) => if leg.day == day { Int(leg.minutes) } else { 0 },
+    leg => Int(leg.minutes),
+    day => minutes_on(legs, day),
+  )
+}
+
 // Some minutes of driving, by their light.
 pub data Split { day: Int, night: Int }
 

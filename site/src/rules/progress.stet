@@ -1,6 +1,8 @@
 // Counts the credited time against the requirements that the family entered.
 import time { Date, days_between }
-import ./ledger { Line, first_day_to_earn, room_through }
+import ./drive { Drive }
+import ./ledger { Line, adds_up_by_days, driven_on, first_day_to_earn, room_through, tally }
+import ./legs { day_minutes, night_minutes }
 import ./moments { minutes_per_day }
 import ./sun { NightRule }
 
@@ -18,7 +20,11 @@ pub data Requirements {
   finish_by: Date? = none,
 }
 
-pub fn Requirements.cap_minutes(self) -> Size { @daily_cap else minutes_per_day }
+pub fn Requirements.cap_minutes(self) -> Size {
+  claim if @daily_cap is some(cap) { result == cap } else { result >= 24 * 60 }
+
+  @daily_cap else minutes_per_day
+}
 
 pub table Measure | label: Str {
   total           | "Total"
@@ -30,7 +36,11 @@ pub table Measure | label: Str {
 // Both amounts are in minutes.
 pub data Goal { key measure: Measure, earned: Int, needed: Int }
 
-pub fn Goal.left(self) -> Int { max(0, @needed - @earned) }
+pub fn Goal.left(self) -> Int {
+  claim if @earned >= @needed { result == 0 } else { @earned + result == @needed }
+
+  max(0, @needed - @earned)
+}
 
 // It rounds down, so that 100% is never shown early.
 pub fn Goal.percent(self) -> Int {
@@ -43,6 +53,23 @@ pub fn Goal.percent(self) -> Int {
 pub data Progress { total: Goal, day: Goal, night: Goal, bad_weather: Goal }
 
 pub fn Progress.of(lines: [Line], required: Requirements) -> Progress {
+  // Each goal has just the credit of its own kind, against just the hours that were asked for it.
+  claim result.day.earned == lines.sum(line => day_minutes(line.credited))
+  claim result.night.earned == lines.sum(line => night_minutes(line.credited))
+  claim result.total.earned == result.day.earned + result.night.earned
+  claim result.bad_weather.earned
+    == lines.sum(line => if line.drive.met.any(it => it is :rain | :fog | :snow) {
+      day_minutes(line.credited) + night_minutes(line.credited)
+    } else {
+      0
+    })
+
+  claim result.total.needed == 60 * required.total_hours and result.total.measure == :total
+  claim result.day.needed == 60 * required.day_hours and result.day.measure == :day
+  claim result.night.needed == 60 * required.night_hours and result.night.measure == :night
+  claim result.bad_weather.needed == 60 * required.bad_weather_hours
+    and result.bad_weather.measure == :bad_weather
+
   day = lines.sum(line => line.credit().day)
   night = lines.sum(line => line.credit().night)
   bad_weather =
@@ -56,6 +83,25 @@ pub fn Progress.of(lines: [Line], required: Requirements) -> Progress {
   }
 }
 
+// The total that's signed for, from the drives' own times. Each day gives its minutes that overlap
+// nothing, up to the cap. `first` and `last` are any days that take in all of the driving.
+pub proof fn total_is_the_capped_days(
+  drives: [Drive],
+  required: Requirements,
+  first: Int,
+  last: Int,
+) {
+  spec cap = required.cap_minutes()
+  spec lines = tally(drives, required.night_rule, cap)
+
+  require every day: Int { first <= day <= last or driven_on(lines, day) == 0 }
+
+  claim Progress.of(lines, required).total.earned
+    == range_list(first, last + 1).sum(day => min(cap, driven_on(lines, day)))
+
+  adds_up_by_days(lines, first, last)
+}
+
 fn goal(measure: Measure, earned: Int, hours: Hours) -> Goal {
   Goal { measure, earned, needed: hours * 60 }
 }
@@ -65,12 +111,25 @@ pub fn Progress.goals(self) -> List<Goal> { [@total, @day, @night, @bad_weather]
 // The least driving that could meet every goal. Extra daylight doesn't make up for missing night.
 pub fn Progress.minutes_left(self) -> Int {
   claim (result == 0) == @goals().all(it => it.earned >= it.needed)
+  claim result >= 0 and @could_finish_in(result)
+  claim every fewer in 0..result { not @could_finish_in(fewer) }
 
   max(max(@total.left(), @bad_weather.left()), @day.left() + @night.left())
 }
 
+// Any minute may have bad weather, but none is both day and night.
+spec fn Progress.could_finish_in(self, minutes: Int) -> Bool {
+  [@total, @day, @night, @bad_weather].all(it => it.earned + minutes >= it.needed)
+    and @day.earned + @night.earned + minutes >= @day.needed + @night.needed
+}
+
 // The whole way to the license, on which only the time that brings it nearer is progress.
 pub fn Progress.journey(self) -> Goal {
+  claim (result.earned >= result.needed) == @goals().all(it => it.earned >= it.needed)
+  claim if @goals().all(it => it.earned >= 0 and it.needed >= 0) {
+    0 <= result.earned <= result.needed
+  }
+
   needed = max(max(@total.needed, @bad_weather.needed), @day.needed + @night.needed)
   Goal { measure: :total, earned: needed - @minutes_left(), needed }
 }
