@@ -156,6 +156,18 @@ pub fn Progress.outlook(
       some(cap) => room_through(lines, cap, first, last) >= @minutes_left()
     })
 
+  // Keeping to the pace finishes by the date, and a minute a week less wouldn't. With under a week
+  // to go, it's all of the time that's left.
+  spec days = last - first + 1
+  claim if result is :pace(weekly) and days >= 7 {
+    (weekly - 1) * days < 7 * @minutes_left() <= weekly * days
+  }
+
+  claim if result is :pace(weekly) and days < 7 { weekly == @minutes_left() }
+
+  // Nobody with time to go is told to drive nothing, or more than that time.
+  claim if result is :pace(weekly) and @minutes_left() > 0 { 1 <= weekly <= @minutes_left() }
+
   // Nobody is told to drive more in a week than a week can earn.
   claim if result is :pace(weekly) and daily_cap is some(cap) { weekly <= 7 * cap }
 

@@ -30,6 +30,8 @@ test "the weekly pace rounds up, and never asks for more than is left" {
   today = Date { year: 2027, month: 1, day: 10 }
   expect example().weekly_minutes(today, today.with_day(23)) == 54
   expect example().weekly_minutes(today, today) == 107
+  expect [15, 16, 17].map(day => example().weekly_minutes(today, today.with_day(day)) else 0)
+    == [107, 107, 94]
   expect example().weekly_minutes(today, today.with_day(9)) is none
 }
 
