@@ -31,6 +31,23 @@ test "a backup starts a second device, and opening it again adds only what's mis
   expect phone.texts(css(".earned"))[0] == "2 h 30 min"
 }
 
+test "a backup doesn't undo a correction to a drive, or a change of the settings" {
+  tab = start_log(cap: "30")
+  log_drive(tab, 21, "09:00", "09:20")
+  text = download(tab)
+  tab.type("Daily cap, in minutes", "45")
+  tab.click("Save settings")
+  tab.click("Drives")
+  tab.click("Edit Dec 21, 9:00 AM")
+  tab.type("End", "09:50")
+  tab.click("Save drive")
+  tab.click("Settings")
+  open(tab, text)
+  expect tab.is_visible("Added 0 drives from the backup.")
+  tab.click("Drives")
+  expect tab.texts(css(".credit")) == ["0:45 0:05 over cap"]
+}
+
 test "a damaged or doctored file changes nothing" {
   text = download(busy_week())
   phone = open_page(browser: "phone")

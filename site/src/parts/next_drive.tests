@@ -1,5 +1,6 @@
 import test_tabs { BrowserTab, css, wait }
 import ../family { busy_week, log_drive, start_log }
+import ../rules/conditions { Kind }
 
 with test_tabs
 
@@ -57,4 +58,32 @@ test "rain is offered on the main roads, if heavy traffic is all that she knows"
   tab.type("Weather outside", "Weather: Rain")
   expect planned(tab) == ["Main roads", "Daylight", "Rain", "Heavy traffic", "Intersections"]
   expect tab.texts(css(".plan .new")) == ["Rain"]
+}
+
+test "no drive is offered while every road would be a second new thing" {
+  tab = start_log()
+  log_drive(tab, 22, "10:00", "10:30", picks: ["Side streets", "Rain", "Help with side streets"])
+  expect tab.texts(css(".next-drive .empty")) == [
+    "No drive in this weather adds just one new thing. Try other weather, or look under Skills.",
+  ]
+  tab.type("Weather outside", "Weather: Rain")
+  expect tab.texts(css(".plan .new")) == ["Side streets"]
+}
+
+// Each drive runs through sunset, so that it has both lights.
+test "a weather is called complete only once its last combination has been managed" {
+  set_time_limit(120s)
+  everything = (Kind.road.conditions() + Kind.maneuver.conditions()).map(it => it.label)
+  tab = start_log()
+  for day, weather in ["Rain", "Fog", "Snow or ice"] {
+    log_drive(tab, day + 1, "16:00", "17:00", picks: ["Side streets", weather])
+  }
+
+  log_drive(tab, 20, "16:00", "17:00", picks: everything)
+  expect tab.texts(css(".plan .new")) == ["Heavy traffic"]
+  log_drive(tab, 21, "16:00", "17:00", picks: everything + ["Heavy traffic"])
+  expect tab.texts(css(".next-drive .empty"))
+    == ["Every combination in this weather has been managed without help."]
+  tab.type("Weather outside", "Weather: Fog")
+  expect planned(tab).has("Fog") and tab.count(css(".plan .new")) == 0
 }

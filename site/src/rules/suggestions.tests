@@ -103,3 +103,18 @@ test "what can't be on one drive isn't planned" {
   expect plan(lines_of(rush_hour()), [:side_streets, :main_roads]) is none
   expect plan(lines_of(rush_hour()), [:rain], given: [:dry]) is none
 }
+
+test "the highway waits for merging without help, unless she has been on it already" {
+  roads: List<Condition> = [:main_roads, :dry, :light_traffic, :lane_changes]
+  first = drive_on(1, "10:00", 30, met: roads)
+  (second, expected) = each(
+    (drive_on(2, "10:00", 30, met: roads), Condition.merging),
+    (
+      drive_on(2, "10:00", 30, met: roads + [Condition.merging], helped: [:merging]),
+      Condition.merging,
+    ),
+    (drive_on(2, "10:00", 30, met: roads + [Condition.merging]), Condition.highway),
+    (drive_on(2, "10:00", 30, met: [:highway], helped: [:highway]), Condition.highway),
+  )
+  expect step_toward(lines_of([first, second]), [:highway])?.aim == [expected]
+}

@@ -47,6 +47,10 @@ test "a square offers its drive, or a smaller step, or says that it's too soon" 
   expect tab.has_text(css(".timing"), "Set out after 4:33 PM")
   tab.click("Log this drive")
   expect tab.attribute("Reversing", "aria-pressed") == "true" and tab.count(css("dialog")) == 1
+  tab.type("Start", "05:00")
+  tab.type("End", "05:30")
+  tab.click("Save drive")
+  expect tab.is_visible("Reversing + darkness: Managed alone")
 }
 
 test "a square whose two halves are familiar can have its traffic as the one new thing" {
