@@ -131,9 +131,7 @@ fn is_listed(pairs: [(Condition, Condition)], a: Condition, b: Condition) -> Boo
 pub proof fn lists_every_combination(a: Condition, b: Condition) {
   claim is_listed(combinations, a, b) == go_together(a, b)
 
-  prove has_every_pair(combinations)
   prove Condition.all[Int(a)] == a and Condition.all[Int(b)] == b
-  prove Condition.all.all(other => is_listed(combinations, a, other) == go_together(a, other))
 }
 
 pub fn count_combinations(lines: [Line], wanted: Standing) -> Int {

@@ -169,7 +169,6 @@ pub proof fn adds_up_by_days(lines: [Line], first: Int, last: Int) {
     day_minutes(line.credited) + night_minutes(line.credited)
       == days.sum(day => minutes_on(line.credited, day))
   } by {
-    prove every day: Int { minutes_on(line.credited, day) <= credited_on(lines, day) }
     legs_add_up_by_days(line.credited, first, last)
   }
 
@@ -215,13 +214,12 @@ fn fit_under_cap(legs: [Leg], cap: Size, edit used: Map<Int, Size>) -> List<Leg>
       used_on(used, day) == used_on(old used, day) + minutes_on(fitted, day)
     }
 
+    // This step isn't needed, but it says what the loop is for.
     invariant every day: Int {
       used_on(used, day) == min(cap, used_on(old used, day) + minutes_on(legs[..i], day))
     }
 
     invariant is_part_of(fitted, legs[..i])
-    invariant day_minutes(fitted) <= day_minutes(legs[..i])
-    invariant night_minutes(fitted) <= night_minutes(legs[..i])
 
     so_far = used_on(used, leg.day)
     minutes = min(leg.minutes, cap - so_far)

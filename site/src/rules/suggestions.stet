@@ -65,7 +65,6 @@ pub fn suggestions(lines: [Line], weather: Condition) -> List<Plan> {
   unfamiliar = Condition.all.filter(it => not handles(lines, it))
   by_need = unfamiliar.sorted_by(it => (standing(lines, it) == :unmet, it.level))
   prove every it: Condition { unfamiliar.has(it) != has_managed(lines, it) }
-  prove is_permutation(by_need, unfamiliar)
   prove every it: Condition { by_need.has(it) == unfamiliar.has(it) }
   for done, condition in by_need {
     invariant every drive in found { is_worth_suggesting(lines, weather, drive.conditions) }
@@ -82,7 +81,6 @@ pub fn suggestions(lines: [Line], weather: Condition) -> List<Plan> {
   if unfamiliar.has(weather) { return found }
   for done, (a, b) in combinations {
     invariant every drive in found { is_worth_suggesting(lines, weather, drive.conditions) }
-    invariant if found.is_empty() { has_nothing_new(lines, weather) }
     invariant if found.is_empty() {
       every tried in combinations[..done] { is_settled(lines, weather, tried.0, tried.1) }
     }
@@ -208,10 +206,7 @@ proof fn rule_out(lines: [Line], weather: Condition, drive: List<Condition>) {
 
   if is_worth_suggesting(lines, weather, drive) {
     prove every it in drive { has_managed(lines, it) } by {
-      if not has_managed(lines, it) {
-        prove is_built_around(lines, drive, [it] + [weather])
-        prove not is_out_of_reach(lines, [it] + [weather])
-      }
+      if not has_managed(lines, it) { prove is_built_around(lines, drive, [it] + [weather]) }
     }
 
     prove every a in drive {
@@ -241,7 +236,6 @@ proof fn one_extra_is_enough(lines: [Line], aim: List<Condition>) {
     not (is_within_reach(lines, drive) and aim.all(it => drive.has(it)))
   } by {
     if drive.first_where(it => not has_managed(lines, it)) is some(new) {
-      prove is_out_of_reach(lines, aim + [new])
       prove if is_within_reach(lines, drive) and aim.all(it => drive.has(it)) {
         is_built_around(lines, drive, aim + [new])
       }
