@@ -87,11 +87,18 @@ pub fn suggestions(lines: [Line], weather: Condition) -> List<Plan> {
 
     proof lists_every_combination(a, b)
     if found.size == max_suggestions { return found }
-    if unfamiliar.has(a) or unfamiliar.has(b) or pair_standing(lines, a, b) == :managed { continue }
+    if unfamiliar.has(a) or unfamiliar.has(b) { continue }
+    if not can_happen_in(a, weather) or not can_happen_in(b, weather) { continue }
+    if pair_standing(lines, a, b) == :managed { continue }
     if plan_if_ready(lines, [a, b], given: [weather]) is some(drive) { found.push(drive) }
   }
 
   found
+}
+
+// A plan would refuse two weathers too, but this spares reading the log for them.
+fn can_happen_in(condition: Condition, weather: Condition) -> Bool {
+  condition.kind != :weather or condition == weather
 }
 
 fn plan_if_ready(lines: [Line], aim: List<Condition>, given: List<Condition> = []) -> Plan? {
@@ -172,6 +179,8 @@ spec fn has_nothing_new(lines: [Line], weather: Condition) -> Bool {
 spec fn is_settled(lines: [Line], weather: Condition, a: Condition, b: Condition) -> Bool {
   not has_managed(lines, a)
     or not has_managed(lines, b)
+    or not can_happen_in(a, weather)
+    or not can_happen_in(b, weather)
     or has_managed_together(lines, a, b)
     or is_out_of_reach(lines, [a, b, weather])
 }
@@ -184,6 +193,7 @@ spec fn has_tried_everything(lines: [Line], weather: Condition) -> Bool {
 }
 
 proof fn nothing_is_missed(lines: [Line], weather: Condition) {
+  require weather.kind == :weather
   claim if has_tried_everything(lines, weather) {
     every drive: List<Condition> { not is_worth_suggesting(lines, weather, drive) }
   }
@@ -197,7 +207,7 @@ proof fn nothing_is_missed(lines: [Line], weather: Condition) {
 
 // The drive would have been found by its one new thing, or else by a combination that it has.
 proof fn rule_out(lines: [Line], weather: Condition, drive: List<Condition>) {
-  require has_nothing_new(lines, weather)
+  require weather.kind == :weather and has_nothing_new(lines, weather)
   require if has_managed(lines, weather) {
     every pair in combinations { is_settled(lines, weather, pair.0, pair.1) }
   }
@@ -215,6 +225,7 @@ proof fn rule_out(lines: [Line], weather: Condition, drive: List<Condition>) {
       }
     } by {
       lists_every_combination(a, b)
+      prove can_happen_in(a, weather) and can_happen_in(b, weather)
       prove is_built_around(lines, drive, [a, b, weather])
         and is_built_around(lines, drive, [b, a, weather])
       prove not is_out_of_reach(lines, [a, b, weather])
