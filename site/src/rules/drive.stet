@@ -36,6 +36,7 @@ pub fn Drive.has_minute(self, minute: Int) -> Bool { @start.at <= minute < @end.
 // One drive may begin in the very minute that another ends.
 pub fn Drive.overlaps(self, other: Drive) -> Bool {
   claim result == any minute: Int { @has_minute(minute) and other.has_minute(minute) }
+  claim result == (@start.at < other.end.at and other.start.at < @end.at)
 
   @has_minute(other.start.at) or other.has_minute(@start.at)
 }

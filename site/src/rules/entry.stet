@@ -138,9 +138,6 @@ pub fn recheck(drive: Drive, now: Moment) -> Checked? {
 
   start = try clocks.confirm(drive.start, drive.place.zone)
   end = try clocks.confirm(drive.end, drive.place.zone)
-  Entry { ..Entry.of(drive), date: start.date(), from: start.time(), to: end.time() }.finish(
-    now
-  ) catch _ {
-    return none
-  }
+  typed = Entry { ..Entry.of(drive), date: start.date(), from: start.time(), to: end.time() }
+  typed.finish(now) catch _ { return none }
 }

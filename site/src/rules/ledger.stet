@@ -28,6 +28,7 @@ spec fn is_part_of(credited: [Leg], legs: [Leg]) -> Bool {
 
 pub fn Line.driven(self) -> Split {
   claim result.day + result.night == @drive.end.at - @drive.start.at
+  claim result.night == night_minutes(@legs)
 
   Split.of(@legs)
 }
