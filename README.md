@@ -23,12 +23,17 @@ These are proved for every log, for calls that return. The claims are in site/sr
 
 1. **Day minutes and night minutes add up exactly to each drive's length,** and night has just the minutes that the sun's formula calls dark (legs.stet). That formula is only tested: it's within a minute of the almanac's times for three cities at both solstices.
 2. **An entry that shares a minute with another earns nothing,** and no other entry is treated as overlapping (ledger.stet).
-3. **No day earns more than the cap.** A day's credit is exactly the cap, or all of its entries that don't overlap if that's less. No drive is credited with more daylight or more night than it had (ledger.stet). Which calendar day a minute is in is only tested.
-4. **A suggested drive has at most one condition that she hasn't managed without help.** It always names a road, a light, a weather and a kind of traffic, so it can't keep the rule by leaving one out (plans.stet, suggestions.stet). What counts as meeting a condition is only tested. So is that there's anything to suggest: one test follows the suggestions from a first lesson until every combination is covered.
-5. **The time left is zero only when every goal is met,** and no goal is at 100% early (progress.stet). Adding up the drives' credit for each goal is only tested.
-6. **The sign never gives a pace for a date that the daily cap rules out.** It names the earliest finish instead: the cap leaves room for the time to go by the end of that day, and of no earlier one. While there's time to go, every other date that hasn't passed gets a pace, which is never more than seven days' cap (progress.stet). The pace's exact figure, which day is today, and that the screen passes on the right log and cap and shows the answer are only tested. A test also logs each day's whole cap, and sees the hours end on the day that was named.
+3. **No day earns more than the cap.** A day runs from midnight to midnight by the clock on which each drive began. Its credit is exactly the cap, or all of its minutes in entries that don't overlap if that's less. No drive is credited with more daylight or more night than it had on that day (ledger.stet). That a drive's clock is its town's is only tested, since the browser supplies the time zones. So is that the cap goes to the earliest minutes.
+4. **A suggested drive has at most one condition that she hasn't managed without help.** Managed means that she has met it alone since she last needed help with it, leaving out entries that overlap (experience.stet). A suggestion has exactly one road, light, weather and kind of traffic, its road has room for all the rest, and nothing on it is still waiting for its groundwork (plans.stet, suggestions.stet).
+5. **A drive is offered whenever there is one.** The next drive is in the chosen weather, and has a condition or a combination that she has yet to manage. There's none only if no such drive keeps rule 4. A square under Skills gets a drive for its own combination if any such drive keeps rule 4 (suggestions.stet). Both rules take the tables `has_room_for` and `groundwork` as given, and tests sample those. The order of the suggestions, and that a smaller step leads toward the square, are only tested. One test also follows the suggestions from a first lesson until every combination is covered.
+6. **Each goal adds up just its own credit,** and the total is the sum of the days' credit in rule 3. The time to go is the least driving that could meet every goal, so it's zero only when all are met, and no goal is at 100% early (progress.stet).
+7. **The sign's pace finishes by the date,** and a minute a week less wouldn't. With under a week left, it's all of the time to go. **It never gives a pace for a date that the daily cap rules out,** and names the earliest finish instead: the cap leaves room for the time to go by the end of that day, and of no earlier one. While there's time to go, every other date that hasn't passed gets a pace, which is never more than seven days' cap (progress.stet). A test also logs each day's whole cap, and sees the hours end on the day that was named.
 
-Everything else is only tested: reading typed times across time zones and clock changes, the order of suggestions, saving, backups, and what each screen shows. Credit is also compared with a slow model that walks through every minute. "Locate me" is tested only for a browser that refuses it.
+One rule is checked each time that a drive is saved:
+
+8. **A drive gets into the log only through the form's checks,** whether it's typed, moved to a new town or read from a backup. The compiler sees to that, since logbook.stet takes only a `Checked`, or a drive that it has just deleted. It's proved that such a drive had ended when it was checked, and has a road, one weather, one kind of traffic and a supervisor, with help marked only for darkness or for what it had (entry.stet). That its times and time zone are real, and that every drive from the form is accepted from a backup, are only tested. What's already in the browser's storage isn't checked again, apart from each drive's length.
+
+The proofs stop at the rules' functions. That each screen passes them the right log, requirements and date, and shows their answers, is only tested. So are reading typed times across time zones and clock changes, saving, and the rest of backups. Credit is also compared with a slow model that walks through every minute. "Locate me" is tested only for a browser that refuses it.
 
 ## Smaller rules
 
@@ -36,15 +41,16 @@ Everything else is only tested: reading typed times across time zones and clock 
 - Times are by the town's clock. Coordinates are taken to be in the device's time zone.
 - An end before the start is on the next day. A drive lasts at most 12 hours, and can't end in the future. When the clocks go back and its times can be read in two ways, the shorter is taken.
 - Both of two overlapping entries earn nothing, and show no skill, until one is corrected or deleted. The form warns of this before saving.
-- The cap goes to a day's earliest minutes, and starts afresh at midnight. Time beyond it still counts as experience.
+- The cap goes to a day's earliest minutes, and starts afresh at midnight. Time beyond it still counts as experience. A drive keeps the clock on which it began, so where the clocks change at midnight, as in Chile, up to an hour of a drive through the change can go to the wrong day. No listed town does that.
 - For the earliest finish, today can still earn its cap less the credit that it has, whatever the hour, and goes by the home town's clock. Each later day can earn the whole cap, less any credit that it already has from a drive in a town whose clock is ahead. Only the cap is counted, and not whether there will be enough darkness or bad weather.
-- New requirements apply to the drives that are already logged. A new home town does only if you say so.
+- New requirements apply to the drives that are already logged. A new home town does only if you say so, and a drive that wouldn't have ended yet there stays where it was.
 - A drive has one weather, and rain, fog and snow are bad weather. All that's logged on one drive counts as met together, so log two entries where that would mislead.
 - Daylight, a dry road and each maneuver are conditions. Any first drive has several new ones, so there's no suggestion until one has been logged.
 - Daylight or darkness is met after 15 minutes of it, or half of a shorter drive.
 - The latest drive with a condition decides whether she handles it, so help that's needed again makes it unfamiliar again.
-- Some conditions wait for others, as the highway does for merging. The table is `groundwork` in suggestions.stet.
+- Some conditions wait for others, as the highway does for merging, unless she has met them already. The table is `groundwork` in suggestions.stet.
 - Opening a backup adds the drives that the log lacks, including any that were deleted since. It never changes a drive or the settings that are already there.
+- A backup is refused whole if the forms would refuse its learner, its hours or any of its drives, if two of its drives have one id, or if a drive's clock is more than an hour from its town's. A clock that's out by an hour or less is put right, since browsers disagree for a while after a law changes the clocks.
 
 ## The code
 
