@@ -5,17 +5,18 @@ import time
 
 // Opens the page on a device whose clock is in another zone, by default at noon on December 23,
 // 2027.
-pub fn open_page(browser: Str = "tab", at: Str = "2027-12-23T17:00:00Z") -> BrowserTab {
+pub fn open_page(browser: Str = "tab", at: Str = "2027-12-23T17:00:00Z", zone: Str = "UTC") -> BrowserTab {
   _ = clock.sleep_until(time.parse(at) else panic("not a time"))
   tab = open_blank_tab(browser: browser)
+  tab.set_time_zone(zone)
   tab.visit("/")
   tab
 }
 
-pub fn start_log(cap: Str = "") -> BrowserTab {
-  tab = open_page()
+pub fn start_log(cap: Str = "", town: Str = "New York", zone: Str = "UTC") -> BrowserTab {
+  tab = open_page(zone: zone)
   tab.type("Learner's name", "Maya")
-  tab.type("Home town", "New York")
+  tab.type("Home town", town)
   tab.type("Total hours", "10")
   tab.type("Night hours", "2")
   tab.type("Daily cap, in minutes", cap)

@@ -59,3 +59,13 @@ test "two tabs that log drives at the same time keep both, under one cap" {
   second.click("Save drive")
   for tab in [first, second] { expect credits(tab) == ["0:20 0:10 over cap", "0:40"] }
 }
+
+// At midnight on April 3, Santiago's clocks go back to 11 PM. So 150 of these 180 minutes are on
+// the 3rd, and 30 are on the 4th.
+test "an hour that's repeated before midnight stays under its own day's cap" {
+  tab = start_log(cap: "90", town: "-33.45, -70.67", zone: "America/Santiago")
+  log_drive(tab, 3, "22:30", "00:30", month: 4)
+  tab.click("Drives")
+  tab.reload()
+  expect credits(tab) == ["2:00 1:00 over cap"]
+}
