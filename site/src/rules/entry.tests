@@ -1,8 +1,11 @@
 import messages
-import ./examples { new_york }
+import time
+import tzdata
+import ./examples { WorldClocks, new_york }
+import ./ledger { credit_on, tally }
 import ./moments { time_of }
 
-with Intl = messages.English {}
+with Intl = WorldClocks {}
 
 type Press = chip(Condition) | help(Condition)
 
@@ -42,4 +45,43 @@ test "whatever is pressed, a drive with a road is saved, and passes again from a
   } else {
     expect entry.finish(Clock.now()) fails Problem.no_road
   }
+}
+
+fn typed(zone: Str, date: Date, from: TimeOfDay, to: TimeOfDay) -> Entry {
+  Entry {
+    id: "drive",
+    place: Place { ..new_york, zone },
+    date,
+    from,
+    to,
+    met: [:side_streets, :dry, :light_traffic],
+    supervisor: "Mom",
+  }
+}
+
+test "through any zone's change of the clocks, each minute is credited to the day that they showed" {
+  set_time_limit(120s)
+  year = Date { year: 2027, month: 1, day: 1 }.start_of_day()
+  var changes = 0
+  for name in tzdata.names() {
+    zone = tzdata.load(name) else panic("unknown zone")
+    for after in [year, year + 24h * 182] {
+      change = zone.next_change(after) else continue
+      changes += 1
+      for (before, length) in [(10m, 20m), (90m, 3h), (4h, 6h)] {
+        (from, to) = (zone.to_local(change - before), zone.to_local(change - before + length))
+        drive = typed(name, from.date, from.time, to.time).sketch()
+        days = List.filled_by(
+          drive.length(),
+          i => zone.to_local(drive.start.moment() + 1m * i).date.day_number(),
+        )
+        lines = tally([drive], :sunset, 1440)
+        for day in days[0] - 1..=days[0] + 1 {
+          expect (name, credit_on(lines, day)) == (name, days.count(it => it == day))
+        }
+      }
+    }
+  }
+
+  expect changes > 100
 }

@@ -1,6 +1,8 @@
 // Drives for the rules' tests. They're in New York in December 2026, when the sun rises at 7:17
 // and sets at 16:32 on the 21st.
+import messages { Intl }
 import time { Date, TimeOfDay }
+import tzdata
 import ./conditions { Condition }
 import ./drive { Drive }
 import ./moments { Stamp }
@@ -33,5 +35,19 @@ pub fn drive_on(
     place: new_york,
     met,
     helped,
+  }
+}
+
+// Stands in for a browser's knowledge of the time zones.
+pub data WorldClocks {}
+
+pub WorldClocks is Intl {
+  forward format, format_parts, translate, format_number, format_moment, format_relative_time
+  forward format_list, zone_name, first_weekday, decimal_mark, date_order, ranks
+  forward language_tag, language_prefix
+
+  fn utc_offset_seconds(self, at: Moment, zone: messages.Zone) -> Int? {
+    :named(name) = zone else return none
+    (try tzdata.load(name)).offset_at(at).seconds
   }
 }
