@@ -23,7 +23,7 @@ These are proved for every log, for calls that return. The claims are in site/sr
 
 1. **Day minutes and night minutes add up exactly to each drive's length,** and night has just the minutes that the sun's formula calls dark (legs.stet). That formula is only tested: it's within a minute of the almanac's times for three cities at both solstices.
 2. **An entry that shares a minute with another earns nothing,** and no other entry is treated as overlapping (ledger.stet).
-3. **No day earns more than the cap.** A day runs from midnight to midnight by the clock on which each drive began. Its credit is exactly the cap, or all of its minutes in entries that don't overlap if that's less. No drive is credited with more daylight or more night than it had on that day (ledger.stet). That a drive's clock is its town's is only tested, since the browser supplies the time zones. So is that the cap goes to the earliest minutes.
+3. **No day earns more than the cap.** A day runs from midnight to midnight by each drive's own clock, which may change during it. Its credit is exactly the cap, or all of its minutes in entries that don't overlap if that's less. No drive is credited with more daylight or more night than it had on that day (ledger.stet). That a drive's clock is its town's is only tested, through a year's changes in every time zone, since the browser supplies the zones. So is that the cap goes to the earliest minutes.
 4. **A suggested drive has at most one condition that she hasn't managed without help.** Managed means that she has met it alone since she last needed help with it, leaving out entries that overlap (experience.stet). A suggestion has exactly one road, light, weather and kind of traffic, its road has room for all the rest, and nothing on it is still waiting for its groundwork (plans.stet, suggestions.stet).
 5. **A drive is offered whenever there is one.** The next drive is in the chosen weather, and has a condition or a combination that she has yet to manage. There's none only if no such drive keeps rule 4. A square under Skills gets a drive for its own combination if any such drive keeps rule 4 (suggestions.stet). Both rules take the tables `has_room_for` and `groundwork` as given, and tests sample those. The order of the suggestions, and that a smaller step leads toward the square, are only tested. One test also follows the suggestions from a first lesson until every combination is covered.
 6. **Each goal adds up just its own credit,** and the total is the sum of the days' credit in rule 3. The time to go is the least driving that could meet every goal, so it's zero only when all are met, and no goal is at 100% early (progress.stet).
@@ -41,7 +41,7 @@ The proofs stop at the rules' functions. That each screen passes them the right 
 - Times are by the town's clock. Coordinates are taken to be in the device's time zone.
 - An end before the start is on the next day. A drive lasts at most 12 hours, and can't end in the future. When the clocks go back and its times can be read in two ways, the shorter is taken.
 - Both of two overlapping entries earn nothing, and show no skill, until one is corrected or deleted. The form warns of this before saving.
-- The cap goes to a day's earliest minutes, and starts afresh at midnight. Time beyond it still counts as experience. A drive keeps the clock on which it began, so where the clocks change at midnight, as in Chile, up to an hour of a drive through the change can go to the wrong day. No listed town does that.
+- The cap goes to a day's earliest minutes, and starts afresh at midnight. Time beyond it still counts as experience. A drive that an earlier version saved keeps the clock on which it began until it's saved again, which matters only if the clocks changed at midnight during it. No listed town's do.
 - For the earliest finish, today can still earn its cap less the credit that it has, whatever the hour, and goes by the home town's clock. Each later day can earn the whole cap, less any credit that it already has from a drive in a town whose clock is ahead. Only the cap is counted, and not whether there will be enough darkness or bad weather.
 - New requirements apply to the drives that are already logged. A new home town does only if you say so, and a drive that wouldn't have ended yet there stays where it was.
 - A drive has one weather, and rain, fog and snow are bad weather. All that's logged on one drive counts as met together, so log two entries where that would mislead.

@@ -71,19 +71,19 @@ fn daylight_path(profile: Profile, first_day: Int, days: Int) -> Text {
 }
 
 fn bars(line: Line, first_day: Int) -> List<Bar> {
-  var found = List<Bar>(), from = line.drive.start.minute_of_day()
+  var found = List<Bar>(), minute: Int = line.drive.start.at
   for leg in line.legs {
     light = if leg.is_dark { "at night" } else { "in daylight" }
     tip = "{words.when(line.drive)}: {words.length(leg.minutes)} {light}"
     found.push(Bar {
       column: leg.day - first_day,
-      from,
+      from: (minute + line.drive.offset_at(minute)) % minutes_per_day,
       minutes: leg.minutes,
       is_dark: leg.is_dark,
       tip,
     })
 
-    from = (from + leg.minutes) % minutes_per_day
+    minute += leg.minutes
   }
 
   found.filter(bar => bar.column >= 0)

@@ -44,6 +44,16 @@ pub fn readings(date: Date, clock: TimeOfDay, zone: Str) -> List<Stamp> {
   found
 }
 
+// The minute in which the clocks changed, if they did so between two stamps that are close together.
+pub fn change_between(start: Stamp, end: Stamp, zone: Str) -> Minute? {
+  if start.offset == end.offset { return none }
+  for at in start.at..end.at {
+    if stamp(Stamp { ..start, at }.moment(), zone)?.offset == end.offset { return at }
+  }
+
+  end.at
+}
+
 // A day's daylight, by what the clocks show after any change in the night.
 pub fn daylight_on(date: Date, place: Place, rule: NightRule) -> List<Span> {
   noon = readings(date, moments.time_of(12 * 60), place.zone).first() else return []

@@ -1,7 +1,7 @@
 // One supervised drive, as the family logged it.
 import json { Json }
 import ./conditions { Condition }
-import ./moments { Stamp, is_in_day, minutes_per_day }
+import ./moments { Minute, Offset, Stamp, is_in_day, minutes_per_day }
 import ./sun { Place }
 
 // Mixing up AM and PM adds twelve hours to a drive, so this limit catches every such slip.
@@ -13,6 +13,7 @@ pub data Drive {
   key id: Text,
   start: Stamp,
   end: Stamp,
+  clock_change: Minute? = none,  // The first minute with the end's offset, if that's another.
   place: Place,
   met: List<Condition>,
   helped: List<Condition> = [],
@@ -24,11 +25,15 @@ pub Drive is Json
 
 pub fn Drive.length(self) -> Int { @end.at - @start.at }
 
-// The calendar day of one of the drive's minutes, by the clock on which it began.
-pub fn Drive.day_of(self, minute: Int) -> Int {
-  claim is_in_day(minute, @start.offset, result)
+pub fn Drive.offset_at(self, minute: Int) -> Offset {
+  if @clock_change is some(change) and minute >= change { @end.offset } else { @start.offset }
+}
 
-  (minute + @start.offset).floor_div(minutes_per_day)
+// The calendar day of one of the drive's minutes, by what the clocks then showed.
+pub fn Drive.day_of(self, minute: Int) -> Int {
+  claim is_in_day(minute, @offset_at(minute), result)
+
+  (minute + @offset_at(minute)).floor_div(minutes_per_day)
 }
 
 pub fn Drive.has_minute(self, minute: Int) -> Bool { @start.at <= minute < @end.at }

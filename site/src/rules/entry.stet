@@ -69,6 +69,7 @@ pub fn Entry.sketch(self) -> Drive fails Problem {
     id: @id,
     start,
     end,
+    clock_change: clocks.change_between(start, end, place.zone),
     place,
     met: @met,
     helped: @helped,

@@ -154,7 +154,7 @@ pub spec fn driven_on(lines: [Line], day: Int) -> Int {
     0
   } else {
     range_list(line.drive.start.at, line.drive.end.at)
-      .count(minute => is_in_day(minute, line.drive.start.offset, day))
+      .count(minute => is_in_day(minute, line.drive.offset_at(minute), day))
   })
 }
 

@@ -72,7 +72,7 @@ pub fn divide(drive: Drive, rule: NightRule) -> List<Leg> {
   // Night has just the minutes that were dark, and each day has just its own minutes.
   claim night_minutes(result) == minutes.count(minute => is_dark(drive.place, rule, minute))
   claim every day: Int {
-    minutes_on(result, day) == minutes.count(minute => is_in_day(minute, drive.start.offset, day))
+    minutes_on(result, day) == minutes.count(minute => is_in_day(minute, drive.offset_at(minute), day))
   }
 
   var legs = List<Leg>()
@@ -82,7 +82,7 @@ pub fn divide(drive: Drive, rule: NightRule) -> List<Leg> {
     invariant day_minutes(legs) + night_minutes(legs) == minute - drive.start.at
     invariant night_minutes(legs) == done.count(it => is_dark(drive.place, rule, it))
     invariant every day: Int {
-      minutes_on(legs, day) == done.count(it => is_in_day(it, drive.start.offset, day))
+      minutes_on(legs, day) == done.count(it => is_in_day(it, drive.offset_at(it), day))
     }
 
     add_minute(edit legs, drive.day_of(minute), is_dark(drive.place, rule, minute))

@@ -22,8 +22,8 @@ test "each town's winter clock is within an hour of its longitude" {
   }
 }
 
-// A drive's days go by the clock on which it began. That's the town's own calendar unless the
-// clocks change close to midnight.
+// A drive that was saved without its `clock_change` goes by the clock on which it began. That's the
+// town's own calendar unless the clocks change close to midnight.
 test "no listed town changes its clocks so that a drive's minute falls on the wrong day" {
   var changes = 0
   first = Date { year: 2026, month: 1, day: 1 }.start_of_day()
