@@ -1,6 +1,7 @@
 import test_tabs { BrowserTab, css }
 import ../family { busy_week, fill_drive, log_drive, open_page, start_log }
 import ../rules/drive { Drive }
+import ../rules/moments { Stamp }
 
 with test_tabs
 
@@ -118,6 +119,30 @@ test "a backup with anything that a form would refuse changes nothing" {
 
   open(phone, text)
   expect phone.is_visible("Added 1 drive from the backup.")
+}
+
+// The backup that the same typing gives in a browser that takes New York to be an hour ahead, as
+// one that had missed a change in the law would.
+fn from_stale_browser(text: Str) -> Text {
+  var book = json.try_decode<Book>(text) else panic("not a backup")
+  for edit drive in book.drives {
+    drive = Drive {
+      ..drive,
+      id: "stale {drive.id}",
+      start: Stamp { at: drive.start.at - 60, offset: -240 },
+      end: Stamp { at: drive.end.at - 60, offset: -240 },
+    }
+  }
+
+  json.encode(book)
+}
+
+test "a drive that both parents logged overlaps itself, though their browsers' clocks disagree" {
+  tab = start_log()
+  log_drive(tab, 21, "09:00", "09:30")
+  open(tab, from_stale_browser(download(tab)))
+  tab.click("Drives")
+  expect tab.texts(css(".credit")) == ["0:00 Overlaps", "0:00 Overlaps"]
 }
 
 test "an offset that's an hour out is put right, and gets no second cap" {
