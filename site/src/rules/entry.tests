@@ -85,3 +85,22 @@ test "through any zone's change of the clocks, each minute is credited to the da
 
   expect changes > 100
 }
+
+// Two browsers that disagree about a zone are played by two zones that are at most an hour apart.
+test "a drive from another browser is what typing its times here would give" (
+  day: u16,
+  start: u16,
+  length: u16,
+) {
+  (there, here) = each(
+    ("America/Los_Angeles", "America/Phoenix"),
+    ("America/Phoenix", "America/Los_Angeles"),
+    ("Australia/Adelaide", "Australia/Brisbane"),
+  )
+  date = Date { year: 2026, month: 1, day: 1 }.plus_days(Int(day) % 365) else panic("not a date")
+  (from, to) = (time_of(start), time_of(Int(start) + Int(length) % max_length + 1))
+  now = Date { year: 2027, month: 2, day: 1 }.start_of_day()
+  saved = typed(there, date, from, to).finish(now).drive catch _ { return }
+  expected: Checked? = typed(here, date, from, to).finish(now) catch _ { none }
+  expect recheck(Drive { ..saved, place: Place { ..new_york, zone: here } }, now) == expected
+}
