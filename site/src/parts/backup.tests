@@ -150,11 +150,23 @@ test "an offset that's an hour out is put right, and gets no second cap" {
   log_drive(tab, 21, "09:00", "09:30")
   log_drive(tab, 21, "23:15", "23:45")
   phone = open_page(browser: "phone")
-  open(phone, download(tab).replace(`"offset":-300`, `"offset":-240`))
+  open(phone, from_stale_browser(download(tab)))
   phone.click("Print")
   expect phone.texts(css(".date"))
     == ["Dec 21, 2027 9:00 AM – 9:30 AM", "Dec 21, 2027 11:15 PM – 11:45 PM"]
   expect phone.texts(css(".totals .number")) == ["1:00", "0:30", "0:00"]
+}
+
+test "an offset that's edited to put a drive on the next day puts it under that day's cap" {
+  tab = start_log(cap: "30")
+  log_drive(tab, 21, "23:15", "23:45")
+  log_drive(tab, 22, "09:00", "09:30")
+  phone = open_page(browser: "phone")
+  open(phone, download(tab).replace(`"offset":-300`, `"offset":-240`))
+  phone.click("Print")
+  expect phone.texts(css(".date"))
+    == ["Dec 22, 2027 12:15 AM – 12:45 AM", "Dec 22, 2027 10:00 AM – 10:30 AM"]
+  expect phone.texts(css(".totals .number")) == ["1:00", "0:00", "0:30"]
 }
 
 test "drives through midnight, a change of the clocks or another town come back as they were" {

@@ -20,12 +20,12 @@ pub fn is_zone(name: Str) -> Bool {
   not name.is_empty() and locale.utc_offset(Moment.epoch(), zone: name) is not none
 }
 
-// A stamp from a file, with this browser's offset, or none if the file's can't be honest. Browsers
-// disagree by an hour for a while after a law changes the clocks, which mustn't cost a whole log.
-pub fn confirm(claimed: Stamp, zone: Str) -> Stamp? {
-  if not is_zone(zone) { return none }
-  actual = try stamp(claimed.moment(), zone)
-  if (actual.offset - claimed.offset).abs() <= 60 { actual } else { none }
+// Whether a stamp from a file can be honest. Browsers disagree by an hour for a while after a law
+// changes the clocks, which mustn't cost a drive.
+pub fn is_plausible(claimed: Stamp, zone: Str) -> Bool {
+  if not is_zone(zone) { return false }
+  actual = stamp(claimed.moment(), zone) else return false
+  (actual.offset - claimed.offset).abs() <= 60
 }
 
 // The moments at which the clocks show this time. There are two in the hour when they go back, and

@@ -137,8 +137,9 @@ fn read_times(date: Date, from: TimeOfDay, to: TimeOfDay, zone: Str) -> (Stamp, 
 pub fn recheck(drive: Drive, now: Moment) -> Checked? {
   claim if result is some(checked) { checked.drive.end.moment() <= now }
 
-  start = try clocks.confirm(drive.start, drive.place.zone)
-  end = try clocks.confirm(drive.end, drive.place.zone)
-  typed = Entry { ..Entry.of(drive), date: start.date(), from: start.time(), to: end.time() }
-  typed.finish(now) catch _ { return none }
+  if not [drive.start, drive.end].all(it => clocks.is_plausible(it, drive.place.zone)) {
+    return none
+  }
+
+  Entry.of(drive).finish(now) catch _ { return none }
 }
