@@ -1,4 +1,4 @@
-import test_tabs { BrowserTab, css }
+import test_tabs { BrowserTab, css, role }
 import ../family { busy_week, fill_drive, log_drive, open_page, start_log }
 import ../rules/drive { Drive }
 import ../rules/moments { Stamp }
@@ -119,6 +119,29 @@ test "a backup with anything that a form would refuse changes nothing" {
 
   open(phone, text)
   expect phone.is_visible("Added 1 drive from the backup.")
+}
+
+// Earlier versions let a drive with no supervisor in from a backup, and storage isn't checked
+// again.
+fn log_with_a_bad_drive() -> BrowserTab {
+  tab = start_log()
+  log_drive(tab, 21, "09:00", "09:30")
+  log_drive(tab, 22, "09:00", "09:45")
+  bad = Drive { ..drives_in(download(tab))[0], supervisor: "" }
+  tab.store_file("drives/{bad.id}", json.encode(bad).bytes)
+  tab.reload()
+  tab
+}
+
+test "one bad drive in a log doesn't cost the rest of its backup" {
+  tab = log_with_a_bad_drive()
+  tab.click("Download a backup")
+  text = (tab.downloads().last() else panic("no download")).text()
+  phone = open_page(browser: "phone")
+  open(phone, text)
+  expect phone.has_text(role(:dialog), "Dec 21, 9:00 AM")
+  phone.click("Add the rest")
+  expect phone.texts(css(".earned"))[0] == "45 min"
 }
 
 // The backup that the same typing gives in a browser that takes New York to be an hour ahead, as
