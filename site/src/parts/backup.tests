@@ -84,28 +84,54 @@ fn small_backup() -> Text {
   download(tab)
 }
 
+fn only_drive_in(text: Str) -> Text {
+  (_, some(drives)) = text.cut_text(`"drives":[`) else panic("no drives")
+  drives.strip_suffix("]}") else panic("the drives aren't last")
+}
+
+// The small backup's drive, with each thing that the form would refuse.
+fn spoiled(drive: Str) -> List<Text> {
+  [
+    drive.replace(`"side_streets",`, ""),
+    drive.replace(`"Mom"`, `""`),
+    drive.replace(`"Mom"`, `" "`),
+    drive.replace(`"dry"`, `"dry","rain","snow"`),
+    drive.replace(`"dry",`, ""),
+    drive.replace(`"light_traffic"`, `"light_traffic","heavy_traffic"`),
+    drive.replace(`"dry"`, `"darkness","dry"`),
+    drive.replace(`"helped":["reversing"]`, `"helped":["merging"]`),
+    drive.replace(`"helped":["reversing"]`, `"helped":["dry"]`),
+    drive.replace("America/New_York", "Mars/Olympus"),
+    drive.replace(`"offset":-300`, `"offset":600`),
+    drive.replace(`"offset":-300},"end"`, `"offset":-239},"end"`),
+    drive.replace(`"offset":-300},"place"`, `"offset":-361},"place"`),
+    drive.replace("America/New_York", "").replace(":-300", ":0"),
+    drive.replace(`"at":3`, `"at":4`),
+  ]
+}
+
+test "whatever is wrong with one drive, the others are restored and it isn't" {
+  set_time_limit(120s)
+  text = small_backup()
+  drive = only_drive_in(text)
+  for i, bad in spoiled(drive) {
+    phone = open_page(browser: "phone {i}")
+    open(phone, text.replace(drive, "{bad.replace(`"id":"`, `"id":"bad`)},{drive}"))
+    phone.click("Add the rest")
+    expect phone.is_visible("Added 1 drive from the backup.")
+    phone.click("Drives")
+    expect phone.texts(css(".credit")) == ["0:30"]
+    phone.close()
+  }
+}
+
 test "a backup with anything that a form would refuse changes nothing" {
   set_time_limit(120s)
   text = small_backup()
-  (_, some(drives)) = text.cut_text(`"drives":[`) else panic("no drives")
-  drive = drives.strip_suffix("]}") else panic("the drives aren't last")
+  drive = only_drive_in(text)
   phone = open_page(browser: "phone")
-  for bad in [
-    text.replace(`"side_streets",`, ""),
-    text.replace(`"Mom"`, `""`),
-    text.replace(`"Mom"`, `" "`),
-    text.replace(`"dry"`, `"dry","rain","snow"`),
-    text.replace(`"dry",`, ""),
-    text.replace(`"light_traffic"`, `"light_traffic","heavy_traffic"`),
-    text.replace(`"dry"`, `"darkness","dry"`),
-    text.replace(`"helped":["reversing"]`, `"helped":["merging"]`),
-    text.replace(`"helped":["reversing"]`, `"helped":["dry"]`),
-    text.replace(drive, drive.replace("America/New_York", "Mars/Olympus")),
-    text.replace(`"offset":-300`, `"offset":600`),
-    text.replace(`"offset":-300},"end"`, `"offset":-239},"end"`),
-    text.replace(`"offset":-300},"place"`, `"offset":-361},"place"`),
+  for bad in spoiled(drive).map(it => text.replace(drive, it)) + [
     text.replace(drive, "{drive},{drive}"),
-    text.replace(drive, drive.replace("America/New_York", "").replace(":-300", ":0")),
     text.replace(drive, "").replace("America/New_York", ""),
     text.replace(`"Maya"`, `" "`),
     text.replace(`"total_hours":10`, `"total_hours":0`),
