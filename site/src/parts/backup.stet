@@ -2,19 +2,30 @@
 import browser
 import icons { Icon }
 import json
+import locale
 import unicode
 import uploads
 import widgets/dialog
 import widgets/toasts
 import ../logbook { Book, Profile }
 import ../rules/clocks
+import ../rules/drive { Drive }
 import ../rules/entry { Checked, recheck }
 import ../today
+import ./words
 
 pub view DownloadButton(profile: Profile) {
   fn download() {
     text = json.encode(Book { profile, drives: logbook.drives })
     Files.download(File([text], "milepost-{today.at(profile.home).date()}.json"))
+
+    refused = logbook.drives.filter(it => recheck(it, Clock.now()) is none)
+    if refused.is_empty() { return }
+    toasts.show(
+      "This backup can't restore {name_drives(refused)}. Correct that under Drives, and download another.",
+      kind: :warning,
+      duration: 0s,
+    )
   }
 
   <button on.click={download()}><Icon name={icons.download}/>"Download a backup"</button>
@@ -35,7 +46,7 @@ action open_backup(file: File) {
   queue if running
 
   text = (await Files.read_text(file)) else ""
-  (profile, drives) = read_book(text, Clock.now()) else {
+  Backup { profile, checked, refused } = read_book(text, Clock.now()) else {
     toasts.show(
       "That file isn't a Milepost backup, or it's damaged. Nothing was changed.",
       kind: :error,
@@ -43,23 +54,49 @@ action open_backup(file: File) {
     return
   }
 
+  if not await may_leave_out(refused) { return }
   if logbook.profile is none { logbook.save_profile(profile) }
   if not await is_for_this_learner(profile.learner) { return }
 
-  added = logbook.add_missing(drives)
+  added = logbook.add_missing(checked)
   toasts.show("Added {added.with_noun("drive", "drives")} from the backup.", kind: :success)
 }
 
-// A file gets nothing into the log that the forms would refuse.
-fn read_book(text: Str, now: Moment) -> (Profile, List<Checked>)? {
+data Backup { profile: Profile, checked: List<Checked> = [], refused: List<Drive> = [] }
+
+// A file gets nothing into the log that the forms would refuse. It may be the only copy, so one bad
+// drive doesn't cost the others.
+fn read_book(text: Str, now: Moment) -> Backup? {
   Book { profile, drives } = try json.try_decode<Book>(text)
   if unicode.trim(profile.learner).is_empty() or profile.required.total_hours == 0 { return none }
   if not clocks.is_zone(profile.home.zone) { return none }
   if Set.of(drives.map(it => it.id)).size < drives.size { return none }
 
-  var checked = List<Checked>()
-  for drive in drives { checked.push(try recheck(drive, now)) }
-  (profile, checked)
+  var backup = Backup { profile }
+  for drive in drives {
+    if recheck(drive, now) is some(checked) {
+      backup.checked.push(checked)
+    } else {
+      backup.refused.push(drive)
+    }
+  }
+
+  if backup.checked.is_empty() and not backup.refused.is_empty() { return none }
+  backup
+}
+
+fn may_leave_out(refused: [Drive]) -> Bool {
+  missing = refused.filter(drive => not logbook.drives.any(it => it.id == drive.id))
+  if missing.is_empty() { return true }
+  await dialog.confirm(
+    "Leave out {missing.size.with_noun("drive", "drives")}?",
+    detail: "The form would refuse {name_drives(missing)}. What's left out can be logged by hand.",
+    accept: "Add the rest",
+  )
+}
+
+fn name_drives(drives: [Drive]) -> Text {
+  locale.list(drives.map(it => "the drive of {words.when(it)}"))
 }
 
 // A family may have a brother's or a sister's backup in the same folder.

@@ -8,11 +8,12 @@ with test_tabs
 fn download(tab: BrowserTab) -> Text {
   tab.click("Settings")
   tab.click("Download a backup")
-  tab.downloads()[0].text()
+  (tab.downloads().last() else panic("no download")).text()
 }
 
 fn open(tab: BrowserTab, text: Str) {
   tab.add_file("backup.json", "application/json", text.bytes)
+  tab.click("Open a backup")
   tab.type(css("input[type=file]"), "backup.json")
 }
 
@@ -160,14 +161,34 @@ fn log_with_a_bad_drive() -> BrowserTab {
 }
 
 test "one bad drive in a log doesn't cost the rest of its backup" {
-  tab = log_with_a_bad_drive()
-  tab.click("Download a backup")
-  text = (tab.downloads().last() else panic("no download")).text()
+  text = download(log_with_a_bad_drive())
   phone = open_page(browser: "phone")
   open(phone, text)
   expect phone.has_text(role(:dialog), "Dec 21, 9:00 AM")
+  phone.press("escape")
+  expect phone.is_visible("Start the log")
+  open(phone, text)
   phone.click("Add the rest")
   expect phone.texts(css(".earned"))[0] == "45 min"
+}
+
+test "a download names a drive that it can't restore, until that's corrected" {
+  warning = "This backup can't restore the drive of Dec 21, 9:00 AM. Correct that under Drives, and download another."
+  tab = log_with_a_bad_drive()
+  text = download(tab)
+  expect tab.is_visible(warning)
+
+  tab.reload()
+  tab.click("Drives")
+  tab.click("Edit Dec 21, 9:00 AM")
+  tab.type(role(:field, "Supervisor"), "Dad")
+  tab.click("Save drive")
+  _ = download(tab)
+  expect not tab.is_visible(warning)
+
+  // The log has that drive, so there's nothing to leave out.
+  open(tab, text)
+  expect tab.is_visible("Added 0 drives from the backup.")
 }
 
 // The backup that the same typing gives in a browser that takes New York to be an hour ahead, as
