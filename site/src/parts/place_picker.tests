@@ -11,3 +11,29 @@ test "coordinates that have lost their minus sign don't turn noon into night" {
   tab.type("Near", "44.48, -73.21")
   expect tab.texts(css(".preview p")) == ["2 h = 2 h of daylight + 0 min of night"]
 }
+
+// At the equinox, midday is light everywhere that people live.
+test "no place that's typed or located makes midday dark, and the device's own is accepted" {
+  set_time_limit(120s)
+  (zone, own) = each(("America/Los_Angeles", -120), ("UTC", 0), ("Pacific/Auckland", 180))
+  is_located = each(false, true)
+  tab = start_log(zone: zone)
+  tab.set_allowed(:geolocation, true)
+  fill_drive(tab, 20, "11:00", "13:00", month: 3)
+  for longitude in -180..=180 by 30 {
+    if is_located {
+      tab.type("Near", "")
+      tab.set_position(40.0, F64(longitude))
+      tab.click("Locate me")
+    } else {
+      tab.type("Near", "40, {longitude}")
+    }
+
+    shown = tab.texts(css(".preview p"))[0]
+    if shown == "Pick the town that the drive was near." {
+      expect (longitude - own).floor_mod(360) is 60..=300
+    } else {
+      expect shown == "2 h = 2 h of daylight + 0 min of night"
+    }
+  }
+}
