@@ -33,12 +33,12 @@ One rule is checked each time that a drive is saved:
 
 8. **A drive gets into the log only through the form's checks,** whether it's typed, moved to a new town or read from a backup. The compiler sees to that, since logbook.stet takes only a `Checked`, or a drive that it has just deleted. It's proved that such a drive had ended when it was checked, and has a road, one weather, one kind of traffic and a supervisor, with help marked only for darkness or for what it had (entry.stet). That its times and time zone are real, and that every drive from the form is accepted from a backup, are only tested. What's already in the browser's storage isn't checked again, apart from each drive's length.
 
-The proofs stop at the rules' functions. That each screen passes them the right log, requirements and date, and shows their answers, is only tested. So are reading typed times across time zones and clock changes, saving, and the rest of backups. Credit is also compared with a slow model that walks through every minute. "Locate me" is tested only for a browser that refuses it.
+The proofs stop at the rules' functions. That each screen passes them the right log, requirements and date, and shows their answers, is only tested. So are reading typed times across time zones and clock changes, saving, and the rest of backups. Credit is also compared with a slow model that walks through every minute.
 
 ## Smaller rules
 
 - Night goes by the sun at the drive's town, from sunset to sunrise, or with 30 or 60 minutes more daylight at each end. A rule that goes by the clock, such as "after 9 PM", can't be entered.
-- Times are by the town's clock. Coordinates are taken to be in the device's time zone.
+- Times are by the town's clock. Coordinates are taken to be in the device's time zone, and can't be picked if that clock is four hours or more from their sun.
 - An end before the start is on the next day. A drive lasts at most 12 hours, and can't end in the future. When the clocks go back and its times can be read in two ways, the shorter is taken.
 - Both of two overlapping entries earn nothing, and show no skill, until one is corrected or deleted. The form warns of this before saving.
 - The cap goes to a day's earliest minutes, and starts afresh at midnight. Time beyond it still counts as experience. A drive that an earlier version saved keeps the clock on which it began until it's saved again, which matters only if the clocks changed at midnight during it. No listed town's do.

@@ -1,5 +1,5 @@
 import test_tabs { css }
-import ../family { fill_drive, start_log }
+import ../family { fill_drive, open_page, start_log }
 
 with test_tabs
 
@@ -8,6 +8,7 @@ test "coordinates that have lost their minus sign don't turn noon into night" {
   fill_drive(tab, 21, "11:00", "13:00")
   tab.type("Near", "44.48, 73.21")
   expect tab.texts(css(".preview p")) == ["Pick the town that the drive was near."]
+  expect tab.is_visible(too_far)
   tab.type("Near", "44.48, -73.21")
   expect tab.texts(css(".preview p")) == ["2 h = 2 h of daylight + 0 min of night"]
 }
@@ -36,4 +37,15 @@ test "no place that's typed or located makes midday dark, and the device's own i
       expect shown == "2 h = 2 h of daylight + 0 min of night"
     }
   }
+}
+
+test "Locate me fills in the place, unless the device's clock can't be that place's" {
+  (zone, expected) = each(("America/New_York", "44.48, -73.21"), ("UTC", ""))
+  tab = open_page(zone: zone)
+  tab.set_allowed(:geolocation, true)
+  tab.set_position(44.4759, -73.2121)
+  tab.click("Locate me")
+  expect tab.value("Home town") == expected
+  expect tab.is_visible("This device's time zone doesn't match where it is. Type a city instead.")
+    == expected.is_empty()
 }

@@ -28,6 +28,15 @@ pub fn is_plausible(claimed: Stamp, zone: Str) -> Bool {
   (actual.offset - claimed.offset).abs() <= 60
 }
 
+// Whether a place can be in its zone. No clock is four hours from the sun, though those of western
+// Alaska and China are over three.
+pub fn suits_its_zone(place: Place, now: Moment) -> Bool {
+  clock = stamp(now, place.zone) else return false
+  sun_offset = place.longitude * 4.0
+  apart = (F64(clock.offset) - sun_offset).floor_mod(1440.0)
+  min(apart, 1440.0 - apart) < 4.0 * 60.0
+}
+
 // The moments at which the clocks show this time. There are two in the hour when they go back, and
 // none in the hour that they skip.
 pub fn readings(date: Date, clock: TimeOfDay, zone: Str) -> List<Stamp> {

@@ -1,6 +1,8 @@
 import time { Date }
 import tzdata
+import ./clocks
 import ./drive { max_length }
+import ./examples { WorldClocks }
 
 test "a town is found whatever its case and accents" {
   expect search("portland", "UTC").map(it => it.name) == ["Portland, ME", "Portland, OR"]
@@ -20,6 +22,15 @@ test "each town's winter clock is within an hour of its longitude" {
     hours = F64(zone.offset_at(winter.start_of_day()).seconds) / 3600.0
     expect hours.is_near(town.longitude / 15.0, 1.0)
   }
+}
+
+test "the listed towns suit their zones all year, as do the places that are furthest from theirs"
+    with Intl = WorldClocks {} {
+  far = search("63.78, -171.74", "America/Nome")
+    + search("39.47, 75.99", "Asia/Shanghai")
+    + search("1.87, -157.43", "Pacific/Kiritimati")
+  now = Date { year: 2027, month: each(1, 7), day: 1 }.start_of_day()
+  expect far.size == 3 and (towns + far).all(it => clocks.suits_its_zone(it, now))
 }
 
 // A drive that was saved without its `clock_change` goes by the clock on which it began. That's the
