@@ -49,3 +49,10 @@ test "Locate me fills in the place, unless the device's clock can't be that plac
   expect tab.is_visible("This device's time zone doesn't match where it is. Type a city instead.")
     == expected.is_empty()
 }
+
+test "a field that says York doesn't stand for New York" {
+  tab = open_page()
+  tab.type("Home town", "York")
+  tab.press("tab")
+  expect tab.value("Home town") == "New York, NY"
+}
