@@ -56,3 +56,16 @@ test "a field that says York doesn't stand for New York" {
   tab.press("tab")
   expect tab.value("Home town") == "New York, NY"
 }
+
+test "once the field is left, it shows the place that will be saved" {
+  typed = each("Washington", "ringf", "montreal", "51.5074,-0.1278")
+  tab = start_log()
+  fill_drive(tab, 21, "09:00", "09:30")
+  tab.type("Near", typed)
+  tab.click("Notes")
+  shown = tab.value("Near")
+  tab.click("Save drive")
+  tab.click("Drives")
+  tab.click("Edit Dec 21, 9:00 AM")
+  expect tab.value("Near") == shown
+}
