@@ -38,6 +38,7 @@ The proofs stop at the rules' functions. That each screen passes them the right 
 ## Smaller rules
 
 - Night goes by the sun at the drive's town, from sunset to sunrise, or with 30 or 60 minutes more daylight at each end. A rule that goes by the clock, such as "after 9 PM", can't be entered.
+- Text that matches just one town picks it, and the field shows its full name once it's left.
 - Times are by the town's clock. Coordinates are taken to be in the device's time zone, and can't be picked if that clock is four hours or more from their sun.
 - An end before the start is on the next day. A drive lasts at most 12 hours, and can't end in the future. When the clocks go back and its times can be read in two ways, the shorter is taken.
 - Both of two overlapping entries earn nothing, and show no skill, until one is corrected or deleted. The form warns of this before saving.

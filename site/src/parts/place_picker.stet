@@ -12,13 +12,14 @@ const too_far = "That's too far from this device's time zone. Check any minus si
 
 // A field for a town or for coordinates. `place` is none while the text doesn't name one.
 pub view PlacePicker(label: Str, edit place: Place?) {
-  var typed: Text = @place?.name else ""
+  var typed: Text? = none  // What's being typed, until it gives way to the place's own name.
   var locating_problem: Text? = none
   live device_zone = locale.zone_name() else "UTC"
-  live found = towns.search(@typed, @device_zone)
+  live shown: Text = @typed else @place?.name else ""
+  live found = towns.search(@shown, @device_zone)
   live matches = @found.filter(it => suits_its_zone(it, today.now))
 
-  fn pick(picked: Place) { (@typed, @place) = (picked.name, picked) }
+  fn pick(picked: Place) { (@typed, @place) = (none, picked) }
 
   // Text that can only mean one place needn't be picked from the list as well.
   fn hear(text: Str) {
@@ -48,13 +49,14 @@ pub view PlacePicker(label: Str, edit place: Place?) {
     <label>
       {label}
       <combobox.Combobox
-        text={@typed}
+        text={@shown}
         options={@matches}
         mode={:auto_highlight}
         placeholder="A nearby city, or 44.48, -73.21"
         no_options={if @found.is_empty() { unlisted } else { too_far }}
         on.input={hear(value)}
         on.pick={pick(value)}
+        on.blur={if @place is not none { @typed = none }}
       >
         view row(town) { {town.name} }
       </combobox.Combobox>

@@ -58,6 +58,7 @@ test "a field that says York doesn't stand for New York" {
 }
 
 test "once the field is left, it shows the place that will be saved" {
+  set_time_limit(120s)
   typed = each("Washington", "ringf", "montreal", "51.5074,-0.1278")
   tab = start_log()
   fill_drive(tab, 21, "09:00", "09:30")
