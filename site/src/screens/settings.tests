@@ -1,4 +1,4 @@
-import test_tabs { css, role }
+import test_tabs { css, open_tab, role }
 import ../family { log_drive, open_page, start_log }
 import ../rules/entry { Problem }
 
@@ -64,4 +64,16 @@ test "a drive isn't moved to a town where it hasn't ended yet" {
   tab.click("Drives")
   tab.click("Edit Dec 23, 11:00 AM")
   expect tab.value("Near") == "New York, NY"
+}
+
+test "a tab that was left on Settings doesn't undo a cap that another has set" {
+  first = start_log()
+  first.click("Settings")
+  second = open_tab("/?screen=settings")
+  second.type("Daily cap, in minutes", "60")
+  second.click("Save settings")
+  first.type("Permit number", "X1")
+  first.click("Save settings")
+  second.reload()
+  expect second.value("Daily cap, in minutes") == "60" and second.value("Permit number") == "X1"
 }
