@@ -77,3 +77,37 @@ test "a tab that was left on Settings doesn't undo a cap that another has set" {
   second.reload()
   expect second.value("Daily cap, in minutes") == "60" and second.value("Permit number") == "X1"
 }
+
+// Each field, with a value that a new log doesn't have.
+const changes: List<(Text, Text)> = [
+  ("Learner's name", "Zoe"),
+  ("Permit number", "X1"),
+  ("Home town", "Boston, MA"),
+  ("Total hours", "60"),
+  ("Daylight hours", "30"),
+  ("Night hours", "15"),
+  ("Bad weather hours", "5"),
+  ("Night lasts", "hour"),
+  ("Daily cap, in minutes", "90"),
+  ("Finish by", "2028-06-01"),
+]
+
+test "two tabs that change different settings at the same time keep them all" {
+  set_time_limit(120s)
+  half = each(0, 1)
+  first = start_log()
+  first.click("Settings")
+  second = open_tab("/?screen=settings")
+  expect first.count(css("form input, form select")) == changes.size
+  for i, (field, value) in changes {
+    tab = if i % 2 == half { first } else { second }
+    tab.type(field, value)
+  }
+
+  second.click("Save settings")
+  first.click("Save settings")
+  third = open_tab("/?screen=settings")
+  for tab in [first, second, third] {
+    expect changes.map(((field, _)) => (field, tab.value(field))) == changes
+  }
+}
