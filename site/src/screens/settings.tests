@@ -111,3 +111,12 @@ test "two tabs that change different settings at the same time keep them all" {
     expect changes.map(((field, _)) => (field, tab.value(field))) == changes
   }
 }
+
+test "a link doesn't throw away settings that haven't been saved" {
+  tab = start_log()
+  tab.click("Settings")
+  tab.type("Daily cap, in minutes", "60")
+  tab.click("Print")
+  expect tab.browser_messages() == ["Leave without saving the settings?"]
+  expect tab.value("Daily cap, in minutes") == "60"
+}
