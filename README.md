@@ -51,6 +51,7 @@ The proofs stop at the rules' functions. That each screen passes them the right 
 - The latest drive with a condition decides whether she handles it, so help that's needed again makes it unfamiliar again.
 - Some conditions wait for others, as the highway does for merging, unless she has met them already. The table is `groundwork` in suggestions.stet.
 - Settings that one tab saves appear in the others, apart from any field that has been changed there.
+- A form with unsaved changes asks before a link or a reload leaves it. A phone may not ask at a reload.
 - Opening a backup adds the drives that the log lacks, including any that were deleted since. It never changes a drive or the settings that are already there.
 - A backup is refused whole if the forms would refuse its learner, its hours or all of its drives, or if two of its drives have one id. Otherwise the page names any drive that the form would refuse, and offers to add the rest. Downloading a backup names such drives too.
 - A backup's drive is also refused if its clock is more than an hour from its town's. Browsers disagree for a while after a law changes the clocks, so a drive whose clock is out by an hour or less is accepted, and keeps the date and times that were typed.

@@ -1,6 +1,7 @@
 // The dialog for logging a drive or changing one.
 import locale
 import page
+import router
 import widgets/dialog
 import widgets/toasts
 import ../logbook
@@ -42,6 +43,12 @@ view DriveForm(start: Entry) {
   live difficulties = Condition.all.filter(
     it => it.is_difficulty() and (@draft.met.has(it) or (it == :darkness and @was_dark))
   )
+
+  task guard_changes {
+    run while @draft != start
+
+    await router.ask_before_leaving("Leave without saving the drive?")
+  }
 
   fn save() {
     @tried_at = Clock.now()

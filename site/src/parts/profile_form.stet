@@ -1,3 +1,4 @@
+import router
 import time { Date }
 import unicode
 import ../logbook { Profile }
@@ -64,6 +65,12 @@ pub view ProfileForm(saved: Profile?, submit_label: Str, on.save: Profile) {
 
     @draft = @draft.follow(@unchanged, Draft.of(saved))
     @unchanged = Draft.of(saved)
+  }
+
+  task guard_changes {
+    run while @draft != @unchanged
+
+    await router.ask_before_leaving("Leave without saving the settings?")
   }
 
   live problem: Text? = if unicode.trim(@draft.learner).is_empty() {
