@@ -69,3 +69,16 @@ test "an hour that's repeated before midnight stays under its own day's cap" {
   tab.reload()
   expect credits(tab) == ["2:00 1:00 over cap"]
 }
+
+test "adding a note doesn't erase help with a dusk that no longer counts as night" {
+  tab = start_log()
+  log_drive(tab, 21, "16:00", "17:00", picks: ["Highway", "Help with darkness"])
+  tab.click("Settings")
+  tab.type("Night lasts", "from an hour after sunset to an hour before sunrise")
+  tab.click("Save settings")
+  tab.click("Drives")
+  tab.click("Edit Dec 21, 4:00 PM")
+  tab.type("Notes", "Dazzled by headlights.")
+  tab.click("Save drive")
+  expect tab.texts(css(".helped")) == ["Darkness, with help"]
+}
