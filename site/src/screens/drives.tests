@@ -82,3 +82,30 @@ test "adding a note doesn't erase help with a dusk that no longer counts as nigh
   tab.click("Save drive")
   expect tab.texts(css(".helped")) == ["Darkness, with help"]
 }
+
+fn stored_drives(tab: BrowserTab) -> Text {
+  tab.click("Settings")
+  tab.click("Download a backup")
+  (tab.downloads().last() else panic("no download")).text()
+}
+
+test "saving a drive unchanged keeps all of it, whatever has been done to the settings" {
+  set_time_limit(120s)
+  (field, value) =
+    each(("Night lasts", "hour"), ("Home town", "Miami"), ("Daily cap, in minutes", "5"))
+  tab = start_log()
+  picks: List<Text> = ["Highway", "Rain", "Heavy traffic", "Merging"]
+  helped = (picks + ["Darkness"]).map(it => "Help with {it.lower_ascii()}")
+  log_drive(tab, 21, "16:00", "17:00", picks: picks + helped)
+  tab.click("Settings")
+  tab.type(field, value)
+  tab.click("Save settings")
+  if field == "Home town" { tab.click("Move") }
+
+  before = stored_drives(tab)
+  tab.click("Drives")
+  tab.click("Edit Dec 21, 4:00 PM")
+  expect tab.texts(css(".help [aria-pressed=true]")).size == helped.size
+  tab.click("Save drive")
+  expect stored_drives(tab) == before
+}
