@@ -47,7 +47,7 @@ The proofs stop at the rules' functions. That each screen passes them the right 
 - New requirements apply to the drives that are already logged. A new home town does only if you say so, and a drive that wouldn't have ended yet there stays where it was.
 - A drive has one weather, and rain, fog and snow are bad weather. All that's logged on one drive counts as met together, so log two entries where that would mislead.
 - Daylight, a dry road and each maneuver are conditions. Any first drive has several new ones, so there's no suggestion until one has been logged.
-- Daylight or darkness is met after 15 minutes of it, or half of a shorter drive.
+- Daylight or darkness is met after 15 minutes of it, or half of a shorter drive. Help with the darkness shows that there was some, and stays marked unless it's cleared or an edit of the times or the town leaves the drive no night.
 - The latest drive with a condition decides whether she handles it, so help that's needed again makes it unfamiliar again.
 - Some conditions wait for others, as the highway does for merging, unless she has met them already. The table is `groundwork` in suggestions.stet.
 - Settings that one tab saves appear in the others, apart from any field that has been changed there.

@@ -39,7 +39,9 @@ view DriveForm(start: Entry) {
   live problem: Problem? = if @tried_at is some(now) { problem_with(@draft, now) } else { none }
   live is_logged = logbook.lines.any(line => line.drive.id == start.id)
   live title = if @is_logged { "Edit drive" } else { "Log a drive" }
+  // Help with the darkness shows that there was some, even if a new night rule or town says not.
   live was_dark = (@preview?.driven().night else 0) > 0
+    or (start.helped.has(:darkness) and has_same_light(@draft, start))
   live difficulties = Condition.all.filter(
     it => it.is_difficulty() and (@draft.met.has(it) or (it == :darkness and @was_dark))
   )
@@ -111,6 +113,10 @@ view DriveForm(start: Entry) {
       </footer>
     </form>
   </dialog.Dialog>
+}
+
+fn has_same_light(a: Entry, b: Entry) -> Bool {
+  (a.date, a.from, a.to) == (b.date, b.from, b.to) and a.place == b.place
 }
 
 fn line_for(draft: Entry) -> Line? {

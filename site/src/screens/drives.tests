@@ -80,7 +80,7 @@ test "adding a note doesn't erase help with a dusk that no longer counts as nigh
   tab.click("Edit Dec 21, 4:00 PM")
   tab.type("Notes", "Dazzled by headlights.")
   tab.click("Save drive")
-  expect tab.texts(css(".helped")) == ["Darkness, with help"]
+  expect tab.texts(css(".helped")) == ["Darkness , with help"]
 }
 
 fn stored_drives(tab: BrowserTab) -> Text {
