@@ -30,6 +30,17 @@ test "a page that's left open follows the clock" {
   expect tab.has_text(css(".timing"), "Today's cap has 1 h left.")
 }
 
+// It's 6:30 AM, and the sun rises at 7:18.
+test "a drive for daylight isn't offered for the dark before dawn" {
+  tab = start_log()
+  log_drive(tab, 23, "09:00", "09:20")
+  wait(18h + 30m)
+  expect planned(tab).has("Daylight")
+  expect tab.texts(css(".timing")) == ["It's dark now, so save this for daylight."]
+  wait(1h)
+  expect tab.texts(css(".timing")) == ["Be back by 4:33 PM, when night begins."]
+}
+
 test "unfamiliar weather is the one new thing" {
   tab = busy_week()
   tab.type("Weather outside", "Weather: Rain")
