@@ -53,13 +53,13 @@ fn explain(new: Condition?) -> Text {
 }
 
 fn describe_light(daylight: [Span], is_at_night: Bool, minute_now: Int) -> Text {
-  last = daylight.last() else return "It's dark all day today."
-  if last.to == minutes_per_day { return "It's still light at midnight today." }
-  if minute_now >= last.to {
+  if daylight.is_empty() { return "It's dark all day today." }
+  span = daylight.first_where(it => it.from <= minute_now < it.to) else {
     return if is_at_night { "It's dark now." } else { "It's dark now, so save this for daylight." }
   }
 
-  dusk = locale.time(time_of(last.to))
+  if span.to == minutes_per_day { return "It's still light at midnight today." }
+  dusk = locale.time(time_of(span.to))
   if is_at_night {
     "Set out after {dusk}, when night begins."
   } else {
