@@ -38,6 +38,11 @@ test "Tromsø has no night in June and no day in December" {
   expect daylight_at(69.65, 18.96, "2026-12-21", 1).is_empty()
 }
 
+test "on Tromsø's last day of sun, the margins join its 23 minutes to make one day" {
+  expect daylight_at(69.65, 18.96, "2026-11-27", 1) == [Span { from: 680, to: 703 }]
+  expect daylight_at(69.65, 18.96, "2026-11-27", 1, rule: :hour) == [Span { from: 620, to: 763 }]
+}
+
 test "the daylight that's shown agrees with each minute's light" (day: u16, rule: NightRule) {
   place = Place { name: "Anchorage", latitude: 61.22, longitude: -149.9, zone: "" }
   midnight = Int(day) * minutes_per_day + 8 * 60
