@@ -52,3 +52,27 @@ test "the daylight that's shown agrees with each minute's light" (day: u16, rule
       != is_dark(place, rule, midnight + minute)
   }
 }
+
+// It tries the days that are shorter than four hours, at the hours around noon.
+test "a minute is dark just when the sun is down for the whole margin on each side of it" {
+  set_time_limit(120s)
+  latitude: Latitude = each(-77.85, 67.0, 68.35, 69.65, 71.29, 74.7, 78.22)
+  place = Place { name: "", latitude, longitude: 0.0, zone: "" }
+  first_day = Date { year: 2027, month: 1, day: 1 }.day_number()
+  var short_days = 0
+  for day in first_day..first_day + 730 {
+    noon = day * minutes_per_day + 720
+    if is_sun_up(place, noon - 120) { continue }
+    up = List.filled_by(480, i => noon - 240 + i).filter(minute => is_sun_up(place, minute))
+    if up.is_empty() { continue }
+
+    short_days += 1
+    for rule in NightRule.all {
+      for minute in noon - 180..noon + 180 {
+        expect is_dark(place, rule, minute) == up.all(it => (it - minute).abs() > rule.margin)
+      }
+    }
+  }
+
+  expect short_days > 0
+}
