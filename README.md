@@ -21,7 +21,7 @@ The page is written in Stet, whose pages are experimental. It has been tried onl
 
 These are proved for every log, for calls that return. The claims are in site/src/rules.
 
-1. **Day minutes and night minutes add up exactly to each drive's length,** and night has just the minutes that the sun's formula calls dark (legs.stet). That formula is only tested: it's within a minute of the almanac's times for three cities at both solstices.
+1. **Day minutes and night minutes add up exactly to each drive's length,** and night has just the minutes that the sun's formula calls dark (legs.stet). That formula is only tested: it's within a minute of the almanac's times for three cities at both solstices, and its margins match a look at every minute on the shortest polar days.
 2. **An entry that shares a minute with another earns nothing,** and no other entry is treated as overlapping (ledger.stet).
 3. **No day earns more than the cap.** A day runs from midnight to midnight by each drive's own clock, which may change during it. Its credit is exactly the cap, or all of its minutes in entries that don't overlap if that's less. No drive is credited with more daylight or more night than it had on that day (ledger.stet). That a drive's clock is its town's is only tested, through a year's changes in every time zone, since the browser supplies the zones. So is that the cap goes to the earliest minutes.
 4. **A suggested drive has at most one condition that she hasn't managed without help.** Managed means that she has met it alone since she last needed help with it, leaving out entries that overlap (experience.stet). A suggestion has exactly one road, light, weather and kind of traffic, its road has room for all the rest, and nothing on it is still waiting for its groundwork (plans.stet, suggestions.stet).

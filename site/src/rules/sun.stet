@@ -21,9 +21,12 @@ const sunset_depth = 0.833
 // Noon on January 1, 2000, from which the formulas count, in days since 1970.
 const almanac_epoch = 10_957.5
 
-// Whether any of the sun shows in the middle of a minute. These are the Astronomical Almanac's
+// `hour_angle` is how far the sun is past its noon, and `declination` how far north of the equator.
+data Position { hour_angle: F64, declination: F64 }
+
+// Where the sun is in the middle of a minute, in radians. These are the Astronomical Almanac's
 // low-precision formulas, with angles in degrees until they're converted.
-fn is_sun_up(place: Place, minute: Int) -> Bool {
+fn position(place: Place, minute: Int) -> Position {
   days = (F64(minute) + 0.5) / F64(minutes_per_day) - almanac_epoch
   anomaly = radians(357.529 + 0.98560028 * days)
   mean_longitude = 280.459 + 0.98564736 * days
@@ -33,7 +36,12 @@ fn is_sun_up(place: Place, minute: Int) -> Bool {
   right_ascension = (tilt.cos() * longitude.sin()).atan2(longitude.cos())
   declination = (tilt.sin() * longitude.sin()).asin()
   hour_angle = radians(280.46062 + 360.98564737 * days + place.longitude) - right_ascension
+  Position { hour_angle, declination }
+}
 
+// Whether any of the sun shows.
+fn is_sun_up(place: Place, minute: Int) -> Bool {
+  Position { hour_angle, declination } = position(place, minute)
   latitude = place.latitude.to_radians()
   height =
     latitude.sin() * declination.sin() + latitude.cos() * declination.cos() * hour_angle.cos()
@@ -43,10 +51,17 @@ fn is_sun_up(place: Place, minute: Int) -> Bool {
 fn radians(degrees: F64) -> F64 { degrees.floor_mod(360.0).to_radians() }
 
 // Asking about each minute, and not for a time of sunset, also works where the sun doesn't set.
+// Within the margin, the sun is highest at one of the ends or at its noon.
 pub fn is_dark(place: Place, rule: NightRule, minute: Int) -> Bool {
-  not is_sun_up(place, minute)
-    and not is_sun_up(place, minute - rule.margin)
-    and not is_sun_up(place, minute + rule.margin)
+  if rule.margin == 0 { return not is_sun_up(place, minute) }
+  if is_sun_up(place, minute - rule.margin) or is_sun_up(place, minute + rule.margin) {
+    return false
+  }
+
+  // The sun moves a degree in four minutes.
+  to_noon = (180.0 - position(place, minute).hour_angle.to_degrees()).floor_mod(360.0) - 180.0
+  nearest = (to_noon * 4.0).round().to_int_clamped(-rule.margin, rule.margin)
+  not is_sun_up(place, minute + nearest)
 }
 
 // A stretch of one day, in minutes after midnight. It includes `from` and leaves out `to`.
