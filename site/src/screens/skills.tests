@@ -63,3 +63,11 @@ test "a square whose two halves are familiar can have its traffic as the one new
   expect tab.texts(css(".plan .tag")) == ["Side streets", "Darkness", "Dry", "Light traffic"]
   expect tab.texts(css(".plan .new")) == ["Light traffic"]
 }
+
+test "a square that's managed isn't said to need practice" {
+  tab = busy_week()
+  tab.click("Skills")
+  tab.click("Reversing + daylight: Managed alone")
+  expect tab.texts(css(".plan hgroup p"))
+    == ["This has been managed without help, and all of the drive is familiar."]
+}
