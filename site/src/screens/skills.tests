@@ -71,3 +71,20 @@ test "a square that's managed isn't said to need practice" {
   expect tab.texts(css(".plan hgroup p"))
     == ["This has been managed without help, and all of the drive is familiar."]
 }
+
+test "where all is familiar, a square's drive says just what its mark does" {
+  set_time_limit(120s)
+  tab = start_log()
+  log_drive(tab, 20, "20:00", "20:30", picks: ["Side streets", "Reversing", "Help with reversing"])
+  log_drive(tab, 21, "10:00", "10:30", picks: ["Side streets", "Reversing"])
+  log_drive(tab, 22, "10:00", "10:30", picks: ["Side streets", "Rain"])
+  tab.click("Skills")
+  (other, standing) = each(
+    ("daylight", Standing.managed),
+    ("darkness", Standing.needs_help),
+    ("rain", Standing.unmet),
+  )
+  tab.click("Reversing + {other}: {standing.label}")
+  expect tab.count(css(".plan .new")) == 0
+  expect tab.has_text(css(".plan"), "still need practice") == (standing != :managed)
+}
