@@ -4,7 +4,7 @@ import ../logbook { Profile }
 import ../rules/clocks
 import ../rules/conditions { Condition }
 import ../rules/entry { Entry }
-import ../rules/experience { handles, standing }
+import ../rules/experience { handles, pair_standing, standing }
 import ../rules/ledger { credit_on }
 import ../rules/moments { minutes_per_day, time_of }
 import ../rules/plans { Plan }
@@ -25,7 +25,7 @@ pub view PlanCard(plan: Plan, profile: Profile) {
     <Windshield plan={plan} sign={@new else plan.aim[0]}/>
     <hgroup>
       <h3>{words.combination(plan.aim)}</h3>
-      <p>{explain(@new)}</p>
+      <p>{explain(plan.aim, @new)}</p>
     </hgroup>
     <ul class="tags" aria-label="What the drive involves">
       for condition in Condition.all if plan.conditions.has(condition) {
@@ -43,8 +43,15 @@ pub view PlanCard(plan: Plan, profile: Profile) {
   </div>
 }
 
-fn explain(new: Condition?) -> Text {
-  condition = new else return "Each is familiar, but they still need practice together."
+fn explain(aim: [Condition], new: Condition?) -> Text {
+  condition = new else {
+    return if aim is [a, b] and pair_standing(logbook.lines, a, b) == :managed {
+      "This has been managed without help, and all of the drive is familiar."
+    } else {
+      "Each is familiar, but they still need practice together."
+    }
+  }
+
   if standing(logbook.lines, condition) == :needs_help {
     "Help was needed with {condition.label.lower_ascii()} last time. The rest is familiar."
   } else {
