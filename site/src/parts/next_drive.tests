@@ -69,6 +69,9 @@ test "rain is offered on the main roads, if heavy traffic is all that she knows"
   tab.type("Weather outside", "Weather: Rain")
   expect planned(tab) == ["Main roads", "Daylight", "Rain", "Heavy traffic", "Intersections"]
   expect tab.texts(css(".plan .new")) == ["Rain"]
+  tab.click("Log this drive")
+  expect tab.texts(css("dialog [aria-pressed=true]"))
+    == ["Main roads", "Rain", "Heavy traffic", "Intersections"]
 }
 
 test "no drive is offered while every road would be a second new thing" {

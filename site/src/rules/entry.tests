@@ -24,6 +24,7 @@ test "whatever is pressed, a drive with a road is saved, and passes again from a
   presses: List<Press>,
   start: u16,
   length: u16,
+  notes: Text,
 ) {
   minutes = Int(length) % max_length + 1
   var entry = Entry {
@@ -33,6 +34,7 @@ test "whatever is pressed, a drive with a road is saved, and passes again from a
     from: time_of(start),
     to: time_of(Int(start) + minutes),
     supervisor: " Mom ",
+    notes,
   }
 
   for button in presses { press(edit entry, button) }
@@ -40,6 +42,7 @@ test "whatever is pressed, a drive with a road is saved, and passes again from a
   if entry.met.any(it => it.kind == :road) {
     drive = entry.finish(Clock.now()).drive
     expect drive.length() == minutes and drive.met == entry.met and drive.helped == entry.helped
+    expect drive.supervisor == "Mom" and drive.notes == unicode.trim(notes)
     expect recheck(drive, drive.end.moment())?.drive == drive
     expect recheck(drive, drive.end.moment() - 1ms) is none
   } else {

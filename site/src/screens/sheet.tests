@@ -20,6 +20,15 @@ test "the sheet has every drive in order, with its credit and the totals" {
   expect tab.has_text(css(".method"), "No day earns more than 1 h 30 min.")
 }
 
+test "the sheet says whose log it is" {
+  tab = start_log()
+  tab.click("Settings")
+  tab.type("Permit number", "P-1234")
+  tab.click("Save settings")
+  tab.click("Print")
+  expect tab.texts(css("dd"))[..3] == ["Maya", "P-1234", "New York, NY"]
+}
+
 test "each supervisor signs once, for their own hours" {
   tab = busy_week()
   log_drive(tab, 23, "09:00", "09:10", supervisor: "dad ")
