@@ -68,6 +68,20 @@ pub table has_room_for(road: Condition, other: Condition) -> Bool {
   _                                    | _                                        => false
 }
 
+// Whatever the table says, no plan has her pass in a parking lot, or turn around on the highway.
+claim every it: Condition {
+  if it is :lane_changes | :merging | :passing | :heavy_traffic {
+    not has_room_for(:parking_lot, it) and not has_room_for(:side_streets, it)
+  }
+}
+
+claim every it: Condition {
+  if it is :stops | :reversing | :three_point_turn | :bay_parking | :parallel_parking
+      | :hill_start {
+    not has_room_for(:highway, it)
+  }
+}
+
 spec fn is_on(road: Condition, other: Condition) -> Bool {
   road.kind == :road and (other == road or has_room_for(road, other))
 }

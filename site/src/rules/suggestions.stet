@@ -19,6 +19,14 @@ pub table groundwork(condition: Condition) -> Condition? {
   else                                   => none
 }
 
+// Whatever the table says, a parking lot alone readies her for no darkness, bad weather or busy
+// road.
+claim every it: Condition {
+  if it is :darkness | :rain | :fog | :snow | :heavy_traffic | :main_roads | :downtown | :highway {
+    groundwork(it) is some(first) and first != :parking_lot
+  }
+}
+
 pub fn is_ready_for(lines: [Line], condition: Condition) -> Bool {
   claim result == has_groundwork(lines, condition)
 
