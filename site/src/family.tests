@@ -5,7 +5,11 @@ import time
 
 // Opens the page on a device whose clock is in another zone, by default at noon on December 23,
 // 2027.
-pub fn open_page(browser: Str = "tab", at: Str = "2027-12-23T17:00:00Z", zone: Str = "UTC") -> BrowserTab {
+pub fn open_page(
+  browser: Str = "tab",
+  at: Str = "2027-12-23T17:00:00Z",
+  zone: Str = "UTC",
+) -> BrowserTab {
   _ = clock.sleep_until(time.parse(at) else panic("not a time"))
   tab = open_blank_tab(browser: browser)
   tab.set_time_zone(zone)

@@ -39,6 +39,7 @@ view DriveForm(start: Entry) {
   live problem: Problem? = if @tried_at is some(now) { problem_with(@draft, now) } else { none }
   live is_logged = logbook.lines.any(line => line.drive.id == start.id)
   live title = if @is_logged { "Edit drive" } else { "Log a drive" }
+
   // Help with the darkness shows that there was some, even if a new night rule or town says not.
   live was_dark = (@preview?.driven().night else 0) > 0
     or (start.helped.has(:darkness) and has_same_light(@draft, start))

@@ -1,5 +1,4 @@
 import messages
-import time { Date }
 import ../rules/sun { NightRule, Place, daylight, is_dark }
 
 with Intl = messages.English {}

@@ -52,7 +52,9 @@ fn Draft.follow(self, was: Draft, now: Draft) -> Draft {
   }
 }
 
-fn newest<T: Equal + Copy + Owned>(here: T, was: T, now: T) -> T { if here == was { now } else { here } }
+fn newest<T: Equal + Copy + Owned>(here: T, was: T, now: T) -> T {
+  if here == was { now } else { here }
+}
 
 // The learner and her requirements, for a new log or for the settings.
 pub view ProfileForm(saved: Profile?, submit_label: Str, on.save: Profile) {

@@ -53,7 +53,8 @@ pub fn readings(date: Date, clock: TimeOfDay, zone: Str) -> List<Stamp> {
   found
 }
 
-// The minute in which the clocks changed, if they did so between two stamps that are close together.
+// The minute in which the clocks changed, if they did so between two stamps that are close
+// together.
 pub fn change_between(start: Stamp, end: Stamp, zone: Str) -> Minute? {
   if start.offset == end.offset { return none }
   for at in start.at..end.at {

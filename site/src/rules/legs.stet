@@ -72,7 +72,8 @@ pub fn divide(drive: Drive, rule: NightRule) -> List<Leg> {
   // Night has just the minutes that were dark, and each day has just its own minutes.
   claim night_minutes(result) == minutes.count(minute => is_dark(drive.place, rule, minute))
   claim every day: Int {
-    minutes_on(result, day) == minutes.count(minute => is_in_day(minute, drive.offset_at(minute), day))
+    minutes_on(result, day)
+      == minutes.count(minute => is_in_day(minute, drive.offset_at(minute), day))
   }
 
   var legs = List<Leg>()
