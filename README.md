@@ -17,6 +17,17 @@ Enter the learner, her town and what your licensing office asks for, or look aro
 
 The page is written in Stet, whose pages are experimental. It has been tried only in Chromium.
 
+## Open questions
+
+The brief doesn't settle these, so each stays as it was built until the owner says.
+
+- **Should help that's marked on an overlapping entry count?** It doesn't. If both parents log a drive on which she needed help with the highway, and she had managed it before, the next suggestion can still call it familiar. Counting the help, though not the skill, would be more cautious.
+- **Should skills go by the real sunset?** They go by the license's night rule. With an hour's margin, a plan for daylight says to be back by an hour after sunset, when it's already dark, and that hour doesn't count as meeting darkness.
+- **Should a drive through midnight have one cap?** It has each day's. With a cap of an hour, 11 PM to 1 AM earns two, on a row of the sheet that shows only the first date. It could be printed as two rows, or go wholly to its first day.
+- **Should a backup carry corrections and deletions?** It doesn't, and doesn't say that a drive differs. So a drive that's corrected on the phone stays wrong on the laptop that prints the log. The later version could win, if drives saved when they were changed.
+- **Should coordinates come with a time zone?** They take the device's. On a device in New York, 8 AM in December at Los Angeles's coordinates counts as night. A latitude that has lost its minus sign isn't noticed either.
+- **Should a saved drive that the form would refuse go on earning?** It does. Only an edited backup in an earlier version, or a wrong device clock, can have put one there. Downloading a backup names it.
+
 ## The rules, and what's proved
 
 These are proved for every log, for calls that return. The claims are in site/src/rules.
