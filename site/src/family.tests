@@ -28,7 +28,8 @@ pub fn start_log(cap: Str = "", town: Str = "New York", zone: Str = "UTC") -> Br
   tab
 }
 
-// Opens the form and fills it in for a day in 2027. `picks` are the chips to press.
+// Opens the form and fills it in, by default for a day in December 2027.
+// `picks` are the chips to press.
 pub fn fill_drive(
   tab: BrowserTab,
   day: Int,
@@ -37,9 +38,10 @@ pub fn fill_drive(
   picks: [Str] = ["Side streets"],
   supervisor: Str = "Mom",
   month: Int = 12,
+  year: Int = 2027,
 ) {
   tab.click(role(:button, "Log a drive"))
-  tab.type("Date", "2027-{month.zero_pad(2)}-{day.zero_pad(2)}")
+  tab.type("Date", "{year}-{month.zero_pad(2)}-{day.zero_pad(2)}")
   tab.type("Start", from)
   tab.type("End", to)
   tab.type(role(:field, "Supervisor"), supervisor)
@@ -54,8 +56,9 @@ pub fn log_drive(
   picks: [Str] = ["Side streets"],
   supervisor: Str = "Mom",
   month: Int = 12,
+  year: Int = 2027,
 ) {
-  fill_drive(tab, day, from, to, picks: picks, supervisor: supervisor, month: month)
+  fill_drive(tab, day, from, to, picks: picks, supervisor: supervisor, month: month, year: year)
   tab.click("Save drive")
 }
 

@@ -1,4 +1,4 @@
-import test_tabs { css, role }
+import test_tabs { BrowserTab, css, role }
 import ../family { busy_week, log_drive, start_log }
 
 with test_tabs
@@ -87,4 +87,63 @@ test "where all is familiar, a square's drive says just what its mark does" {
   tab.click("Reversing + {other}: {standing.label}")
   expect tab.count(css(".plan .new")) == 0
   expect tab.has_text(css(".plan"), "still need practice") == (standing != :managed)
+}
+
+// What each of these squares says, in whichever grid it is.
+fn marks(tab: BrowserTab, squares: [Str]) -> List<Standing> {
+  tab.click("Skills")
+  squares.map(square => {
+    for grid in Grid.all {
+      tab.click(role(:tab, grid.label))
+      for standing in Standing.all {
+        if tab.is_visible("{square}: {standing.label}") { return standing }
+      }
+    }
+
+    panic("no such square")
+  })
+}
+
+fn total(tab: BrowserTab) -> Text {
+  tab.click("Progress")
+  tab.texts(css(".earned"))[0]
+}
+
+fn log_highway(tab: BrowserTab, day: Int) {
+  log_drive(tab, day, "10:00", "11:00", picks: ["Highway", "Merging"], month: 6, year: 2026)
+}
+
+// She managed the highway on June 1. Both parents logged June 8, and Dad had to help.
+fn help_on_an_overlap() -> BrowserTab {
+  tab = start_log()
+  log_highway(tab, 1)
+  log_highway(tab, 8)
+  picks = ["Highway", "Merging", "Help with highway"]
+  log_drive(tab, 8, "10:05", "11:00", picks: picks, supervisor: "Dad", month: 6, year: 2026)
+  tab
+}
+
+test "help counts on a drive that both parents logged" {
+  set_time_limit(120s)
+  tab = help_on_an_overlap()
+  expect total(tab) == "1 h"
+  expect tab.texts(css(".plan h3")) == ["Highway"]
+  expect tab.has_text(css(".plan"), "Help was needed with highway last time.")
+  for _ in 0..5 {
+    planned = tab.texts(css(".plan .tag"))
+    expect not (planned.has("Highway") and planned.has("Lane changes"))
+    if tab.is_visible("Another idea") { tab.click("Another idea") }
+  }
+
+  expect marks(tab, ["Highway + daylight", "Merging + highway", "Merging + daylight"])
+    == [:needs_help, :needs_help, :managed]
+}
+
+test "such help lasts until she manages it on an entry that overlaps nothing" {
+  set_time_limit(120s)
+  tab = help_on_an_overlap()
+  log_highway(tab, 15)
+  expect marks(tab, ["Highway + daylight"]) == [:managed] and total(tab) == "2 h"
+  log_highway(tab, 15)
+  expect marks(tab, ["Highway + daylight"]) == [:needs_help] and total(tab) == "1 h"
 }
