@@ -58,7 +58,7 @@ pub spec fn has_managed(lines: [Line], condition: Condition) -> Bool {
 }
 
 // The same from the learner's side, by the clock and not by any list's order. What's taken for
-// familiar she has done alone, on a drive that nothing contradicts, since she last needed help.
+// familiar she has done alone, on a drive that nothing contradicts, since any entry last had help.
 pub proof fn familiar_means_done_alone(
   drives: [Drive],
   rule: NightRule,
@@ -69,9 +69,26 @@ pub proof fn familiar_means_done_alone(
 
   claim has_managed(lines, condition) == any alone in lines {
     not alone.is_overlapping and was_on(alone, condition) and every other in lines {
-      if not other.is_overlapping
-          and was_on(other, condition)
-          and other.drive.helped.has(condition) {
+      if other.drive.helped.has(condition) { other.drive.end.at <= alone.drive.start.at }
+    }
+  }
+}
+
+// Likewise for a square, where help with either half counts if the entry had both.
+pub proof fn a_managed_square_was_done_alone(
+  drives: [Drive],
+  rule: NightRule,
+  cap: Size,
+  a: Condition,
+  b: Condition,
+) {
+  spec lines = tally(drives, rule, cap)
+
+  claim has_managed_together(lines, a, b) == any alone in lines {
+    not alone.is_overlapping and was_on(alone, a) and was_on(alone, b) and every other in lines {
+      if was_on(other, a)
+          and was_on(other, b)
+          and other.drive.helped.any(it => it == a or it == b) {
         other.drive.end.at <= alone.drive.start.at
       }
     }
