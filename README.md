@@ -21,7 +21,6 @@ The page is written in Stet, whose pages are experimental. It has been tried onl
 
 The brief doesn't settle these, so each stays as it was built until the owner says.
 
-- **Should help that's marked on an overlapping entry count?** It doesn't. If both parents log a drive on which she needed help with the highway, and she had managed it before, the next suggestion can still call it familiar. Counting the help, though not the skill, would be more cautious.
 - **Should skills go by the real sunset?** They go by the license's night rule. With an hour's margin, a plan for daylight says to be back by an hour after sunset, when it's already dark, and that hour doesn't count as meeting darkness.
 - **Should a drive through midnight have one cap?** It has each day's. With a cap of an hour, 11 PM to 1 AM earns two, on a row of the sheet that shows only the first date. It could be printed as two rows, or go wholly to its first day.
 - **Should a backup carry corrections and deletions?** It doesn't, and doesn't say that a drive differs. So a drive that's corrected on the phone stays wrong on the laptop that prints the log. The later version could win, if drives saved when they were changed.
@@ -35,7 +34,7 @@ These are proved for every log, for calls that return. The claims are in site/sr
 1. **Day minutes and night minutes add up exactly to each drive's length,** and night has just the minutes that the sun's formula calls dark (legs.stet). That formula is only tested: it's within a minute of the almanac's times for three cities at both solstices, and its margins match a look at every minute on the shortest polar days.
 2. **An entry that shares a minute with another earns nothing,** and no other entry is treated as overlapping (ledger.stet).
 3. **No day earns more than the cap.** A day runs from midnight to midnight by each drive's own clock, which may change during it. Its credit is exactly the cap, or all of its minutes in entries that don't overlap if that's less. No drive is credited with more daylight or more night than it had on that day (ledger.stet). That a drive's clock is its town's is only tested, through a year's changes in every time zone, since the browser supplies the zones. So is that the cap goes to the earliest minutes.
-4. **A suggested drive has at most one condition that she hasn't managed without help.** Managed means that she has met it alone since she last needed help with it, leaving out entries that overlap (experience.stet). A suggestion has exactly one road, light, weather and kind of traffic, its road has room for all the rest, and nothing on it is still waiting for its groundwork (plans.stet, suggestions.stet).
+4. **A suggested drive has at most one condition that she hasn't managed without help.** Managed means that she has met it alone, on an entry that overlaps nothing, since the last help with it on any entry. The same goes for each square under Skills, among the entries that had both of its conditions (experience.stet). A suggestion has exactly one road, light, weather and kind of traffic, its road has room for all the rest, and nothing on it is still waiting for its groundwork (plans.stet, suggestions.stet).
 5. **A drive is offered whenever there is one.** The next drive is in the chosen weather, and has a condition or a combination that she has yet to manage. There's none only if no such drive keeps rule 4. A square under Skills gets a drive for its own combination if any such drive keeps rule 4 (suggestions.stet). Both rules take the tables `has_room_for` and `groundwork` as given. It's proved that those put no passing, merging, lane changes or heavy traffic in a parking lot or on side streets, and no stopping, parking or turning around on the highway, and that darkness, bad weather and busy roads wait for more than a parking lot. Tests sample the rest. The order of the suggestions, and that a smaller step leads toward the square, are only tested. One test also follows the suggestions from a first lesson until every combination is covered.
 6. **Each goal adds up just its own credit,** and the total is the sum of the days' credit in rule 3. The time to go is the least driving that could meet every goal, so it's zero only when all are met, and no goal is at 100% early (progress.stet).
 7. **The sign's pace finishes by the date,** and a minute a week less wouldn't. With under a week left, it's all of the time to go. **It never gives a pace for a date that the daily cap rules out,** and names the earliest finish instead: the cap leaves room for the time to go by the end of that day, and of no earlier one. While there's time to go, every other date that hasn't passed gets a pace, which is never more than seven days' cap (progress.stet). A test also logs each day's whole cap, and sees the hours end on the day that was named.
@@ -52,7 +51,7 @@ The proofs stop at the rules' functions. That each screen passes them the right 
 - Text that matches just one town picks it, and the field shows its full name once it's left.
 - Times are by the town's clock. Coordinates are taken to be in the device's time zone, and can't be picked if that clock is four hours or more from their sun.
 - An end before the start is on the next day. A drive lasts at most 12 hours, and can't end in the future. When the clocks go back and its times can be read in two ways, the shorter is taken.
-- Both of two overlapping entries earn nothing, and show no skill, until one is corrected or deleted. The form warns of this before saving.
+- Both of two overlapping entries earn nothing, and show no skill, until one is corrected or deleted. The form warns of this before saving. Help that's marked on one still counts, for that condition and for its squares with the rest of that entry.
 - The cap goes to a day's earliest minutes, and starts afresh at midnight. Time beyond it still counts as experience. A drive that an earlier version saved keeps the clock on which it began until it's saved again, which matters only if the clocks changed at midnight during it. No listed town's do.
 - For the earliest finish, today can still earn its cap less the credit that it has, whatever the hour, and goes by the home town's clock. Each later day can earn the whole cap, less any credit that it already has from a drive in a town whose clock is ahead. Only the cap is counted, and not whether there will be enough darkness or bad weather.
 - New requirements apply to the drives that are already logged. A new home town does only if you say so, and a drive that wouldn't have ended yet there stays where it was.

@@ -18,9 +18,10 @@ pub table Standing | label: Str {
 pub fn met(line: Line, condition: Condition) -> Bool {
   claim result == was_on(line, condition)
 
+  if line.drive.helped.has(condition) { return true }
   match condition {
     :daylight => lasted(line, line.driven().day)
-    :darkness => lasted(line, line.driven().night) or line.drive.helped.has(:darkness)
+    :darkness => lasted(line, line.driven().night)
     else => line.drive.met.has(condition)
   }
 }
@@ -29,17 +30,21 @@ fn lasted(line: Line, minutes: Int) -> Bool {
   minutes >= minutes_to_meet_a_light or minutes * 2 >= line.drive.length()
 }
 
-// The README's rule for meeting a condition. Help with the darkness shows that there was some.
+// The README's rule for meeting a condition. Help with one shows that it was there.
 spec fn was_on(line: Line, condition: Condition) -> Bool {
+  if line.drive.helped.has(condition) { return true }
   half_minutes = min(30, line.drive.end.at - line.drive.start.at)
   if condition == :daylight { return 2 * day_minutes(line.legs) >= half_minutes }
   if condition != :darkness { return line.drive.met.has(condition) }
-  2 * night_minutes(line.legs) >= half_minutes or line.drive.helped.has(:darkness)
+  2 * night_minutes(line.legs) >= half_minutes
 }
 
-// Whether an entry says anything about how she copes with two conditions at once.
+// Whether an entry says anything about how she copes with two conditions at once. One that overlaps
+// another shows only its help.
 spec fn shows(line: Line, a: Condition, b: Condition) -> Bool {
-  not line.is_overlapping and was_on(line, a) and was_on(line, b)
+  was_on(line, a)
+    and was_on(line, b)
+    and (not line.is_overlapping or line.drive.helped.has(a) or line.drive.helped.has(b))
 }
 
 pub spec fn has_met(lines: [Line], condition: Condition) -> Bool {
@@ -95,15 +100,16 @@ pub proof fn a_managed_square_was_done_alone(
   }
 }
 
-// Goes by the latest drive that had both, so a skill that has slipped needs practice again.
-// Overlapping entries are left out, since at least one of them is wrong.
+// Goes by the latest drive that had both, so a skill that has slipped needs practice again. One of
+// two overlapping entries is wrong, so neither shows a skill, but it's safer to believe their help.
 pub fn pair_standing(lines: [Line], a: Condition, b: Condition) -> Standing {
   claim (result == :managed) == has_managed_together(lines, a, b)
   claim (result == :unmet) == every line in lines { not shows(line, a, b) }
 
   for line in reverse lines {
-    if line.is_overlapping or not met(line, a) or not met(line, b) { continue }
-    return if line.drive.helped.has(a) or line.drive.helped.has(b) { :needs_help } else { :managed }
+    if not met(line, a) or not met(line, b) { continue }
+    if line.drive.helped.has(a) or line.drive.helped.has(b) { return :needs_help }
+    if not line.is_overlapping { return :managed }
   }
 
   :unmet

@@ -46,3 +46,19 @@ test "overlapping entries show no skill, but time beyond the cap does" {
   expect handles(tally(drives, :sunset, 60), :highway)
   expect not handles(lines_of([drives[1], drive_on(1, "11:10", 30)]), :highway)
 }
+
+test "an overlapping entry shows its help, and nothing else" {
+  lines = lines_of([
+    drive_on(1, "10:00", 30, met: [:highway, :merging, :rain], helped: [:highway]),
+    drive_on(1, "10:00", 30, met: [:highway, :passing]),
+  ])
+  expect pair_standing(lines, :highway, :rain) == :needs_help
+  expect pair_standing(lines, :highway, :passing) == :unmet
+  expect pair_standing(lines, :merging, :rain) == :unmet and standing(lines, :merging) == :unmet
+}
+
+// An earlier version took such entries from backups, and what's saved isn't checked again.
+test "help counts even if its entry doesn't list the condition" {
+  alone = drive_on(1, "10:00", 30, met: [:merging])
+  expect not handles(lines_of([alone, drive_on(2, "10:00", 30, helped: [:merging])]), :merging)
+}
