@@ -2,12 +2,15 @@
 import clock
 import test_tabs { BrowserTab, open_blank_tab, role }
 import time
+import ./rules/sun { NightRule }
 
-// Opens the page on a device whose clock is in another zone, by default at noon on December 23,
-// 2027.
+// Noon on December 23, 2027.
+const usual_time = "2027-12-23T17:00:00Z"
+
+// Opens the page on a device whose clock is in another zone.
 pub fn open_page(
   browser: Str = "tab",
-  at: Str = "2027-12-23T17:00:00Z",
+  at: Str = usual_time,
   zone: Str = "UTC",
 ) -> BrowserTab {
   _ = clock.sleep_until(time.parse(at) else panic("not a time"))
@@ -17,8 +20,13 @@ pub fn open_page(
   tab
 }
 
-pub fn start_log(cap: Str = "", town: Str = "New York", zone: Str = "UTC") -> BrowserTab {
-  tab = open_page(zone: zone)
+pub fn start_log(
+  cap: Str = "",
+  town: Str = "New York",
+  zone: Str = "UTC",
+  at: Str = usual_time,
+) -> BrowserTab {
+  tab = open_page(at: at, zone: zone)
   tab.type("Learner's name", "Maya")
   tab.type("Home town", town)
   tab.type("Total hours", "10")
@@ -26,6 +34,12 @@ pub fn start_log(cap: Str = "", town: Str = "New York", zone: Str = "UTC") -> Br
   tab.type("Daily cap, in minutes", cap)
   tab.click("Start the log")
   tab
+}
+
+pub fn set_night_rule(tab: BrowserTab, rule: NightRule) {
+  tab.click("Settings")
+  tab.type("Night lasts", rule.label)
+  tab.click("Save settings")
 }
 
 // Opens the form and fills it in, by default for a day in December 2027.

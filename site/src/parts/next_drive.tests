@@ -1,5 +1,6 @@
-import test_tabs { BrowserTab, css, wait }
-import ../family { busy_week, log_drive, start_log }
+import clock { FakeClock }
+import test_tabs { BrowserTab, css, role, wait }
+import ../family { busy_week, log_drive, set_night_rule, start_log }
 import ../rules/conditions { Kind }
 
 with test_tabs
@@ -39,6 +40,42 @@ test "a drive for daylight isn't offered for the dark before dawn" {
   expect tab.texts(css(".timing")) == ["It's dark now, so save this for daylight."]
   wait(1h)
   expect tab.texts(css(".timing")) == ["Be back by 4:33 PM, when night begins."]
+}
+
+fn advice_for(tab: BrowserTab, square: Str) -> Text {
+  tab.click(square)
+  advice = tab.texts(css(".timing"))[0]
+  tab.click("Close")
+  advice
+}
+
+// 3 AM on January 9, 2027, when the sun rises at 7:20 and sets at 4:47.
+const january_ninth = "2027-01-09T08:00:00Z"
+
+test "advice goes by the real sun, and names the later start of night hours"
+    with Clock = FakeClock { ms: 1_799_481_600_000 } {
+  set_time_limit(120s)
+  tab = start_log(at: january_ninth)
+  set_night_rule(tab, :hour)
+  log_drive(tab, 8, "10:00", "10:30", month: 1)
+  tab.click("Skills")
+  tab.click(role(:tab, "Roads"))
+  too_dark = "It's dark now, so save this for daylight."
+  for (later, by_day, by_night) in [
+    (0m, too_dark, "It's dark now. Night hours begin again at 5:47 PM."),  // 3 AM
+    (3h + 45m, too_dark, "It's dark now. Night hours begin at 5:47 PM."),  // 6:45 AM
+    (
+      5h + 15m,  // Noon
+      "Be back by 4:47 PM, when the sun sets.",
+      "Set out after 4:47 PM, when the sun sets. Night hours begin at 5:47 PM.",
+    ),
+    (5h + 15m, too_dark, "It's dark now. Night hours begin at 5:47 PM."),  // 5:15 PM
+    (1h, too_dark, "It's dark now."),                                      // 6:15 PM
+  ] {
+    wait(later)
+    expect advice_for(tab, "Side streets + daylight: Managed alone") == by_day
+    expect advice_for(tab, "Side streets + darkness: Not met yet") == by_night
+  }
 }
 
 test "unfamiliar weather is the one new thing" {

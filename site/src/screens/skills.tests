@@ -1,5 +1,6 @@
 import test_tabs { BrowserTab, css, role }
-import ../family { busy_week, log_drive, start_log }
+import ../family { busy_week, fill_drive, log_drive, set_night_rule, start_log }
+import ../rules/sun { NightRule }
 
 with test_tabs
 
@@ -146,4 +147,20 @@ test "such help lasts until she manages it on an entry that overlaps nothing" {
   expect marks(tab, ["Highway + daylight"]) == [:managed] and total(tab) == "2 h"
   log_highway(tab, 15)
   expect marks(tab, ["Highway + daylight"]) == [:needs_help] and total(tab) == "1 h"
+}
+
+// The sun set at 4:29.
+test "a drive after sunset meets darkness, though night hours haven't begun" {
+  set_time_limit(120s)
+  tab = start_log()
+  set_night_rule(tab, :hour)
+  fill_drive(tab, 11, "16:45", "17:25", picks: ["Main roads"], year: 2026)
+  expect tab.texts(css(".help button")) == ["Main roads", "Darkness"]
+  tab.click("Save drive")
+  tab.click("Print")
+  expect tab.texts(css(".totals .number")) == ["0:40", "0:40", "0:00"]
+  for rule in NightRule.all.reversed() {
+    set_night_rule(tab, rule)
+    expect marks(tab, ["Main roads + darkness", "Main roads + daylight"]) == [:managed, :unmet]
+  }
 }
