@@ -2,7 +2,7 @@
 import ./conditions { Condition, go_together }
 import ./drive { Drive }
 import ./ledger { Line, tally }
-import ./legs { day_minutes, night_minutes }
+import ./legs { sun_down_minutes }
 import ./sun { NightRule }
 
 // Getting home just after sunset isn't experience of the dark. A light counts once it lasts this
@@ -33,10 +33,11 @@ fn lasted(line: Line, minutes: Int) -> Bool {
 // The README's rule for meeting a condition. Help with one shows that it was there.
 spec fn was_on(line: Line, condition: Condition) -> Bool {
   if line.drive.helped.has(condition) { return true }
-  half_minutes = min(30, line.drive.end.at - line.drive.start.at)
-  if condition == :daylight { return 2 * day_minutes(line.legs) >= half_minutes }
+  length = line.drive.end.at - line.drive.start.at
+  half_minutes = min(30, length)
+  if condition == :daylight { return 2 * (length - sun_down_minutes(line.drive)) >= half_minutes }
   if condition != :darkness { return line.drive.met.has(condition) }
-  2 * night_minutes(line.legs) >= half_minutes
+  2 * sun_down_minutes(line.drive) >= half_minutes
 }
 
 // Whether an entry says anything about how she copes with two conditions at once. One that overlaps
@@ -113,6 +114,18 @@ pub fn pair_standing(lines: [Line], a: Condition, b: Condition) -> Standing {
   }
 
   :unmet
+}
+
+// The license's rules are about hours, and have no say in what she can do.
+pub proof fn squares_ignore_the_requirements(
+  drives: [Drive],
+  rules: (NightRule, NightRule),
+  caps: (Size, Size),
+  a: Condition,
+  b: Condition,
+) {
+  claim pair_standing(tally(drives, rules.0, caps.0), a, b)
+    == pair_standing(tally(drives, rules.1, caps.1), a, b)
 }
 
 pub fn standing(lines: [Line], condition: Condition) -> Standing {

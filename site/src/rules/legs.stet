@@ -18,6 +18,11 @@ pub spec fn minutes_on(legs: [Leg], day: Int) -> Int {
   legs.sum(leg => if leg.day == day { Int(leg.minutes) } else { 0 })
 }
 
+// By the real sunrise and sunset, whatever the license calls night.
+pub spec fn sun_down_minutes(drive: Drive) -> Int {
+  range_list(drive.start.at, drive.end.at).count(minute => is_dark(drive.place, :sunset, minute))
+}
+
 pub proof fn legs_add_up_by_days(legs: [Leg], first: Int, last: Int) {
   require every day: Int { first <= day <= last or minutes_on(legs, day) == 0 }
   claim day_minutes(legs) + night_minutes(legs)

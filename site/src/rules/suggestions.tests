@@ -3,6 +3,8 @@ import ./drive { Drive }
 import ./examples { drive_on }
 import ./experience { count_combinations }
 import ./ledger { tally }
+import ./moments { time_of }
+import ./sun { NightRule }
 
 fn lines_of(drives: [Drive]) -> List<Line> { tally(drives, :sunset, 1440) }
 
@@ -117,4 +119,25 @@ test "the highway waits for merging without help, unless she has been on it alre
     (drive_on(2, "10:00", 30, met: [:highway], helped: [:highway]), Condition.highway),
   )
   expect step_toward(lines_of([first, second]), [:highway])?.aim == [expected]
+}
+
+// Each drive begins within about two hours of sunrise or sunset.
+test "the night rule changes no suggestion" (
+  outings: List<(Bool, u8, u8, Condition, Bool)>,
+  rule: NightRule,
+  is_wet: Bool,
+  aim: Condition,
+) {
+  var drives = List<Drive>()
+  for day, (is_evening, start, length, extra, is_helped) in outings {
+    from = time_of((if is_evening { 14 * 60 + 30 } else { 5 * 60 }) + start)
+    met = [Condition.side_streets, :dry, :light_traffic, extra].filter(it => it.kind != :light)
+    helped = [extra].filter(it => is_helped and it.is_difficulty())
+    drives.push(drive_on(day / 2 + 1, "{from}", length / 4 + 1, met: met, helped: helped))
+  }
+
+  (lines, by_sunset) = (tally(drives, rule, 1440), lines_of(drives))
+  weather: Condition = if is_wet { :rain } else { :dry }
+  expect suggestions(lines, weather) == suggestions(by_sunset, weather)
+  expect step_toward(lines, [aim]) == step_toward(by_sunset, [aim])
 }
