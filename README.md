@@ -21,7 +21,6 @@ The page is written in Stet, whose pages are experimental. It has been tried onl
 
 The brief doesn't settle these, so each stays as it was built until the owner says.
 
-- **Should skills go by the real sunset?** They go by the license's night rule. With an hour's margin, a plan for daylight says to be back by an hour after sunset, when it's already dark, and that hour doesn't count as meeting darkness.
 - **Should a drive through midnight have one cap?** It has each day's. With a cap of an hour, 11 PM to 1 AM earns two, on a row of the sheet that shows only the first date. It could be printed as two rows, or go wholly to its first day.
 - **Should a backup carry corrections and deletions?** It doesn't, and doesn't say that a drive differs. So a drive that's corrected on the phone stays wrong on the laptop that prints the log. The later version could win, if drives saved when they were changed.
 - **Should coordinates come with a time zone?** They take the device's. On a device in New York, 8 AM in December at Los Angeles's coordinates counts as night. A latitude that has lost its minus sign isn't noticed either.
@@ -34,7 +33,7 @@ These are proved for every log, for calls that return. The claims are in site/sr
 1. **Day minutes and night minutes add up exactly to each drive's length,** and night has just the minutes that the sun's formula calls dark (legs.stet). That formula is only tested: it's within a minute of the almanac's times for three cities at both solstices, and its margins match a look at every minute on the shortest polar days.
 2. **An entry that shares a minute with another earns nothing,** and no other entry is treated as overlapping (ledger.stet).
 3. **No day earns more than the cap.** A day runs from midnight to midnight by each drive's own clock, which may change during it. Its credit is exactly the cap, or all of its minutes in entries that don't overlap if that's less. No drive is credited with more daylight or more night than it had on that day (ledger.stet). That a drive's clock is its town's is only tested, through a year's changes in every time zone, since the browser supplies the zones. So is that the cap goes to the earliest minutes.
-4. **A suggested drive has at most one condition that she hasn't managed without help.** Managed means that she has met it alone, on an entry that overlaps nothing, since the last help with it on any entry. The same goes for each square under Skills, among the entries that had both of its conditions (experience.stet). A suggestion has exactly one road, light, weather and kind of traffic, its road has room for all the rest, and nothing on it is still waiting for its groundwork (plans.stet, suggestions.stet).
+4. **A suggested drive has at most one condition that she hasn't managed without help.** Managed means that she has met it alone, on an entry that overlaps nothing, since the last help with it on any entry. The same goes for each square under Skills, among the entries that had both of its conditions, and neither the night rule nor the cap changes any square (experience.stet). That the night rule changes no suggestion is only tested, as is the card's advice on when to go. A suggestion has exactly one road, light, weather and kind of traffic, its road has room for all the rest, and nothing on it is still waiting for its groundwork (plans.stet, suggestions.stet).
 5. **A drive is offered whenever there is one.** The next drive is in the chosen weather, and has a condition or a combination that she has yet to manage. There's none only if no such drive keeps rule 4. A square under Skills gets a drive for its own combination if any such drive keeps rule 4 (suggestions.stet). Both rules take the tables `has_room_for` and `groundwork` as given. It's proved that those put no passing, merging, lane changes or heavy traffic in a parking lot or on side streets, and no stopping, parking or turning around on the highway, and that darkness, bad weather and busy roads wait for more than a parking lot. Tests sample the rest. The order of the suggestions, and that a smaller step leads toward the square, are only tested. One test also follows the suggestions from a first lesson until every combination is covered.
 6. **Each goal adds up just its own credit,** and the total is the sum of the days' credit in rule 3. The time to go is the least driving that could meet every goal, so it's zero only when all are met, and no goal is at 100% early (progress.stet).
 7. **The sign's pace finishes by the date,** and a minute a week less wouldn't. With under a week left, it's all of the time to go. **It never gives a pace for a date that the daily cap rules out,** and names the earliest finish instead: the cap leaves room for the time to go by the end of that day, and of no earlier one. While there's time to go, every other date that hasn't passed gets a pace, which is never more than seven days' cap (progress.stet). A test also logs each day's whole cap, and sees the hours end on the day that was named.
@@ -47,7 +46,7 @@ The proofs stop at the rules' functions. That each screen passes them the right 
 
 ## Smaller rules
 
-- Night goes by the sun at the drive's town, from sunset to sunrise, or with 30 or 60 minutes more daylight at each end. A rule that goes by the clock, such as "after 9 PM", can't be entered.
+- Night hours go by the sun at the drive's town, from sunset to sunrise, or with 30 or 60 minutes more daylight at each end. A rule that goes by the clock, such as "after 9 PM", can't be entered.
 - Text that matches just one town picks it, and the field shows its full name once it's left.
 - Times are by the town's clock. Coordinates are taken to be in the device's time zone, and can't be picked if that clock is four hours or more from their sun.
 - An end before the start is on the next day. A drive lasts at most 12 hours, and can't end in the future. When the clocks go back and its times can be read in two ways, the shorter is taken.
@@ -57,7 +56,9 @@ The proofs stop at the rules' functions. That each screen passes them the right 
 - New requirements apply to the drives that are already logged. A new home town does only if you say so, and a drive that wouldn't have ended yet there stays where it was.
 - A drive has one weather, and rain, fog and snow are bad weather. All that's logged on one drive counts as met together, so log two entries where that would mislead.
 - Daylight, a dry road and each maneuver are conditions. Any first drive has several new ones, so there's no suggestion until one has been logged.
-- Daylight or darkness is met after 15 minutes of it, or half of a shorter drive. Help with the darkness shows that there was some, and stays marked unless it's cleared or an edit of the times or the town leaves the drive no night.
+- Squares and suggestions go by the real sunrise and sunset, whatever the night rule. Daylight or darkness is met after 15 minutes of it, or half of a shorter drive.
+- The form offers help with the darkness if the sun was down for any of the drive. That help shows that there was some, and stays marked unless it's cleared or an edit of the times or the town leaves the sun up throughout.
+- A plan for daylight says to be back by sunset, or that it's dark while the sun is down. Where the night rule has a margin, a plan for darkness also says when night hours begin, if that's still to come today. In the small hours, it says when they begin again.
 - The latest drive with a condition decides whether she handles it, so help that's needed again makes it unfamiliar again.
 - Some conditions wait for others, as the highway does for merging, unless she has met them already. The table is `groundwork` in suggestions.stet.
 - Settings that one tab saves appear in the others, apart from any field that has been changed there.

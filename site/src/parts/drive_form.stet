@@ -40,8 +40,8 @@ view DriveForm(start: Entry) {
   live is_logged = logbook.lines.any(line => line.drive.id == start.id)
   live title = if @is_logged { "Edit drive" } else { "Log a drive" }
 
-  // Help with the darkness shows that there was some, even if a new night rule or town says not.
-  live was_dark = (@preview?.driven().night else 0) > 0
+  // Help with the darkness shows that there was some, even if a new town says not.
+  live was_dark = (@preview?.sun_down else 0) > 0
     or (start.helped.has(:darkness) and has_same_light(@draft, start))
   live difficulties = Condition.all.filter(
     it => it.is_difficulty() and (@draft.met.has(it) or (it == :darkness and @was_dark))

@@ -15,7 +15,7 @@ test "suggestions begin after the first drive, and mind the sunset and the cap" 
   expect planned(tab) == ["Parking lot", "Daylight", "Dry", "Light traffic", "Smooth stops"]
   expect tab.texts(css(".plan .new")) == ["Smooth stops"]
   expect tab.texts(css(".timing"))
-    == ["Be back by 4:33 PM, when night begins. Today's cap has 40 min left."]
+    == ["Be back by 4:33 PM, when the sun sets. Today's cap has 40 min left."]
   tab.click("Another idea")
   expect tab.texts(css(".plan .new")) == ["Side streets"]
   tab.type("Weather outside", "Weather: Rain")
@@ -39,7 +39,7 @@ test "a drive for daylight isn't offered for the dark before dawn" {
   expect planned(tab).has("Daylight")
   expect tab.texts(css(".timing")) == ["It's dark now, so save this for daylight."]
   wait(1h)
-  expect tab.texts(css(".timing")) == ["Be back by 4:33 PM, when night begins."]
+  expect tab.texts(css(".timing")) == ["Be back by 4:33 PM, when the sun sets."]
 }
 
 fn advice_for(tab: BrowserTab, square: Str) -> Text {

@@ -6,9 +6,9 @@ import ../rules/conditions { Condition }
 import ../rules/entry { Entry }
 import ../rules/experience { handles, pair_standing, standing }
 import ../rules/ledger { credit_on }
-import ../rules/moments { minutes_per_day, time_of }
+import ../rules/moments { Stamp, minutes_per_day, time_of }
 import ../rules/plans { Plan }
-import ../rules/sun { Span }
+import ../rules/sun { NightRule, Place, Span }
 import ../today
 import ./condition_icon { ConditionIcon }
 import ./drive_form
@@ -18,8 +18,9 @@ import ./words
 pub view PlanCard(plan: Plan, profile: Profile) {
   live new = plan.conditions.first_where(it => not handles(logbook.lines, it))
   live date = today.at(profile.home).date()
-  live minute = today.at(profile.home).minute_of_day()
-  live daylight = clocks.daylight_on(@date, profile.home, profile.required.night_rule)
+  live is_at_night = plan.conditions.has(:darkness)
+  live advice =
+    advise(profile.home, profile.required.night_rule, today.at(profile.home), @is_at_night)
 
   <div class="plan stack">
     <Windshield plan={plan} sign={@new else plan.aim[0]}/>
@@ -35,7 +36,7 @@ pub view PlanCard(plan: Plan, profile: Profile) {
       }
     </ul>
     <p class="timing muted">
-      {describe_light(@daylight, plan.conditions.has(:darkness), @minute)}
+      {@advice}
       if profile.required.daily_cap is some(cap) {
         " Today's cap has {words.length(cap - credit_on(logbook.lines, @date.day_number()))} left."
       }
@@ -59,6 +60,19 @@ fn explain(aim: [Condition], new: Condition?) -> Text {
   }
 }
 
+// When to go is up to the real sun. Only the hours go by the night rule.
+fn advise(home: Place, rule: NightRule, now: Stamp, is_at_night: Bool) -> Text {
+  sunlit = clocks.daylight_on(now.date(), home, :sunset, step: 1)
+  light = describe_light(sunlit, is_at_night, now.minute_of_day())
+  if not is_at_night or rule.margin == 0 { return light }
+
+  day_hours = clocks.daylight_on(now.date(), home, rule, step: 1)
+  span =
+    day_hours.first_where(it => now.minute_of_day() < it.to < minutes_per_day) else return light
+  verb = if now.minute_of_day() < span.from { "begin again" } else { "begin" }
+  "{light} Night hours {verb} at {locale.time(time_of(span.to))}."
+}
+
 fn describe_light(daylight: [Span], is_at_night: Bool, minute_now: Int) -> Text {
   if daylight.is_empty() { return "It's dark all day today." }
   span = daylight.first_where(it => it.from <= minute_now < it.to) else {
@@ -68,9 +82,9 @@ fn describe_light(daylight: [Span], is_at_night: Bool, minute_now: Int) -> Text 
   if span.to == minutes_per_day { return "It's still light at midnight today." }
   dusk = locale.time(time_of(span.to))
   if is_at_night {
-    "Set out after {dusk}, when night begins."
+    "Set out after {dusk}, when the sun sets."
   } else {
-    "Be back by {dusk}, when night begins."
+    "Be back by {dusk}, when the sun sets."
   }
 }
 

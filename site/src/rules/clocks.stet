@@ -2,7 +2,7 @@
 import locale
 import time { Date, TimeOfDay }
 import ./moments { Minute, Offset, Stamp }
-import ./sun { NightRule, Place, Span }
+import ./sun { NightRule, Place, Span, Step }
 
 const ms_per_minute = 60_000
 
@@ -65,7 +65,7 @@ pub fn change_between(start: Stamp, end: Stamp, zone: Str) -> Minute? {
 }
 
 // A day's daylight, by what the clocks show after any change in the night.
-pub fn daylight_on(date: Date, place: Place, rule: NightRule) -> List<Span> {
+pub fn daylight_on(date: Date, place: Place, rule: NightRule, step: Step = 30) -> List<Span> {
   noon = readings(date, moments.time_of(12 * 60), place.zone).first() else return []
-  sun.daylight(place, rule, noon.at - noon.minute_of_day())
+  sun.daylight(place, rule, noon.at - noon.minute_of_day(), step: step)
 }

@@ -42,9 +42,19 @@ pub fn drive_on(
 pub data WorldClocks {}
 
 pub WorldClocks is Intl {
-  forward format, format_parts, translate, format_number, format_moment, format_relative_time
+  forward format, format_parts, translate, format_number, format_relative_time
   forward format_list, zone_name, first_weekday, decimal_mark, date_order, ranks
   forward language_tag, language_prefix
+
+  fn format_moment(
+    self,
+    at: Moment,
+    date: messages.DateStyle?,
+    clock: messages.TimeStyle?,
+    zone: messages.Zone,
+  ) -> Text? {
+    with Intl = messages.English {} { Intl.format_moment(at, date, clock, zone) }
+  }
 
   fn utc_offset_seconds(self, at: Moment, zone: messages.Zone) -> Int? {
     :named(name) = zone else return none

@@ -20,8 +20,8 @@ pub fn met(line: Line, condition: Condition) -> Bool {
 
   if line.drive.helped.has(condition) { return true }
   match condition {
-    :daylight => lasted(line, line.driven().day)
-    :darkness => lasted(line, line.driven().night)
+    :daylight => lasted(line, line.drive.length() - line.sun_down)
+    :darkness => lasted(line, line.sun_down)
     else => line.drive.met.has(condition)
   }
 }
@@ -35,7 +35,10 @@ spec fn was_on(line: Line, condition: Condition) -> Bool {
   if line.drive.helped.has(condition) { return true }
   length = line.drive.end.at - line.drive.start.at
   half_minutes = min(30, length)
-  if condition == :daylight { return 2 * (length - sun_down_minutes(line.drive)) >= half_minutes }
+  if condition == :daylight {
+    return 2 * (length - sun_down_minutes(line.drive)) >= half_minutes
+  }
+
   if condition != :darkness { return line.drive.met.has(condition) }
   2 * sun_down_minutes(line.drive) >= half_minutes
 }
@@ -124,8 +127,15 @@ pub proof fn squares_ignore_the_requirements(
   a: Condition,
   b: Condition,
 ) {
-  claim pair_standing(tally(drives, rules.0, caps.0), a, b)
-    == pair_standing(tally(drives, rules.1, caps.1), a, b)
+  spec before = tally(drives, rules.0, caps.0)
+  spec after = tally(drives, rules.1, caps.1)
+
+  claim pair_standing(before, a, b) == pair_standing(after, a, b)
+
+  prove before.size == after.size
+  prove every i, line in before { identical(line.drive, after[i].drive) }
+  prove every i, line in before { line.is_overlapping == after[i].is_overlapping }
+  prove every i, line in before { shows(line, a, b) == shows(after[i], a, b) }
 }
 
 pub fn standing(lines: [Line], condition: Condition) -> Standing {

@@ -1,16 +1,20 @@
 // Decides how much of each drive counts toward the license.
 import ./drive { Drive }
 import ./legs { Leg, Split, day_minutes, divide, legs_add_up_by_days, minutes_on, night_minutes }
+import ./legs { sun_down_minutes }
 import ./moments { is_in_day }
 import ./sun { NightRule }
 
-// A drive and its credit. `credited` has the part of each leg that counts.
+// A drive and its credit. `credited` has the part of each leg that counts. The legs go by the night
+// rule, and `sun_down` is the minutes that were really dark.
 pub type Line {
   pub readonly drive: Drive,
   pub readonly legs: List<Leg>,
   pub readonly credited: List<Leg>,
   pub readonly is_overlapping: Bool,
+  pub readonly sun_down: Int,
 }
+  claim @sun_down == sun_down_minutes(@drive)
   claim day_minutes(@legs) + night_minutes(@legs) == @drive.end.at - @drive.start.at
   // Nothing is credited that wasn't driven, and daylight is never credited as night.
   claim day_minutes(@credited) <= day_minutes(@legs)
@@ -53,6 +57,7 @@ pub fn Line.minutes_over_cap(self) -> Int {
 // Returns a line for each drive, earliest first. A day's cap goes to its earliest minutes.
 pub fn tally(drives: [Drive], rule: NightRule, daily_cap: Size) -> List<Line> {
   claim is_permutation(result.map(line => line.drive), drives)
+  claim identical(result.map(line => line.drive), in_order(drives))
   claim every later in 0..result.size {
     every earlier in 0..later {
       result[earlier].drive.start.at <= result[later].drive.start.at
@@ -83,10 +88,10 @@ pub fn tally(drives: [Drive], rule: NightRule, daily_cap: Size) -> List<Line> {
     }
   }
 
-  sorted = drives.sorted_by(drive => drive.start.at)
+  sorted = in_order(drives)
   var lines = List<Line>(), used = Map<Int, Size>()
   for i, drive in sorted {
-    invariant lines.map(line => line.drive) == sorted[..i]
+    invariant identical(lines.map(line => line.drive), sorted[..i])
     invariant every line in lines { line.legs == divide(line.drive, rule) }
     invariant every k, line in lines { line.is_overlapping == overlaps_another(sorted, k) }
     invariant every day: Int { eligible_on(lines, day) == driven_on(lines, day) }
@@ -98,11 +103,14 @@ pub fn tally(drives: [Drive], rule: NightRule, daily_cap: Size) -> List<Line> {
     legs = divide(drive, rule)
     is_overlapping = overlaps_another(sorted, i)
     credited = if is_overlapping { List<Leg>() } else { fit_under_cap(legs, daily_cap, edit used) }
-    lines.push(Line { drive, legs, credited, is_overlapping })
+    sun_down = Split.of(if rule == :sunset { legs } else { divide(drive, :sunset) }).night
+    lines.push(Line { drive, legs, credited, is_overlapping, sun_down })
   }
 
   lines
 }
+
+fn in_order(drives: [Drive]) -> List<Drive> { drives.sorted_by(drive => drive.start.at) }
 
 pub fn credit_on(lines: [Line], day: Int) -> Int {
   claim result == credited_on(lines, day)

@@ -67,15 +67,19 @@ pub fn is_dark(place: Place, rule: NightRule, minute: Int) -> Bool {
 // A stretch of one day, in minutes after midnight. It includes `from` and leaves out `to`.
 pub data Span { from: Int, to: Int }
 
+// Minutes that divide a day evenly.
+pub type Step = Int where it >= 1 and minutes_per_day % it == 0
+
 // The daylight in the 24 hours after `midnight`, for showing. To be quick it only looks closely at
-// the half hours in which the light changes, so credit never depends on it.
-pub fn daylight(place: Place, rule: NightRule, midnight: Int) -> List<Span> {
+// the steps in which the light changes, and so can miss a day or a night that's shorter than a
+// step.
+pub fn daylight(place: Place, rule: NightRule, midnight: Int, step: Step = 30) -> List<Span> {
   var spans = List<Span>(), from = 0
   var was_dark = is_dark(place, rule, midnight)
-  for half_hour in 30..=minutes_per_day by 30 {
-    if is_dark(place, rule, midnight + half_hour) == was_dark { continue }
+  for sample in step..=minutes_per_day by step {
+    if is_dark(place, rule, midnight + sample) == was_dark { continue }
 
-    var minute = half_hour - 29
+    var minute = sample - step + 1
     while is_dark(place, rule, midnight + minute) == was_dark { minute += 1 }
     if was_dark { from = minute } else { spans.push(Span { from, to: minute }) }
     was_dark = not was_dark
