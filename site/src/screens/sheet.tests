@@ -50,3 +50,26 @@ test "only the sheet is printed, and an empty one isn't offered" {
   expect tab.is_visible("Supervised driving log")
   expect not tab.is_visible("Print the log") and not tab.is_visible("Log a drive")
 }
+
+test "a drive through midnight names both dates, and the credit that each got" {
+  tab = start_log(cap: "60")
+  log_drive(tab, 15, "10:00", "10:40", month: 6, year: 2026)
+  log_drive(tab, 15, "23:00", "01:00", month: 6, year: 2026)
+  log_drive(tab, 20, "23:00", "00:00", month: 6, year: 2026)
+  tab.click("Print")
+  expect tab.texts(css(".date"))[1..]
+    == ["Jun 15, 2026 and Jun 16, 2026 11:00 PM – 1:00 AM", "Jun 20, 2026 11:00 PM – 12:00 AM"]
+  expect tab.texts(css(".details"))[1..] == [
+    "Side streets, Dry Credit: 20 min on Jun 15, 1 h on Jun 16. 40 min over the daily cap.",
+    "Side streets, Dry",
+  ]
+  expect tab.texts(css("td.number"))[3..6] == ["2:00", "0:00", "1:20"]
+}
+
+test "with no cap, such a drive names both dates and leaves its credit whole" {
+  tab = start_log()
+  log_drive(tab, 31, "23:30", "00:01", year: 2026)
+  tab.click("Print")
+  expect tab.texts(css(".date")) == ["Dec 31, 2026 and Jan 1, 2027 11:30 PM – 12:01 AM"]
+  expect tab.texts(css(".details")) == ["Side streets, Dry"]
+}
