@@ -1,7 +1,12 @@
 // Steps for the page tests. Maya lives in New York, where the sun sets at 4:32 PM on December 21.
 import clock
-import test_tabs { BrowserTab, open_blank_tab, role }
+import json
+import test_tabs { BrowserTab, css, open_blank_tab, role }
 import time
+import ./logbook { Book, Profile }
+import ./rules/drive { Drive }
+import ./rules/examples { new_york }
+import ./rules/progress { Requirements }
 import ./rules/sun { NightRule }
 
 // Noon on December 23, 2027.
@@ -93,4 +98,24 @@ pub fn busy_week() -> BrowserTab {
   log_drive(tab, 22, "10:00", "10:50", picks: ["Highway"])
   log_drive(tab, 22, "10:30", "10:55", picks: ["Highway"], supervisor: "Dad")
   tab
+}
+
+pub fn download(tab: BrowserTab) -> Text {
+  tab.click("Settings")
+  tab.click("Download a backup")
+  (tab.downloads().last() else panic("no download")).text()
+}
+
+pub fn open(tab: BrowserTab, text: Str) {
+  tab.add_file("backup.json", "application/json", text.bytes)
+  tab.click("Open a backup")
+  tab.type(css("input[type=file]"), "backup.json")
+}
+
+// A backup of Maya's log in New York, with these drives.
+pub fn backup_of(drives: [Drive], required: Requirements = Requirements {}) -> Text {
+  json.encode(Book {
+    profile: Profile { learner: "Maya", home: new_york, required },
+    drives: drives.map(it => Drive { ..it, supervisor: "Mom" }),
+  })
 }

@@ -1,21 +1,9 @@
 import test_tabs { BrowserTab, css, role }
-import ../family { busy_week, fill_drive, log_drive, open_page, start_log }
+import ../family { busy_week, download, fill_drive, log_drive, open, open_page, start_log }
 import ../rules/drive { Drive }
 import ../rules/moments { Stamp }
 
 with test_tabs
-
-fn download(tab: BrowserTab) -> Text {
-  tab.click("Settings")
-  tab.click("Download a backup")
-  (tab.downloads().last() else panic("no download")).text()
-}
-
-fn open(tab: BrowserTab, text: Str) {
-  tab.add_file("backup.json", "application/json", text.bytes)
-  tab.click("Open a backup")
-  tab.type(css("input[type=file]"), "backup.json")
-}
 
 test "a backup starts a second device, and opening it again adds only what's missing" {
   text = download(busy_week())

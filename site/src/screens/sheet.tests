@@ -1,5 +1,9 @@
-import test_tabs { css }
-import ../family { busy_week, log_drive, start_log }
+import random
+import test_tabs { BrowserTab, css }
+import ../family { backup_of, busy_week, log_drive, open, open_page, start_log }
+import ../rules/examples { december, drive_on }
+import ../rules/moments { time_of }
+import ../rules/progress { Cap }
 
 with test_tabs
 
@@ -72,4 +76,59 @@ test "with no cap, such a drive names both dates and leaves its credit whole" {
   tab.click("Print")
   expect tab.texts(css(".date")) == ["Dec 31, 2026 and Jan 1, 2027 11:30 PM – 12:01 AM"]
   expect tab.texts(css(".details")) == ["Side streets, Dry"]
+}
+
+// Reads "1:20" or "1 h 20 min".
+fn minutes_in(text: Str) -> Int {
+  for minutes in 0..=12 * 60 {
+    if text == words.hours_and_minutes(minutes) or text == words.length(minutes) { return minutes }
+  }
+
+  panic("not a length")
+}
+
+// Adds up the credit for each date from what's printed, as a clerk would.
+fn credit_by_date(tab: BrowserTab) -> Map<Text, Int> {
+  (details, figures) = (tab.texts(css(".details")), tab.texts(css("td.number")))
+  var found = Map<Text, Int>()
+  for row, when in tab.texts(css(".date")) {
+    credit = minutes_in(figures[3 * row + 1]) + minutes_in(figures[3 * row + 2])
+    (_, some(shares)) = details[row].cut_text("Credit: ") else {
+      expect not when.contains(" and ")
+      found.get_or_insert(when.cut(',').0, 0) += credit
+      continue
+    }
+
+    var shared = 0
+    for share in shares.cut('.').0.split_text(", ") {
+      (length, some(date)) = share.cut_text(" on ") else panic("no date")
+      expect when.contains("{date},")
+      found.get_or_insert(date, 0) += minutes_in(length)
+      shared += minutes_in(length)
+    }
+
+    expect shared == credit
+  }
+
+  found
+}
+
+test "a clerk who adds up the sheet finds each date's driving, up to the cap" {
+  set_time_limit(120s)
+  cap: Cap = each(1, 60, 200)
+  var rng = random.new(u64(cap)), drives = List<Drive>()
+  for day in 1..=25 {
+    drives.push(drive_on(day, "10:00", 1 + rng.below(90)))
+    drives.push(drive_on(day, "{time_of(22 * 60 + 15 * rng.below(8))}", 15 * (1 + rng.below(12))))
+  }
+
+  tab = open_page()
+  open(tab, backup_of(drives, required: Requirements { daily_cap: cap }))
+  tab.click("Print")
+  printed = credit_by_date(tab)
+  for day in 1..=26 {
+    midnight = december(day) * 1440 + 300
+    driven = drives.sum(it => max(0, min(it.end.at, midnight + 1440) - max(it.start.at, midnight)))
+    expect (printed.get("Dec {day}") else 0) == min(cap, driven)
+  }
 }
