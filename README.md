@@ -21,7 +21,6 @@ The page is written in Stet, whose pages are experimental. It has been tried onl
 
 The brief doesn't settle these, so each stays as it was built until the owner says.
 
-- **Should a drive through midnight have one cap?** It has each day's. With a cap of an hour, 11 PM to 1 AM earns two, on a row of the sheet that shows only the first date. It could be printed as two rows, or go wholly to its first day.
 - **Should a backup carry corrections and deletions?** It doesn't, and doesn't say that a drive differs. So a drive that's corrected on the phone stays wrong on the laptop that prints the log. The later version could win, if drives saved when they were changed.
 - **Should coordinates come with a time zone?** They take the device's. On a device in New York, 8 AM in December at Los Angeles's coordinates counts as night. A latitude that has lost its minus sign isn't noticed either.
 - **Should a saved drive that the form would refuse go on earning?** It does. Only an edited backup in an earlier version, or a wrong device clock, can have put one there. Downloading a backup names it.
@@ -52,6 +51,7 @@ The proofs stop at the rules' functions. That each screen passes them the right 
 - An end before the start is on the next day. A drive lasts at most 12 hours, and can't end in the future. When the clocks go back and its times can be read in two ways, the shorter is taken.
 - Both of two overlapping entries earn nothing, and show no skill, until one is corrected or deleted. The form warns of this before saving. Help that's marked on one still counts, for that condition and for its squares with the rest of that entry.
 - The cap goes to a day's earliest minutes, and starts afresh at midnight. Time beyond it still counts as experience. A drive that an earlier version saved keeps the clock on which it began until it's saved again, which matters only if the clocks changed at midnight during it. No listed town's do.
+- On the sheet, a drive with minutes on two dates keeps one row, which names both. If there's a cap, the row also gives the credit that each date got from it.
 - For the earliest finish, today can still earn its cap less the credit that it has, whatever the hour, and goes by the home town's clock. Each later day can earn the whole cap, less any credit that it already has from a drive in a town whose clock is ahead. Only the cap is counted, and not whether there will be enough darkness or bad weather.
 - New requirements apply to the drives that are already logged. A new home town does only if you say so, and a drive that wouldn't have ended yet there stays where it was.
 - A drive has one weather, and rain, fog and snow are bad weather. All that's logged on one drive counts as met together, so log two entries where that would mislead.

@@ -43,6 +43,26 @@ pub fn Line.credit(self) -> Split {
   Split.of(@credited)
 }
 
+pub fn Line.credit_on(self, day: Int) -> Int {
+  claim result == minutes_on(@credited, day)
+
+  @credited.sum(leg => if leg.day == day { Int(leg.minutes) } else { 0 })
+}
+
+// The days on which the drive had minutes, earliest first. One that ends at midnight has just one.
+pub fn Line.days(self) -> List<Int> {
+  claim every day: Int {
+    result.has(day) == any leg in @legs { leg.day == day }
+  }
+
+  var days = List<Int>()
+  for leg in @legs {
+    if not days.has(leg.day) { days.push(leg.day) }
+  }
+
+  days.sorted()
+}
+
 pub fn Line.minutes_over_cap(self) -> Int {
   claim result >= 0
   claim if @is_overlapping {
@@ -115,7 +135,7 @@ fn in_order(drives: [Drive]) -> List<Drive> { drives.sorted_by(drive => drive.st
 pub fn credit_on(lines: [Line], day: Int) -> Int {
   claim result == credited_on(lines, day)
 
-  lines.sum(line => line.credited.sum(leg => if leg.day == day { Int(leg.minutes) } else { 0 }))
+  lines.sum(line => line.credit_on(day))
 }
 
 // The first day, from today on, by whose end this many more minutes could be earned. Tomorrow may

@@ -1,6 +1,7 @@
 // The log on paper, for the supervisors and the learner to sign.
 import icons { Icon }
 import locale
+import time { Date }
 import unicode
 import ../logbook { Profile }
 import ../parts/words
@@ -36,7 +37,7 @@ pub view Sheet(profile: Profile) {
             <div><dt>"{goal.measure.label} credit"</dt><dd>{describe_goal(goal)}</dd></div>
           }
         </dl>
-        <Entries progress={@progress}/>
+        <Entries progress={@progress} has_cap={profile.required.daily_cap is not none}/>
         <div class="closing">
           <p class="method">{describe_method(profile.required)}</p>
           <p>
@@ -52,7 +53,7 @@ pub view Sheet(profile: Profile) {
   </main>
 }
 
-view Entries(progress: Progress) {
+view Entries(progress: Progress, has_cap: Bool) {
   <table>
     <thead>
       <tr>
@@ -64,7 +65,7 @@ view Entries(progress: Progress) {
       </tr>
     </thead>
     <tbody>
-      for line in logbook.lines key line.drive.id { <EntryRow line={line}/> }
+      for line in logbook.lines key line.drive.id { <EntryRow line={line} has_cap={has_cap}/> }
       // A tfoot would be printed again on every page.
       <tr class="totals">
         <th colspan="3" scope="row">
@@ -79,14 +80,20 @@ view Entries(progress: Progress) {
   </table>
 }
 
-view EntryRow(line: Line) {
+view EntryRow(line: Line, has_cap: Bool) {
   <tr>
     <td class="date">
-      {locale.date(line.drive.start.date())}<small>{words.times(line.drive)}</small>
+      for i, day in line.days() key day {
+        <div>
+          if i > 0 { "and " } {locale.date(Date.from_day_number(day))}
+        </div>
+      }
+      <small>{words.times(line.drive)}</small>
     </td>
     <td class="details">
       {list_met(line.drive, [:road, :weather])}
       <small>{list_met(line.drive, [:maneuver])}</small>
+      if has_cap and line.days().size > 1 { <div>"Credit: {credit_by_day(line)}."</div> }
       if line.is_overlapping { <em>"No credit, since it overlaps another entry."</em> }
       if line.minutes_over_cap() > 0 {
         <em>"{words.length(line.minutes_over_cap())} over the daily cap."</em>
@@ -108,6 +115,16 @@ view Signature(who: Str) {
 
 fn list_met(drive: Drive, kinds: [Kind]) -> Text {
   words.labels(drive.met.filter(it => kinds.has(it.kind)))
+}
+
+// Each day has its own cap, so a drive through midnight can earn more than one.
+fn credit_by_day(line: Line) -> Text {
+  shares = line.days().map(day => {
+    date = locale.date(Date.from_day_number(day), :month_and_day)
+    "{words.length(line.credit_on(day))} on {date}"
+  })
+
+  shares.join(", ")
 }
 
 fn describe_goal(goal: Goal) -> Text {
