@@ -99,6 +99,14 @@ class Tab:
         place = self.buttons().index(label)
         self.run(f"document.querySelectorAll('button:enabled')[{place}].click()")
 
+    def type(self, label, text):
+        self.run(f"""{{
+            const field = [...document.querySelectorAll('label')]
+                .find(it => it.innerText.trim() == {json.dumps(label)}).control
+            field.value = {json.dumps(text)}
+            field.dispatchEvent(new Event('input', {{ bubbles: true }}))
+        }}""")
+
     def choose_file(self, text):
         self.run(f"""{{
             const chosen = new DataTransfer(), field = document.querySelector('input[type=file]')

@@ -1,6 +1,6 @@
 #!/usr/bin/env python3
 """Opens the built page in a browser that refuses its storage."""
-import json, sys
+import json, re, sys
 
 sys.dont_write_bytecode = True
 from chromium import Browser, Tab
@@ -21,6 +21,7 @@ for (const [owner, names] of [
 }
 """
 OPENING = "open"
+READS = "get getAll getAllKeys openCursor"
 UNREAD = "The saved drives couldn't be read"
 
 
@@ -60,6 +61,23 @@ def total(tab):
     return tab.run("document.querySelector('.earned').innerText")
 
 
+def fill_drive(tab, date):
+    tab.click("Log a drive")
+    tab.wait_for("Save drive")
+    for label, text in [("Date", date), ("Start", "10:00"), ("End", "11:00"), ("Supervisor", "Dad")]:
+        tab.type(label, text)
+    tab.click("Highway")
+
+
+def expect_only_the_warning(tab):
+    """Nothing is shown or offered but the warning, and what needs no drives."""
+    assert UNREAD in tab.text() and "Reload" in tab.text(), tab.text()
+    assert not re.search(r"\d+ (h|min|drives?|not met)\b|\d:\d\d|Next drive", tab.text()), tab.text()
+    assert not tab.run("document.querySelectorAll('table, input[type=file]:enabled').length")
+    harmless = {"Locate me", "Save settings", "Start the log", "Look around a sample log"}
+    assert set(tab.buttons()) <= harmless, tab.buttons()
+
+
 def test_a_log_that_cannot_be_read_does_not_look_empty(browser):
     tab = Tab(browser, PRELUDE)
     start_log(tab, 3)
@@ -71,6 +89,46 @@ def test_a_log_that_cannot_be_read_does_not_look_empty(browser):
 
     refuse(tab, "")
     assert total(tab) == "3 h" and UNREAD not in tab.text(), tab.text()
+
+
+def test_no_screen_uses_drives_that_were_not_read(browser):
+    tab = Tab(browser, PRELUDE)
+    start_log(tab, 3)
+    screens = tab.run("[...document.querySelectorAll('nav a')].map(it => it.search.split('=')[1])")
+    assert len(screens) >= 5
+    for calls in [OPENING, READS]:
+        refuse(tab, calls)
+        for screen in screens:
+            tab.visit(screen)
+            expect_only_the_warning(tab)
+
+
+def test_the_first_screen_warns_too_and_the_sample_still_works(browser):
+    tab = Tab(browser, PRELUDE)
+    tab.visit()
+    refuse(tab, OPENING)
+    tab.visit()
+    expect_only_the_warning(tab)
+
+    tab.click("Look around a sample log")
+    tab.wait_for("25 h 5 min")
+    fill_drive(tab, "2020-06-01")
+    tab.click("Save drive")
+    tab.wait_for("26 h 5 min")
+    tab.click("Start your own log")
+    tab.wait_for(UNREAD)
+
+
+def test_a_read_that_is_refused_later_stops_an_open_form(browser):
+    tab, other = Tab(browser, PRELUDE), Tab(browser, PRELUDE)
+    start_log(tab, 3)
+    fill_drive(tab, "2026-06-02")
+    refuse(tab, READS)
+    other.visit()
+    fill_drive(other, "2026-06-03")
+    other.click("Save drive")
+    tab.wait_for(UNREAD)
+    assert "Cancel" in tab.buttons() and "Save drive" not in tab.buttons(), tab.buttons()
 
 
 for name, test in list(globals().items()):
