@@ -4,6 +4,7 @@ A practice log for a learner driver and her parents. It counts supervised hours 
 
     stet run --watch    # serves it at http://127.0.0.1:8080 (needs Node 22.15 or later)
     stet test           # some of the tests need Chromium
+    stet test --scripts # also runs test/storage.py, which needs Python 3
     stet prove
     stet release        # writes a site for any file host to site/dist
 
@@ -63,6 +64,7 @@ The proofs stop at the rules' functions. That each screen passes them the right 
 - Some conditions wait for others, as the highway does for merging, unless she has met them already. The table is `groundwork` in suggestions.stet.
 - Settings that one tab saves appear in the others, apart from any field that has been changed there.
 - A form with unsaved changes asks before a link or a reload leaves it. A phone may not ask at a reload.
+- While the browser refuses to read the saved drives, every screen says so and suggests reloading. There are then no totals, squares, suggestions or sheet, no backup in or out, and no new drive. The sample still works. So do the settings, but a new home town can't offer to move drives that weren't read.
 - Opening a backup adds the drives that the log lacks, including any that were deleted since. It never changes a drive or the settings that are already there.
 - A backup is refused whole if the forms would refuse its learner, its hours or all of its drives, or if two of its drives have one id. Otherwise the page names any drive that the form would refuse, and offers to add the rest. Downloading a backup names such drives too.
 - A backup's drive is also refused if its clock is more than an hour from its town's. Browsers disagree for a while after a law changes the clocks, so a drive whose clock is out by an hour or less is accepted, and keeps the date and times that were typed.

@@ -7,6 +7,7 @@ import widgets/toasts
 import widgets/tooltips
 import ./logbook { Profile }
 import ./parts/drive_form
+import ./parts/storage_alerts { UnreadAlert }
 import ./screens/drives { Drives }
 import ./screens/overview { Overview }
 import ./screens/skills { Skills }
@@ -55,18 +56,23 @@ view Frame(profile: Profile) {
         }
       </nav>
       <div class="row">
-        <button class="primary" on.click={drive_form.open(drive_form.blank_entry(profile.home))}>
+        <button
+          class="primary"
+          disabled={logbook.is_unread}
+          on.click={drive_form.open(drive_form.blank_entry(profile.home))}
+        >
           <Icon name={icons.plus}/>
           "Log a drive"
         </button>
       </div>
     </header>
     match @screen {
+      :settings => <Settings profile={profile}/>
+      _ if logbook.is_unread => <main class="flow"><h1>{@screen.label}</h1><UnreadAlert/></main>
       :overview => <Overview profile={profile}/>
       :drives => <Drives/>
       :skills => <Skills profile={profile}/>
       :sheet => <Sheet profile={profile}/>
-      :settings => <Settings profile={profile}/>
     }
   </div>
   <drive_form.DriveDialog/>

@@ -13,11 +13,7 @@ import ./rules/sun { NightRule }
 const usual_time = "2027-12-23T17:00:00Z"
 
 // Opens the page on a device whose clock is in another zone.
-pub fn open_page(
-  browser: Str = "tab",
-  at: Str = usual_time,
-  zone: Str = "UTC",
-) -> BrowserTab {
+pub fn open_page(browser: Str = "tab", at: Str = usual_time, zone: Str = "UTC") -> BrowserTab {
   _ = clock.sleep_until(time.parse(at) else panic("not a time"))
   tab = open_blank_tab(browser: browser)
   tab.set_time_zone(zone)

@@ -33,6 +33,10 @@ pub live profile: Profile? = if @sample_book is some(book) {
 }
 
 pub live is_loading = @saved_drives.is_loading
+
+// The browser refused to read the saved drives, so `drives` and `lines` may lack any of them.
+pub live is_unread = @saved_drives.is_unavailable and not @is_sample
+
 pub live unreadable_count = @saved_drives.unreadable.size
 pub live drives = @sample_book?.drives else @saved_drives.all.values()
 pub live lines = tally(@drives)

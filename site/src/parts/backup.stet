@@ -58,6 +58,9 @@ action open_backup(file: File) {
   if logbook.profile is none { logbook.save_profile(profile) }
   if not await is_for_this_learner(profile.learner) { return }
 
+  // A read may have been refused during those waits, and then what's missing isn't known.
+  if logbook.is_unread { return }
+
   added = logbook.add_missing(checked)
   toasts.show("Added {added.with_noun("drive", "drives")} from the backup.", kind: :success)
 }

@@ -12,6 +12,7 @@ import ../rules/sun { Place }
 import ./condition_icon { ConditionIcon }
 import ./light_bar { LightBar }
 import ./place_picker { PlacePicker }
+import ./storage_alerts { UnreadAlert }
 import ./words
 
 // What the form started with, for as long as it's open.
@@ -107,10 +108,11 @@ view DriveForm(start: Entry) {
         <PlacePicker label="Near" place={edit @draft.place}/>
       </div>
       <label>"Notes" <input placeholder="Optional" value={edit @draft.notes}/></label>
+      <UnreadAlert/>
       <footer>
         if @problem is some(problem) { <p class="danger" role="alert">{problem.message}</p> }
         <button type="button" on.click={close()}>"Cancel"</button>
-        <button class="primary">"Save drive"</button>
+        <button class="primary" disabled={logbook.is_unread}>"Save drive"</button>
       </footer>
     </form>
   </dialog.Dialog>

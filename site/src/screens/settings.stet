@@ -3,6 +3,7 @@ import widgets/toasts
 import ../logbook { Profile }
 import ../parts/backup
 import ../parts/profile_form { ProfileForm }
+import ../parts/storage_alerts { UnreadAlert }
 import ../parts/words
 import ../rules/entry { Entry }
 import ../rules/sun { Place }
@@ -16,8 +17,9 @@ pub view Settings(profile: Profile) {
 
   <main class="flow narrow">
     <h1>"Settings"</h1>
+    <UnreadAlert/>
     <ProfileForm saved={profile} submit_label="Save settings" on.save={save(value)}/>
-    if not logbook.is_sample {
+    if not logbook.is_sample and not logbook.is_unread {
       <section class="panel">
         <hgroup>
           <h2>"Backups"</h2>

@@ -3,6 +3,7 @@ import ../logbook
 import ../parts/backup
 import ../parts/journey { Journey }
 import ../parts/profile_form { ProfileForm }
+import ../parts/storage_alerts { UnreadAlert }
 import ../rules/sample
 import ../today
 
@@ -10,6 +11,7 @@ pub view Welcome() {
   <main class="welcome">
     <div class="pitch">
       <p class="brand"><img src="icon.svg" alt=""/>"Milepost"</p>
+      <UnreadAlert/>
       <h1>"Make the hours cover more than the trip to school."</h1>
       <ul>
         <li>
@@ -26,9 +28,11 @@ pub view Welcome() {
           <Icon name={icons.arrow_right}/>
         </button>
       </Journey>
-      <div class="row">
-        <span class="muted">"Have a log on another device?"</span><backup.OpenButton/>
-      </div>
+      if not logbook.is_unread {
+        <div class="row">
+          <span class="muted">"Have a log on another device?"</span><backup.OpenButton/>
+        </div>
+      }
     </div>
     <ProfileForm saved={none} submit_label="Start the log" on.save={logbook.save_profile(value)}/>
   </main>
