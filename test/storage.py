@@ -1,5 +1,5 @@
 #!/usr/bin/env python3
-"""Opens the built page in a browser that refuses its storage."""
+"""Opens the built page in a browser whose storage is slow, or refuses it."""
 import json, re, sys
 
 sys.dont_write_bytecode = True
@@ -50,10 +50,7 @@ def backup(count):
 def start_log(tab, count):
     tab.visit()
     tab.choose_file(backup(count))
-    tab.wait_for(" from the backup.")
-
-    # The page objects to being closed until they're stored.
-    tab.wait_until("dispatchEvent(new Event('beforeunload', { cancelable: true }))")
+    tab.wait_for(f"Added {count:,} drives")
 
 
 def total(tab):
@@ -129,6 +126,12 @@ def test_a_read_that_is_refused_later_stops_an_open_form(browser):
     other.click("Save drive")
     tab.wait_for(UNREAD)
     assert "Cancel" in tab.buttons() and "Save drive" not in tab.buttons(), tab.buttons()
+
+
+def test_a_thousand_drives_are_stored_by_the_time_that_the_page_says_so(browser):
+    tab = Tab(browser, PRELUDE)
+    start_log(tab, 1000)
+    assert total(tab) == "1000 h", tab.text()
 
 
 for name, test in list(globals().items()):

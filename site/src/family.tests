@@ -115,3 +115,8 @@ pub fn backup_of(drives: [Drive], required: Requirements = Requirements {}) -> T
     drives: drives.map(it => Drive { ..it, supervisor: "Mom" }),
   })
 }
+
+pub fn drives_in(text: Str) -> List<Drive> {
+  book = json.try_decode<Book>(text) else panic("not a backup")
+  book.drives.sorted_by(it => it.start.at)
+}

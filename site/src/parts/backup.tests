@@ -1,5 +1,5 @@
 import test_tabs { BrowserTab, css, role }
-import ../family { busy_week, download, fill_drive, log_drive, open, open_page, start_log }
+import ../family { busy_week, download, drives_in, fill_drive, log_drive, open, open_page, start_log }
 import ../rules/drive { Drive }
 import ../rules/moments { Stamp }
 
@@ -243,9 +243,4 @@ test "drives through midnight, a change of the clocks or another town come back 
   open(phone, text)
   expect phone.is_visible("Added 5 drives from the backup.")
   expect drives_in(download(phone)) == drives_in(text)
-}
-
-fn drives_in(text: Str) -> List<Drive> {
-  book = json.try_decode<Book>(text) else panic("not a backup")
-  book.drives.sorted_by(it => it.start.at)
 }
