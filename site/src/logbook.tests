@@ -1,5 +1,6 @@
 import test_tabs { BrowserTab, css, wait }
-import ./family { download, drives_in, log_drive, start_log }
+import ./family { backup_of, download, drives_in, log_drive, open, start_log }
+import ./rules/examples { drive_on }
 
 with test_tabs
 
@@ -25,4 +26,63 @@ test "a drive that can't be stored isn't called saved, and a backup rescues it" 
   )
   expect page_says(tab, "couldn't be saved")
   expect drives_in(download(tab)).size == 4
+}
+
+// Each way to change the log, and what the page says once it's done.
+table Change | report: Str {
+  new_drive  | "Saved a drive of 20 min."
+  edit_drive | "Saved a drive of 1 h."
+  backup     | "Added 1 drive from the backup."
+  settings   | "Settings saved."
+  deletion   | "Deleted the drive of Dec 1, 10:00 AM."
+}
+
+fn Change.make(self, tab: BrowserTab) {
+  tab.click(if self is :backup | :settings { "Settings" } else { "Drives" })
+  match self {
+    :new_drive => log_drive(tab, 20, "10:00", "10:20", supervisor: "changed")
+    :edit_drive => {
+      tab.click("Edit Dec 1, 10:00 AM")
+      tab.type("Notes", "changed")
+      tab.click("Save drive")
+    }
+    :backup => open(tab, backup_of([Drive { ..drive_on(1, "10:00", 30), notes: "changed" }]))
+    :settings => {
+      tab.type("Permit number", "changed")
+      tab.click("Save settings")
+    }
+    :deletion => tab.click("Delete Dec 1, 10:00 AM")
+  }
+}
+
+fn Change.is_in(self, backup: Str) -> Bool {
+  if self != :deletion { return backup.contains(`"changed"`) }
+  not drives_in(backup).any(it => "{it.start.date()}" == "2027-12-01")
+}
+
+test "any change is called done just if it outlasts a reload, and any loss is warned of" {
+  set_time_limit(120s)
+  change = each(Change.all)
+  (has_failed_before, is_full) = each((false, true), (true, true), (true, false))
+  tab = three_drives()
+  if has_failed_before {
+    tab.set_storage_full(true)
+    log_drive(tab, 10, "10:00", "10:45")
+    wait(10s)
+    if tab.is_visible("Dismiss") { tab.click("Dismiss") }
+  }
+
+  tab.set_storage_full(is_full)
+  change.make(tab)
+  wait(2s)
+  is_called_done = page_says(tab, change.report)
+  is_warned = page_says(tab, "couldn't be saved on this device")
+  rescued = download(tab)
+  tab.reload()
+  kept = download(tab)
+
+  expect change.is_in(rescued)
+  expect is_full or change.is_in(kept)
+  expect is_called_done == change.is_in(kept)
+  expect is_warned == (drives_in(kept) != drives_in(rescued) or not change.is_in(kept))
 }
