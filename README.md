@@ -64,6 +64,7 @@ The proofs stop at the rules' functions. That each screen passes them the right 
 - Some conditions wait for others, as the highway does for merging, unless she has met them already. The table is `groundwork` in suggestions.stet.
 - Settings that one tab saves appear in the others, apart from any field that has been changed there.
 - A form with unsaved changes asks before a link or a reload leaves it. A phone may not ask at a reload.
+- The page says that a drive or the settings were saved, or that a backup's drives were added, only once they're stored. If storing fails, a warning stays on every screen, and the change stays in the open log, where a backup includes it. It's tried again with the next save of its kind, or when a backup is opened. A deletion that isn't stored within a second is said to be only off this page, and can still be undone.
 - While the browser refuses to read the saved drives, every screen says so and suggests reloading. There are then no totals, squares, suggestions or sheet, no backup in or out, and no new drive. The sample still works. So do the settings, but a new home town can't offer to move drives that weren't read.
 - Opening a backup adds the drives that the log lacks, including any that were deleted since. It never changes a drive or the settings that are already there.
 - A backup is refused whole if the forms would refuse its learner, its hours or all of its drives, or if two of its drives have one id. Otherwise the page names any drive that the form would refuse, and offers to add the rest. Downloading a backup names such drives too.

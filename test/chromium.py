@@ -99,9 +99,9 @@ class Tab:
         place = self.buttons().index(label)
         self.run(f"document.querySelectorAll('button:enabled')[{place}].click()")
 
-    def type(self, label, text):
+    def type_in_dialog(self, label, text):
         self.run(f"""{{
-            const field = [...document.querySelectorAll('label')]
+            const field = [...document.querySelectorAll('dialog label')]
                 .find(it => it.innerText.trim() == {json.dumps(label)}).control
             field.value = {json.dumps(text)}
             field.dispatchEvent(new Event('input', {{ bubbles: true }}))

@@ -22,6 +22,7 @@ for (const [owner, names] of [
 """
 OPENING = "open"
 READS = "get getAll getAllKeys openCursor"
+WRITES = "put add delete"
 UNREAD = "The saved drives couldn't be read"
 
 
@@ -62,7 +63,7 @@ def fill_drive(tab, date):
     tab.click("Log a drive")
     tab.wait_for("Save drive")
     for label, text in [("Date", date), ("Start", "10:00"), ("End", "11:00"), ("Supervisor", "Dad")]:
-        tab.type(label, text)
+        tab.type_in_dialog(label, text)
     tab.click("Highway")
 
 
@@ -132,6 +133,20 @@ def test_a_thousand_drives_are_stored_by_the_time_that_the_page_says_so(browser)
     tab = Tab(browser, PRELUDE)
     start_log(tab, 1000)
     assert total(tab) == "1000 h", tab.text()
+
+
+def test_refused_writes_are_not_called_saved_or_deleted(browser):
+    tab = Tab(browser, PRELUDE)
+    start_log(tab, 3)
+    tab.visit("drives")
+    refuse(tab, WRITES)
+    fill_drive(tab, "2026-06-02")
+    tab.click("Save drive")
+    tab.wait_for("couldn't be saved")
+    tab.run("document.querySelector('[aria-label^=\"Delete Jun 1\"]').click()")
+    tab.wait_for("may be back after a reload")
+    assert "Saved a drive" not in tab.text() and "Deleted" not in tab.text(), tab.text()
+    assert total(tab) == "3 h", tab.text()
 
 
 for name, test in list(globals().items()):

@@ -7,7 +7,7 @@ import widgets/toasts
 import widgets/tooltips
 import ./logbook { Profile }
 import ./parts/drive_form
-import ./parts/storage_alerts { UnreadAlert }
+import ./parts/storage_alerts { UnreadAlert, UnstoredAlert }
 import ./screens/drives { Drives }
 import ./screens/overview { Overview }
 import ./screens/skills { Skills }
@@ -66,6 +66,7 @@ view Frame(profile: Profile) {
         </button>
       </div>
     </header>
+    <UnstoredAlert/>
     match @screen {
       :settings => <Settings profile={profile}/>
       _ if logbook.is_unread => <main class="flow"><h1>{@screen.label}</h1><UnreadAlert/></main>

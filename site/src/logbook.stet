@@ -17,8 +17,9 @@ pub Book is Json { is_saved = true }
 data Saved { profile: Profile? = none }
 Saved is Json
 
-live saved = storage.slot("profile", Saved {}, area: :unsent)
-live saved_drives = storage.records<Drive>("drives")
+// Stet's own notice doesn't come back once it's dismissed, so the page draws `has_failed_to_store`.
+live saved = storage.slot("profile", Saved {}, area: :unsent, shows_notice: false)
+live saved_drives = storage.records<Drive>("drives", shows_notice: false)
 
 // While the sample is open, it takes the saved log's place, and changes to it aren't saved.
 var sample_book: Book? = none
@@ -40,6 +41,19 @@ pub live is_unread = @saved_drives.is_unavailable and not @is_sample
 pub live unreadable_count = @saved_drives.unreadable.size
 pub live drives = @sample_book?.drives else @saved_drives.all.values()
 pub live lines = tally(@drives)
+
+// A change that the browser refuses stays in the open log, and goes with the next save of its kind.
+pub live has_failed_to_store = @saved.has_failed or @saved_drives.has_failed
+pub live is_profile_stored = not @saved.has_failed
+pub live are_drives_stored = @saved_drives.is_saved
+
+// Waits for the disk, however many saves fail first. Returns false if any of these has been changed
+// or deleted by then. The sample's drives have nothing to wait for.
+pub fn wait_until_stored(expected: [Drive]) -> Bool {
+  if @is_sample { return true }
+  await until @are_drives_stored
+  expected.all(it => @saved_drives.all.get(it.id) == it)
+}
 
 fn tally(drives: [Drive]) -> List<Line> {
   required = @profile?.required else Requirements {}
@@ -74,12 +88,18 @@ fn put(drive: Drive) {
   }
 }
 
-// Adds the drives that the log doesn't have, leaves the others as they are, and returns how many.
-pub fn add_missing(offered: [Checked]) -> Int {
+// Adds the drives that the log doesn't have, leaves the others as they are, and returns the new.
+pub fn add_missing(offered: [Checked]) -> List<Drive> {
   known = Set.of(@drives.map(it => it.id))
   missing = offered.filter(it => not known.has(it.drive.id))
   for checked in missing { save_drive(checked) }
-  missing.size
+  missing.map(it => it.drive)
+}
+
+// A backup that's opened again has nothing new to save, though its drives may not be stored yet.
+pub fn retry_failed_saves() {
+  if @saved.has_failed { @saved.set(@saved.value) }
+  if @saved_drives.has_failed and @drives.first() is some(drive) { put(drive) }
 }
 
 // A drive that was in the log, and so can go back without being checked again.

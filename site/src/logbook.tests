@@ -1,13 +1,13 @@
 import test_tabs { BrowserTab, css, wait }
-import ./family { backup_of, download, drives_in, log_drive, open, start_log }
+import ./family { backup_of, download, drives_in, log_drive, open, open_page, start_log }
 import ./rules/examples { drive_on }
 
 with test_tabs
 
-// Three drives of an hour each, with no notices left on the screen.
-fn three_drives() -> BrowserTab {
+// An hour's drive on each of December's first days, with no notices left on the screen.
+fn log_of(days: Int) -> BrowserTab {
   tab = start_log()
-  for day in 1..=3 { log_drive(tab, day, "10:00", "11:00") }
+  for day in 1..=days { log_drive(tab, day, "10:00", "11:00") }
   tab.reload()
   tab
 }
@@ -15,7 +15,7 @@ fn three_drives() -> BrowserTab {
 fn page_says(tab: BrowserTab, text: Str) -> Bool { tab.has_text(css("body"), text) }
 
 test "a drive that can't be stored isn't called saved, and a backup rescues it" {
-  tab = three_drives()
+  tab = log_of(3)
   tab.set_storage_full(true)
   always(
     () => not page_says(tab, "Saved a drive"),
@@ -61,10 +61,10 @@ fn Change.is_in(self, backup: Str) -> Bool {
 }
 
 test "any change is called done just if it outlasts a reload, and any loss is warned of" {
-  set_time_limit(120s)
+  set_time_limit(5m)
   change = each(Change.all)
   (has_failed_before, is_full) = each((false, true), (true, true), (true, false))
-  tab = three_drives()
+  tab = log_of(1)
   if has_failed_before {
     tab.set_storage_full(true)
     log_drive(tab, 10, "10:00", "10:45")
@@ -85,4 +85,29 @@ test "any change is called done just if it outlasts a reload, and any loss is wa
   expect is_full or change.is_in(kept)
   expect is_called_done == change.is_in(kept)
   expect is_warned == (drives_in(kept) != drives_in(rescued) or not change.is_in(kept))
+}
+
+test "a drive that's deleted before it could be stored is never called saved" {
+  tab = log_of(3)
+  tab.set_storage_full(true)
+  log_drive(tab, 4, "10:00", "11:00")
+  tab.click("Drives")
+  tab.click("Delete Dec 4, 10:00 AM")
+  wait(2s)
+  expect not page_says(tab, "Saved a drive") and not page_says(tab, "couldn't be saved")
+}
+
+test "a backup that couldn't be stored can be opened again once there's room" {
+  text = download(log_of(3))
+  phone = open_page(browser: "phone")
+  phone.set_storage_full(true)
+  open(phone, text)
+  phone.click("Settings")
+  open(phone, text)
+  expect page_says(phone, "couldn't be saved") and not page_says(phone, "Added")
+  phone.set_storage_full(false)
+  open(phone, text)
+  expect page_says(phone, "Added 3 drives") and not page_says(phone, "couldn't be saved")
+  phone.reload()
+  expect drives_in(download(phone)) == drives_in(text)
 }

@@ -12,6 +12,7 @@ import ../rules/clocks
 import ../rules/drive { Drive }
 import ../rules/entry { Checked, recheck }
 import ../today
+import ./storage_alerts
 import ./words
 
 pub view DownloadButton(profile: Profile) {
@@ -61,8 +62,12 @@ action open_backup(file: File) {
   // A read may have been refused during those waits, and then what's missing isn't known.
   if logbook.is_unread { return }
 
+  logbook.retry_failed_saves()
   added = logbook.add_missing(checked)
-  toasts.show("Added {added.with_noun("drive", "drives")} from the backup.", kind: :success)
+  storage_alerts.report_when_stored(
+    added,
+    "Added {added.size.with_noun("drive", "drives")} from the backup.",
+  )
 }
 
 data Backup { profile: Profile, checked: List<Checked> = [], refused: List<Drive> = [] }

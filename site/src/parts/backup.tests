@@ -1,5 +1,7 @@
 import test_tabs { BrowserTab, css, role }
-import ../family { busy_week, download, drives_in, fill_drive, log_drive, open, open_page, start_log }
+import ../family {
+  busy_week, download, drives_in, fill_drive, log_drive, open, open_page, start_log,
+}
 import ../rules/drive { Drive }
 import ../rules/moments { Stamp }
 

@@ -3,7 +3,6 @@ import locale
 import page
 import router
 import widgets/dialog
-import widgets/toasts
 import ../logbook
 import ../rules/conditions { Condition, Kind }
 import ../rules/entry { Entry, Problem }
@@ -59,7 +58,10 @@ view DriveForm(start: Entry) {
     helped = @draft.helped.filter(it => @difficulties.has(it))
     checked = Entry { ..@draft, helped }.finish(Clock.now()) catch _ { return }
     logbook.save_drive(checked)
-    toasts.show("Saved a drive of {words.length(checked.drive.length())}.", kind: :success)
+    storage_alerts.report_when_stored(
+      [checked.drive],
+      "Saved a drive of {words.length(checked.drive.length())}.",
+    )
     @opened = none
   }
 

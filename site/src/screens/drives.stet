@@ -156,6 +156,14 @@ action delete(drive: Drive) {
   overlap if running
 
   removed = logbook.remove_drive(drive.id) else return
-  is_undone = await toasts.show_with_button("Deleted the drive of {words.when(drive)}.", "Undo")
-  if is_undone { logbook.put_back(removed) }
+
+  // Undo is offered even if the deletion can't be stored, so this doesn't wait long.
+  await race(() => await sleep(1s), () => { await until logbook.are_drives_stored })
+  report = if logbook.are_drives_stored {
+    "Deleted the drive of {words.when(drive)}."
+  } else {
+    "The drive of {words.when(drive)} is off this page, but may be back after a reload."
+  }
+
+  if await toasts.show_with_button(report, "Undo") { logbook.put_back(removed) }
 }

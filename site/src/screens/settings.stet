@@ -12,7 +12,7 @@ pub view Settings(profile: Profile) {
   fn save(changed: Profile) {
     if changed.home != profile.home { offer_to_move_drives(profile.home, changed.home) }
     logbook.save_profile(changed)
-    toasts.show("Settings saved.", kind: :success)
+    if logbook.is_profile_stored { toasts.show("Settings saved.", kind: :success) }
   }
 
   <main class="flow narrow">
