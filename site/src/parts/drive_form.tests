@@ -1,5 +1,5 @@
 import test_tabs { BrowserTab, css, role }
-import ../family { fill_drive, log_drive, start_log }
+import ../family { fill_drive, log_drive, set_night_rule, start_log }
 
 with test_tabs
 
@@ -75,6 +75,15 @@ test "help is offered for what the drive had, and goes with it" {
   fill_drive(tab, 21, "16:00", "17:00", picks: ["Highway", "Rain", "Help with rain", "Fog", "Rain"])
   expect tab.texts(css(".help button")) == ["Highway", "Darkness", "Rain"]
   expect tab.attribute("Help with rain", "aria-pressed") == "false"
+}
+
+test "help with the darkness is offered for even a minute after sunset, whatever the night rule" {
+  tab = start_log()
+  set_night_rule(tab, :hour)
+  fill_drive(tab, 21, "16:00", "16:32")
+  expect tab.texts(css(".help button")) == ["Side streets"]
+  tab.type("End", "16:33")
+  expect tab.texts(css(".help button")) == ["Side streets", "Darkness"]
 }
 
 test "a half-filled form asks before it's thrown away" {
