@@ -18,14 +18,6 @@ Enter the learner, her town and what your licensing office asks for, or look aro
 
 The page is written in Stet, whose pages are experimental. It has been tried only in Chromium.
 
-## Open questions
-
-The brief doesn't settle these, so each stays as it was built until the owner says.
-
-- **Should a backup carry corrections and deletions?** It doesn't, and doesn't say that a drive differs. So a drive that's corrected on the phone stays wrong on the laptop that prints the log. The later version could win, if drives saved when they were changed.
-- **Should coordinates come with a time zone?** They take the device's. On a device in New York, 8 AM in December at Los Angeles's coordinates counts as night. A latitude that has lost its minus sign isn't noticed either.
-- **Should a saved drive that the form would refuse go on earning?** It does. Only an edited backup in an earlier version, or a wrong device clock, can have put one there. Downloading a backup names it.
-
 ## The rules, and what's proved
 
 These are proved for every log, for calls that return. The claims are in site/src/rules.
@@ -42,13 +34,15 @@ One rule is checked each time that a drive is saved:
 
 8. **A drive gets into the log only through the form's checks,** whether it's typed, moved to a new town or read from a backup. The compiler sees to that, since logbook.stet takes only a `Checked`, or a drive that it has just deleted. It's proved that such a drive had ended when it was checked, and has a road, one weather, one kind of traffic and a supervisor, with help marked only for darkness or for what it had (entry.stet). That its times and time zone are real, and that every drive from the form is accepted from a backup, are only tested. What's already in the browser's storage isn't checked again, apart from each drive's length.
 
-The proofs stop at the rules' functions. That each screen passes them the right log, requirements and date, and shows their answers, is only tested. So are reading typed times across time zones and clock changes, saving, and the rest of backups. Credit is also compared with a slow model that walks through every minute.
+The proofs stop at the rules' functions. That each screen passes them the right log, requirements and date, and shows their answers, is only tested. So are reading typed times across time zones and clock changes, saving, and the rest of backups. Credit is also compared with a slow model that walks through every minute, and a test adds up the printed sheet by date.
+
+What the page does when the browser refuses its storage is only tested. Page tests fill the storage, and test/storage.py makes Chromium's IndexedDB calls throw, for reads and for writes. A disk that's really full or damaged is untested, and so is a read that's refused while a backup is being opened.
 
 ## Smaller rules
 
 - Night hours go by the sun at the drive's town, from sunset to sunrise, or with 30 or 60 minutes more daylight at each end. A rule that goes by the clock, such as "after 9 PM", can't be entered.
 - Text that matches just one town picks it, and the field shows its full name once it's left.
-- Times are by the town's clock. Coordinates are taken to be in the device's time zone, and can't be picked if that clock is four hours or more from their sun.
+- Times are by the town's clock. Coordinates take the device's time zone, and can't be picked if that clock is four hours or more from their sun. So on a device in New York, 8 AM in December at Los Angeles's coordinates counts as night, and a latitude that has lost its minus sign isn't noticed.
 - An end before the start is on the next day. A drive lasts at most 12 hours, and can't end in the future. When the clocks go back and its times can be read in two ways, the shorter is taken.
 - Both of two overlapping entries earn nothing, and show no skill, until one is corrected or deleted. The form warns of this before saving. Help that's marked on one still counts, for that condition and for its squares with the rest of that entry.
 - The cap goes to a day's earliest minutes, and starts afresh at midnight. Time beyond it still counts as experience. A drive that an earlier version saved keeps the clock on which it began until it's saved again, which matters only if the clocks changed at midnight during it. No listed town's do.
@@ -66,12 +60,13 @@ The proofs stop at the rules' functions. That each screen passes them the right 
 - A form with unsaved changes asks before a link or a reload leaves it. A phone may not ask at a reload.
 - The page says that a drive or the settings were saved, or that a backup's drives were added, only once they're stored. If storing fails, a warning stays on every screen, and the change stays in the open log, where a backup includes it. It's tried again with the next save of its kind, or when a backup is opened. A deletion that isn't stored within a second is said to be only off this page, and can still be undone.
 - While the browser refuses to read the saved drives, every screen says so and suggests reloading. There are then no totals, squares, suggestions or sheet, no backup in or out, and no new drive. The sample still works. So do the settings, but a new home town can't offer to move drives that weren't read.
-- Opening a backup adds the drives that the log lacks, including any that were deleted since. It never changes a drive or the settings that are already there.
+- Opening a backup adds the drives that the log lacks, including any that were deleted since. It carries no corrections or deletions: it never changes a drive or the settings that are already there, and doesn't say that a drive differs. So correct a drive on each device that has it.
 - A backup is refused whole if the forms would refuse its learner, its hours or all of its drives, or if two of its drives have one id. Otherwise the page names any drive that the form would refuse, and offers to add the rest. Downloading a backup names such drives too.
+- A saved drive goes on earning, even if the form would now refuse it. Only an edited backup in an earlier version, or a wrong device clock, can have put one there.
 - A backup's drive is also refused if its clock is more than an hour from its town's. Browsers disagree for a while after a law changes the clocks, so a drive whose clock is out by an hour or less is accepted, and keeps the date and times that were typed.
 
 ## The code
 
-In site/src, rules/ has plain functions with no state or views, logbook.stet has all that's saved, screens/ has a file for each screen, and parts/ has the views that those are made of.
+In site/src, rules/ has plain functions with no state or views, logbook.stet has all that's saved, screens/ has a file for each screen, and parts/ has the views that those are made of. test/ drives the built site in Chromium, for what a page test can't make a browser do.
 
 The page uses Stet's look, data_table, dialog, toasts, tabs, tooltips, combobox, uploads and icons. It leaves out two parts where they might have fit. The sheet for signing is a plain table, since it needs every row drawn and a last row of totals, and nothing to sort or page. The drive form has buttons in place of MultiSelect, since seeing every road and maneuver reminds people of what they did, and needs no typing on a phone.
