@@ -11,10 +11,10 @@ A practice log for a learner driver and her parents. It counts supervised hours 
 Enter the learner, her town and what your licensing office asks for, or look around the sample first. Then press **Log a drive** after each drive, and mark where help was needed.
 
 - **Progress** has the hours by day, at night and in bad weather, and a next drive for the weather outside.
-- **Drives** lists what each entry earned, and lets you edit or delete it.
+- **Drives** lists what each entry earned, and lets you edit or delete it. Below are the drives that were deleted on any device, each with **Restore**.
 - **Skills** has a square for each of 193 combinations, such as reversing in the rain. Pick one to plan a drive for it.
 - **Print** is the log for signing.
-- **Settings** has the requirements and backups. Clearing the browser's data erases the log, so download a backup now and then.
+- **Settings** has the requirements and backups. Clearing the browser's data erases the log, so download a backup now and then. To keep one log on several phones, open each other's backups.
 
 The page is written in Stet, whose pages are experimental. It has been tried only in Chromium.
 
@@ -58,12 +58,23 @@ What the page does when the browser refuses its storage is only tested. Page tes
 - Some conditions wait for others, as the highway does for merging, unless she has met them already. The table is `groundwork` in suggestions.stet.
 - Settings that one tab saves appear in the others, apart from any field that has been changed there.
 - A form with unsaved changes asks before a link or a reload leaves it. A phone may not ask at a reload.
-- The page says that a drive or the settings were saved, or that a backup's drives were added, only once they're stored. If storing fails, a warning stays on every screen, and the change stays in the open log, where a backup includes it. It's tried again with the next save of its kind, or when a backup is opened. A deletion that isn't stored within a second is said to be only off this page, and can still be undone.
-- While the browser refuses to read the saved drives, every screen says so and suggests reloading. There are then no totals, squares, suggestions or sheet, no backup in or out, and no new drive. The sample still works. So do the settings, but a new home town can't offer to move drives that weren't read.
-- Opening a backup adds the drives that the log lacks, including any that were deleted since. It carries no corrections or deletions: it never changes a drive or the settings that are already there, and doesn't say that a drive differs. So correct a drive on each device that has it.
-- A backup is refused whole if the forms would refuse its learner, its hours or all of its drives, or if two of its drives have one id. Otherwise the page names any drive that the form would refuse, and offers to add the rest. Downloading a backup names such drives too.
+- The page says that a drive or the settings were saved, or that a backup was merged or has nothing new, only once they're stored. If storing fails, a warning stays on every screen, and the change stays in the open log, where a backup includes it. It's tried again with the next save of its kind, or when a backup is merged. A deletion that isn't stored within a second is said to be only off this page, and can still be undone.
+- While the browser refuses to read the saved drives, every screen says so and suggests reloading. There are then no totals, squares, suggestions or sheet, no backup in or out, even while a change is unstored, and no new drive. The sample still works. So do the settings, but a new home town can't offer to move drives that weren't read.
 - A saved drive goes on earning, even if the form would now refuse it. Only an edited backup in an earlier version, or a wrong device clock, can have put one there.
+
+## One log on several phones
+
+- A backup carries every change: edits, moves to another town, deletions, Undo and restorations, and the settings as one item. Saving something unaltered isn't a change. Taking a backup's home town moves no drive.
+- A version that was made from another replaces it, through any number of changes and devices. The devices' clocks have no say, and an older backup undoes nothing. Drives that were logged separately stay separate, and may overlap.
+- If both sides changed a drive or the settings without having the other's change, and the results differ, that's a disagreement. So is an edit against a deletion, and so are differing settings that were set up separately. The page shows both, and asks which to keep. The choice is a change that's made from both.
+- Two versions of a drive are alike if the form would show the same for each. Two deletions never disagree. If their details differ, the deleted drive has those of the one that was changed more often, and every device breaks a tie in the same way.
+- A backup that would correct, delete or restore a drive, change the settings or raise a disagreement is listed first, with the total credit before and after, and the entries that would then overlap. Those figures take this device's version for a disagreement that has no answer yet. If another tab changes the log meanwhile, the list follows, and the answers are cleared. Any other backup goes straight in.
+- A deleted drive earns nothing, overlaps nothing, shows neither skill nor help, and isn't printed. Restore puts it through the form's checks, and opens the form if it needs correcting. Undo puts back what was just deleted, unless it's back already.
+- The question about another learner's backup comes first, and is also asked when the learner has been renamed. Then the page names any version of a drive that the form would refuse, unless the log has it or a later one, and offers to go on without it. The log keeps its own. Downloading a backup names such drives too. A deletion is never refused.
+- A backup is refused whole if the forms would refuse its learner, its town's time zone or its hours, or if two of its drives have one id. So is one whose drives are all unknown to the log, and would all be refused.
 - A backup's drive is also refused if its clock is more than an hour from its town's. Browsers disagree for a while after a law changes the clocks, so a drive whose clock is out by an hour or less is accepted, and keeps the date and times that were typed.
+- The browser stores the settings apart from the drives, so it may refuse just one half of a merge. The page then says that the merge couldn't be saved, and opening the backup again brings the rest.
+- **Logs and backups from before backups carried changes have a limit.** They still open, but what's in them counts as never changed. So two such copies that differ are a disagreement, even if one was a correction of the other, and a copy that has been changed since replaces both without that question. A drive that was deleted back then left no trace, so a backup that has it adds it again. Delete it once more, and that travels.
 
 ## The code
 
