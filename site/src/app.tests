@@ -15,6 +15,29 @@ test "every screen fits a phone" {
   }
 }
 
+test "the mileposts stand apart on a small phone, as do the parts of Settings" {
+  set_time_limit(120s)
+  tab = open_page()
+  tab.resize(320, 700)
+  tab.click("Look around a sample log")
+  posts = tab.bounding_boxes(css(".milepost"))
+  expect posts.size == 4
+  for i in 1..4 {
+    expect posts[i].x - posts[i - 1].x - posts[i - 1].width >= 6.0
+  }
+
+  tab.click("Start your own log")
+  tab.type("Learner's name", "Maya")
+  tab.type("Home town", "New York")
+  tab.click("Start the log")
+  tab.click("Settings")
+  parts = tab.bounding_boxes(css("h1, .panel"))
+  expect parts.size == 3
+  for i in 1..3 {
+    expect parts[i].y - parts[i - 1].y - parts[i - 1].height >= 12.0
+  }
+}
+
 test "random clicking and typing never breaks the page" {
   set_time_limit(5m)
   busy_week().run_random_steps(150)

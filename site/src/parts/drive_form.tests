@@ -44,7 +44,7 @@ test "the form warns of an overlap and of the cap before saving" {
   log_drive(tab, 21, "09:00", "09:45")
   fill_drive(tab, 21, "09:44", "10:30")
   expect preview(tab)[1..]
-    == ["This overlaps the drive of Dec 21, 9:00 AM. Neither counts until one is fixed."]
+    == ["This overlaps the drive of Dec 21, 9:00 AM. Both earn nothing until one is fixed."]
   tab.type("Start", "09:45")
   expect preview(tab)[1..] == ["30 min is over the daily cap, and won't count."]
 }

@@ -38,6 +38,10 @@
 .milepost::after { content: ""; position: absolute; top: 100%; left: calc(50% - 1px); width: 2px; height: 1rem; background: #d8dad6 }
 .milepost.passed { background: var(--sign-yellow) }
 
+@media (max-width: 24rem) {
+  .milepost { padding-inline: 0.2rem; font-size: 0.7rem }
+}
+
 @media (prefers-reduced-motion: no-preference) {
   .traveled { transition: width 1s ease-in-out }
 }

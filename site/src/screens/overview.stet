@@ -62,7 +62,7 @@ view OverlapAlert() {
   if @count > 0 {
     <p class="alert warning">
       <span>
-        "{@count} entries overlap, and count for nothing until they're fixed. "
+        "{@count} entries overlap, and earn nothing until they're fixed. "
         <a href="?screen=drives&filter=status:Overlaps">"Fix them"</a>
       </span>
     </p>

@@ -19,7 +19,7 @@ test "the goals count credited time only, and the car and the meters follow them
 
 test "the overlap notice leads to just those entries, and goes once they're fixed" {
   tab = busy_week()
-  expect tab.texts(css(".alert"))[0].starts_with("2 entries overlap")
+  expect tab.texts(css(".alert"))[0].starts_with("2 entries overlap, and earn nothing until")
   tab.click("Fix them")
   expect tab.texts(css(".credit")) == ["0:00 Overlaps", "0:00 Overlaps"]
   tab.click("Delete Dec 22, 10:30 AM")

@@ -15,7 +15,7 @@ pub view Settings(profile: Profile) {
     if logbook.is_profile_stored { toasts.show("Settings saved.", kind: :success) }
   }
 
-  <main class="flow narrow">
+  <main class="flow narrow settings">
     <h1>"Settings"</h1>
     <UnreadAlert/>
     <ProfileForm saved={profile} submit_label="Save settings" on.save={save(value)}/>
