@@ -5,9 +5,10 @@ import site
 import widgets/dialog
 import widgets/toasts
 import widgets/tooltips
-import ./logbook { Profile }
+import ./logbook
 import ./parts/drive_form
 import ./parts/storage_alerts { UnreadAlert, UnstoredAlert }
+import ./rules/profile { Profile }
 import ./screens/drives { Drives }
 import ./screens/overview { Overview }
 import ./screens/skills { Skills }

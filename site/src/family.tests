@@ -3,9 +3,10 @@ import clock
 import json
 import test_tabs { BrowserTab, css, open_blank_tab, role }
 import time
-import ./logbook { Book, Profile }
+import ./logbook { Book }
 import ./rules/drive { Drive }
 import ./rules/examples { new_york }
+import ./rules/profile { Profile }
 import ./rules/progress { Requirements }
 import ./rules/sun { NightRule }
 

@@ -5,11 +5,9 @@ import time { Date }
 import ./rules/drive { Drive }
 import ./rules/entry { Checked }
 import ./rules/ledger { Line }
+import ./rules/profile { Profile }
 import ./rules/progress { Requirements }
 import ./rules/sample
-import ./rules/sun { Place }
-
-pub data Profile { learner: Text, permit: Text = "", home: Place, required: Requirements }
 
 pub data Book { profile: Profile, drives: List<Drive> }
 pub Book is Json { is_saved = true }

@@ -7,10 +7,11 @@ import unicode
 import uploads
 import widgets/dialog
 import widgets/toasts
-import ../logbook { Book, Profile }
+import ../logbook { Book }
 import ../rules/clocks
 import ../rules/drive { Drive }
 import ../rules/entry { Checked, recheck }
+import ../rules/profile { Profile }
 import ../today
 import ./storage_alerts
 import ./words

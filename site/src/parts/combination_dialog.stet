@@ -1,6 +1,7 @@
 import widgets/dialog
-import ../logbook { Profile }
+import ../logbook
 import ../rules/conditions { Condition }
+import ../rules/profile { Profile }
 import ../rules/suggestions { step_toward }
 import ./plan_card { PlanCard, log_plan }
 import ./words

@@ -1,7 +1,8 @@
-import ../logbook { Profile }
+import ../logbook
 import ../rules/conditions { Condition, Kind }
 import ../rules/experience { handles }
 import ../rules/ledger { Line }
+import ../rules/profile { Profile }
 import ../rules/suggestions { groundwork, is_ready_for, suggestions }
 import ./plan_card { PlanCard, log_plan }
 

@@ -1,6 +1,6 @@
 // A suggested drive, in a picture and in words.
 import locale
-import ../logbook { Profile }
+import ../logbook
 import ../rules/clocks
 import ../rules/conditions { Condition }
 import ../rules/entry { Entry }
@@ -8,6 +8,7 @@ import ../rules/experience { handles, pair_standing, standing }
 import ../rules/ledger { credit_on }
 import ../rules/moments { Stamp, minutes_per_day, time_of }
 import ../rules/plans { Plan }
+import ../rules/profile { Profile }
 import ../rules/sun { NightRule, Place, Span }
 import ../today
 import ./condition_icon { ConditionIcon }

@@ -1,7 +1,7 @@
 import router
 import time { Date }
 import unicode
-import ../logbook { Profile }
+import ../rules/profile { Profile }
 import ../rules/progress { Cap, Hours, Requirements }
 import ../rules/sun { NightRule, Place }
 import ./place_picker { PlacePicker }

@@ -1,10 +1,11 @@
 // The drives by date and time of day, over the changing daylight at home.
 import locale
 import time { Date }
-import ../logbook { Profile }
+import ../logbook
 import ../rules/clocks
 import ../rules/ledger { Line }
 import ../rules/moments { minutes_per_day, time_of }
+import ../rules/profile { Profile }
 import ../today
 import ./words
 

@@ -1,12 +1,13 @@
 import locale
 import time { Date }
-import ../logbook { Profile }
+import ../logbook
 import ../parts/goals { Goals }
 import ../parts/journey { Journey }
 import ../parts/next_drive { NextDrive }
 import ../parts/sun_chart { SunChart }
 import ../parts/words
 import ../rules/ledger { Line }
+import ../rules/profile { Profile }
 import ../rules/progress { Progress, Requirements }
 import ../today
 

@@ -1,11 +1,12 @@
 import widgets/dialog
 import widgets/toasts
-import ../logbook { Profile }
+import ../logbook
 import ../parts/backup
 import ../parts/profile_form { ProfileForm }
 import ../parts/storage_alerts { UnreadAlert }
 import ../parts/words
 import ../rules/entry { Entry }
+import ../rules/profile { Profile }
 import ../rules/sun { Place }
 
 pub view Settings(profile: Profile) {

@@ -3,11 +3,12 @@ import icons { Icon }
 import locale
 import time { Date }
 import unicode
-import ../logbook { Profile }
+import ../logbook
 import ../parts/words
 import ../rules/conditions { Kind }
 import ../rules/drive { Drive }
 import ../rules/ledger { Line }
+import ../rules/profile { Profile }
 import ../rules/progress { Goal, Progress, Requirements }
 import ../today
 

@@ -3,12 +3,13 @@ import fields
 import icons { Icon }
 import extra/data_table { column }
 import widgets/tabs
-import ../logbook { Profile }
+import ../logbook
 import ../parts/combination_dialog { CombinationDialog }
 import ../parts/condition_icon { ConditionIcon }
 import ../parts/words
 import ../rules/conditions { Condition, go_together }
 import ../rules/experience { Standing, combinations, count_combinations, pair_standing }
+import ../rules/profile { Profile }
 
 // Between them, the grids have each combination once.
 table Grid   | label: Str {
