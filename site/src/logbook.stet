@@ -1,5 +1,6 @@
 // All that the page saves. Other files read it, and change it only through these functions.
 import json { Json }
+import page
 import storage
 import time { Date }
 import ./rules/drive { Drive }
@@ -8,25 +9,56 @@ import ./rules/ledger { Line }
 import ./rules/profile { Profile }
 import ./rules/progress { Requirements }
 import ./rules/sample
+import ./rules/versions { Content, Log, Subject, Version, revise }
 
 pub data Book { profile: Profile, drives: List<Drive> }
 pub Book is Json { is_saved = true }
 
-data Saved { profile: Profile? = none }
+// Settings from before changes were recorded count as one setup that has never been changed.
+const older_setup: Set<Text> = Set.of(["older"])
+
+data Saved { profile: Profile? = none, changes: Set<Text> = older_setup }
 Saved is Json
+
+fn Saved.version(self) -> Version? {
+  Version { content: :settings(try @profile), changes: @changes }
+}
+
+data SavedDrive { drive: Drive, is_deleted: Bool = false, changes: Set<Text> = Set() }
+
+SavedDrive is Json {
+  is_saved = true
+  version = 2
+  fn upgrade(take old: Drive) -> SavedDrive { SavedDrive { drive: old } }
+}
+
+fn SavedDrive.version(self) -> Version {
+  Version {
+    content: if @is_deleted { :deleted(@drive) } else { :logged(@drive) },
+    changes: @changes,
+  }
+}
 
 // Stet's own notice doesn't come back once it's dismissed, so the page draws `has_failed_to_store`.
 live saved = storage.slot("profile", Saved {}, area: :unsent, shows_notice: false)
-live saved_drives = storage.records<Drive>("drives", shows_notice: false)
+live saved_drives = storage.records<SavedDrive>("drives", shows_notice: false)
 
 // While the sample is open, it takes the saved log's place, and changes to it aren't saved.
-var sample_book: Book? = none
+var sample_log: Log? = none
 
-pub live is_sample = @sample_book is not none
+pub live is_sample = @sample_log is not none
+
+pub live log: Log = @sample_log else stored_log()
+
+fn stored_log() -> Log {
+  var all = @saved_drives.all.map((_, it) => it.version())
+  if @saved.value.version() is some(settings) { all.push(settings) }
+  Log.of(all)
+}
 
 // This is none until the log has been set up.
-pub live profile: Profile? = if @sample_book is some(book) {
-  book.profile
+pub live profile: Profile? = if @sample_log is some(open) {
+  open.profile()
 } else {
   @saved.value.profile
 }
@@ -37,7 +69,8 @@ pub live is_loading = @saved_drives.is_loading
 pub live is_unread = @saved_drives.is_unavailable and not @is_sample
 
 pub live unreadable_count = @saved_drives.unreadable.size
-pub live drives = @sample_book?.drives else @saved_drives.all.values()
+pub live drives = @log.drives()
+pub live deleted = @log.deleted()
 pub live lines = tally(@drives)
 
 // A change that the browser refuses stays in the open log, and goes with the next save of its kind.
@@ -50,7 +83,7 @@ pub live are_drives_stored = @saved_drives.is_saved
 pub fn wait_until_stored(expected: [Drive]) -> Bool {
   if @is_sample { return true }
   await until @are_drives_stored
-  expected.all(it => @saved_drives.all.get(it.id) == it)
+  expected.all(it => version_of(:drive(it.id))?.content == :logged(it))
 }
 
 fn tally(drives: [Drive]) -> List<Line> {
@@ -67,24 +100,37 @@ pub fn drives_overlapping(drive: Drive) -> List<Drive> {
   @drives.filter(it => it.id != drive.id and it.overlaps(drive))
 }
 
-pub fn save_profile(changed: Profile) {
-  if edit @sample_book is some(book) {
-    book.profile = changed
-  } else {
-    @saved.change(it => it.profile = copy changed)
+// Reading `log` for each of many saves would build it again each time.
+fn version_of(subject: Subject) -> Version? {
+  if @sample_log is some(open) { return open.versions.get(subject) }
+  match subject {
+    :drive(id) => @saved_drives.all.get(id)?.version()
+    :settings => @saved.value.version()
   }
 }
 
-// Adds the drive, or replaces the one that has its id.
-pub fn save_drive(checked: Checked) { put(checked.drive) }
+fn save(content: Content) {
+  put(revise(version_of(content.subject()), content, page.uuid()))
+}
 
-fn put(drive: Drive) {
-  if edit @sample_book is some(book) {
-    book.drives = book.drives.filter(it => it.id != drive.id) + [drive]
-  } else {
-    @saved_drives.set(drive.id, drive)
+fn put(version: Version) {
+  if edit @sample_log is some(open) {
+    open.versions[version.content.subject()] = version
+    return
+  }
+
+  changes = version.changes
+  match version.content {
+    :logged(drive) => @saved_drives.set(drive.id, SavedDrive { drive, changes })
+    :deleted(drive) => @saved_drives.set(drive.id, SavedDrive { drive, is_deleted: true, changes })
+    :settings(changed) => @saved.set(Saved { profile: changed, changes })
   }
 }
+
+pub fn save_profile(changed: Profile) { save(:settings(changed)) }
+
+// Adds the drive, or replaces the one that has its id, even if that was deleted.
+pub fn save_drive(checked: Checked) { save(:logged(checked.drive)) }
 
 // Adds the drives that the log doesn't have, leaves the others as they are, and returns the new.
 pub fn add_missing(offered: [Checked]) -> List<Drive> {
@@ -97,7 +143,9 @@ pub fn add_missing(offered: [Checked]) -> List<Drive> {
 // A backup that's opened again has nothing new to save, though its drives may not be stored yet.
 pub fn retry_failed_saves() {
   if @saved.has_failed { @saved.set(@saved.value) }
-  if @saved_drives.has_failed and @drives.first() is some(drive) { put(drive) }
+  if @saved_drives.has_failed and @saved_drives.all.values().first() is some(first) {
+    put(first.version())
+  }
 }
 
 // A drive that was in the log, and so can go back without being checked again.
@@ -105,18 +153,15 @@ pub type Removed { drive: Drive, was_sample: Bool }
 
 pub fn remove_drive(id: Str) -> Removed? {
   drive: Drive = try @drives.first_where(it => it.id == id)
-  if edit @sample_book is some(book) {
-    book.drives.retain(it => it.id != id)
-  } else {
-    @saved_drives.remove(id)
-  }
-
+  save(:deleted(drive))
   Removed { drive, was_sample: @is_sample }
 }
 
-// An offer to undo can outlast the sample, whose drives mustn't get into a real log.
+// An offer to undo can outlast the sample, whose drives mustn't get into a real log. It can also
+// outlast the deletion, and mustn't then replace a later version.
 pub fn put_back(removed: Removed) {
-  if removed.was_sample == @is_sample { put(removed.drive) }
+  is_deleted = @deleted.any(it => it.id == removed.drive.id)
+  if removed.was_sample == @is_sample and is_deleted { save(:logged(removed.drive)) }
 }
 
 pub fn open_sample(today: Date) {
@@ -127,10 +172,9 @@ pub fn open_sample(today: Date) {
     finish_by: today.plus_days(111),
   }
 
-  @sample_book = Book {
-    profile: Profile { learner: "Maya Rivera", home: sample.home, required },
-    drives: sample.drives(today),
-  }
+  settings = Content.settings(Profile { learner: "Maya Rivera", home: sample.home, required })
+  contents = sample.drives(today).map(it => Content.logged(it)) + [settings]
+  @sample_log = Log.of(contents.map(content => Version { content }))
 }
 
-pub fn close_sample() { @sample_book = none }
+pub fn close_sample() { @sample_log = none }

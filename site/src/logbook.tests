@@ -1,4 +1,4 @@
-import test_tabs { BrowserTab, css, wait }
+import test_tabs { BrowserTab, css, open_tab, wait }
 import ./family { backup_of, download, drives_in, log_drive, open, open_page, start_log }
 import ./rules/examples { drive_on }
 
@@ -94,6 +94,12 @@ test "a drive that's deleted before it could be stored is never called saved" {
   tab.click("Drives")
   tab.click("Delete Dec 4, 10:00 AM")
   wait(2s)
+  expect not page_says(tab, "Saved a drive") and page_says(tab, "couldn't be saved")
+
+  // The deleted drive is kept too, so the warning lasts until that's stored.
+  tab.set_storage_full(false)
+  tab.click("Delete Dec 3, 10:00 AM")
+  wait(2s)
   expect not page_says(tab, "Saved a drive") and not page_says(tab, "couldn't be saved")
 }
 
@@ -110,4 +116,16 @@ test "a backup that couldn't be stored can be opened again once there's room" {
   expect page_says(phone, "Added 3 drives") and not page_says(phone, "couldn't be saved")
   phone.reload()
   expect drives_in(download(phone)) == drives_in(text)
+}
+
+test "Undo doesn't replace a version that another tab has saved since" {
+  tab = log_of(1)
+  other = open_tab("/?screen=drives")
+  other.click("Edit Dec 1, 10:00 AM")
+  tab.click("Drives")
+  tab.click("Delete Dec 1, 10:00 AM")
+  other.type("End", "10:20")
+  other.click("Save drive")
+  tab.click("Undo")
+  expect tab.texts(css(".credit")) == ["0:20"]
 }

@@ -45,6 +45,17 @@ pub fn Entry.of(drive: Drive) -> Entry {
   }
 }
 
+// All that the form shows of a drive, which doesn't include the order of its conditions.
+pub fn Entry.shown(drive: Drive) -> Entry {
+  Entry {
+    ..Entry.of(drive),
+    met: Condition.all.filter(it => drive.met.has(it)),
+    helped: Condition.all.filter(it => drive.helped.has(it)),
+    supervisor: unicode.trim(drive.supervisor),
+    notes: unicode.trim(drive.notes),
+  }
+}
+
 // A drive can have several roads and maneuvers, but has one kind of weather and of traffic.
 pub fn Entry.toggle(edit self, condition: Condition) {
   if condition.kind is :weather | :traffic { @met.retain(it => it.kind != condition.kind) }

@@ -1,0 +1,70 @@
+// A drive or the settings, with the changes that made it what it is. That's how two devices tell
+// which version was made from which, without trusting a clock.
+import ./drive { Drive }
+import ./entry { Entry }
+import ./profile { Profile }
+
+pub type Content = logged(Drive) | deleted(Drive) | settings(Profile)
+
+// What a version is a version of.
+pub type Subject = drive(id: Text) | settings
+
+pub fn Content.subject(self) -> Subject {
+  match self {
+    :logged(drive) | :deleted(drive) => :drive(drive.id)
+    :settings(_) => :settings
+  }
+}
+
+// Browsers can work out different moments from the same typing, so drives are alike if the form
+// would show the same for each.
+pub fn Content.is_like(self, other: Content) -> Bool {
+  match (self, other) {
+    (:logged(a), :logged(b)) | (:deleted(a), :deleted(b)) => Entry.shown(a) == Entry.shown(b)
+    (:settings(a), :settings(b)) => a == b
+    else => false
+  }
+}
+
+// `changes` has a random id for the change that made this version, and for each that made one that
+// it came from. A drive that has never been changed has none.
+pub data Version { content: Content, changes: Set<Text> = Set() }
+
+pub fn Version.is_made_from(self, other: Version) -> Bool {
+  @changes.has_all(other.changes) and not other.changes.has_all(@changes)
+}
+
+// The version that results from saving `content` over `before`. `change` is an id that's new.
+pub fn revise(before: Version?, content: Content, change: Text) -> Version {
+  earlier = before else {
+    // Drives that are logged separately have different ids, but settings need telling apart.
+    return Version {
+      content,
+      changes: if content is :settings(_) { Set.of([change]) } else { Set() },
+    }
+  }
+
+  var changes = earlier.changes
+  if not content.is_like(earlier.content) { changes.add(change) }
+  Version { content, changes }
+}
+
+// The version that stands for each drive, and for the settings once they've been set up.
+pub data Log { versions: Map<Subject, Version> = Map() }
+
+pub fn Log.of(versions: [Version]) -> Log {
+  Log { versions: Map.of(versions, it => (it.content.subject(), it)) }
+}
+
+pub fn Log.profile(self) -> Profile? {
+  :settings(profile) = (try @versions.get(:settings)).content else return none
+  profile
+}
+
+pub fn Log.drives(self) -> List<Drive> {
+  @versions.values().filter_map(it => if it.content is :logged(drive) { drive } else { none })
+}
+
+pub fn Log.deleted(self) -> List<Drive> {
+  @versions.values().filter_map(it => if it.content is :deleted(drive) { drive } else { none })
+}
