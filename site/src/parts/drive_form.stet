@@ -5,6 +5,7 @@ import router
 import widgets/dialog
 import ../logbook
 import ../rules/conditions { Condition, Kind }
+import ../rules/drive { Drive }
 import ../rules/entry { Entry, Problem }
 import ../rules/ledger { Line }
 import ../rules/sun { Place }
@@ -34,11 +35,19 @@ pub view DriveDialog() {
 
 view DriveForm(start: Entry) {
   var draft = start
-  var tried_at: Moment? = none
+  var opened_on = logged(start.id)
+  var is_restoring = logbook.deleted.any(it => it.id == start.id)
+  var tried_at: Moment? = if @is_restoring { Clock.now() } else { none }
   live preview = line_for(@draft)
   live problem: Problem? = if @tried_at is some(now) { problem_with(@draft, now) } else { none }
   live is_logged = logbook.lines.any(line => line.drive.id == start.id)
-  live title = if @is_logged { "Edit drive" } else { "Log a drive" }
+  live title = if @is_logged {
+    "Edit drive"
+  } else if @is_restoring {
+    "Restore drive"
+  } else {
+    "Log a drive"
+  }
 
   // Help with the darkness shows that there was some, even if a new town says not.
   live was_dark = (@preview?.sun_down else 0) > 0
@@ -54,6 +63,12 @@ view DriveForm(start: Entry) {
   }
 
   fn save() {
+    // Saving a drive unaltered mustn't undo what another tab has done to it since.
+    if @draft == start and logged(start.id) != @opened_on {
+      @opened = none
+      return
+    }
+
     @tried_at = Clock.now()
     helped = @draft.helped.filter(it => @difficulties.has(it))
     checked = Entry { ..@draft, helped }.finish(Clock.now()) catch _ { return }
@@ -119,6 +134,8 @@ view DriveForm(start: Entry) {
     </form>
   </dialog.Dialog>
 }
+
+fn logged(id: Str) -> Drive? { logbook.drives.first_where(it => it.id == id) }
 
 fn has_same_light(a: Entry, b: Entry) -> Bool {
   (a.date, a.from, a.to) == (b.date, b.from, b.to) and a.place == b.place

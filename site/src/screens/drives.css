@@ -4,3 +4,4 @@
 .credit strong { display: block }
 .actions { display: flex; gap: 0.25rem }
 .actions button { flex: none; width: 2.25rem }
+main.flow section.deleted { margin-top: 1rem }

@@ -7,10 +7,11 @@ import widgets/toasts
 import ../logbook
 import ../parts/drive_form
 import ../parts/light_bar { LightBar }
+import ../parts/storage_alerts
 import ../parts/words
 import ../rules/conditions { Condition }
 import ../rules/drive { Drive }
-import ../rules/entry { Entry }
+import ../rules/entry { Entry, recheck }
 import ../rules/ledger { Line }
 
 // What the table sorts and searches by.
@@ -89,16 +90,13 @@ pub view Drives() {
         }
       </DataTable>
     </div>
+    <DeletedDrives/>
   </main>
 }
 
 view Cell(line: Line, field: Str) {
   match field {
-    "start" => <div class="when">
-      <strong>{locale.date(line.drive.start.date())}</strong>
-      <small class="muted">{words.times(line.drive)}</small>
-      <LightBar legs={line.legs}/>
-    </div>
+    "start" => <div class="when"><When drive={line.drive}/><LightBar legs={line.legs}/></div>
     "practice" => <Practice drive={line.drive}/>
     "supervisor" => "{line.drive.supervisor}"
     "day" => <Figure minutes={line.driven().day}/>
@@ -106,6 +104,11 @@ view Cell(line: Line, field: Str) {
     "credit" => <Credit line={line}/>
     else => <div class="actions"><Actions drive={line.drive}/></div>
   }
+}
+
+view When(drive: Drive) {
+  <strong>{locale.date(drive.start.date())}</strong>
+  <small class="muted">{words.times(drive)}</small>
 }
 
 view Practice(drive: Drive) {
@@ -166,4 +169,79 @@ action delete(drive: Drive) {
   }
 
   if await toasts.show_with_button(report, "Undo") { logbook.put_back(removed) }
+}
+
+data DeletedRow { id: Text, start: Moment, supervisor: Text }
+DeletedRow is fields.Fields
+
+view DeletedDrives() {
+  live drives = Map.of(logbook.deleted, drive => (drive.id, drive))
+  live columns = [
+    column("start", "When"),
+    column("practice", "Practiced", sortable: false, cell_class: "wrap", has_data: false),
+    column("supervisor", "Supervisor"),
+    data_table.actions_column("Actions", width: 120),
+  ]
+  live table = data_table.table(
+    logbook.deleted.map(it => DeletedRow {
+      id: it.id,
+      start: it.start.moment(),
+      supervisor: it.supervisor,
+    }),
+    row => row.id,
+    @columns,
+    default_sort: "-start",
+  )
+
+  <section class="panel deleted">
+    <hgroup>
+      <h2>"Deleted drives"</h2>
+      <p>
+        if @drives.is_empty() {
+          "A drive that's deleted on any device can be restored here."
+        } else {
+          "These earn nothing, show no skill or help, and aren't printed."
+        }
+      </p>
+    </hgroup>
+    if not @drives.is_empty() {
+      <data_table.Table table={@table} label="Deleted drives">
+        view cell(row, field) {
+          if @drives.get(row.id) is some(drive) { <DeletedCell drive={drive} field={field}/> }
+        }
+      </data_table.Table>
+      <data_table.Footer table={@table} label="Pages of deleted drives"/>
+    }
+  </section>
+}
+
+view DeletedCell(drive: Drive, field: Str) {
+  match field {
+    "start" => <div class="when"><When drive={drive}/></div>
+    "practice" => <Practice drive={drive}/>
+    "supervisor" => "{drive.supervisor}"
+    else => <button
+      class="small"
+      aria-label="Restore {words.when(drive)}"
+      on.click={restore(drive)}
+    >
+      "Restore"
+    </button>
+  }
+}
+
+// A drive that the form refuses is opened in it, to be corrected.
+fn restore(drive: Drive) {
+  checked = recheck(drive, Clock.now()) else return drive_form.open(Entry.of(drive))
+  logbook.save_drive(checked)
+  warning = if logbook.drives_overlapping(checked.drive).is_empty() {
+    ""
+  } else {
+    " It overlaps another, so both earn nothing until one is fixed."
+  }
+
+  storage_alerts.report_when_stored(
+    [checked.drive],
+    "Restored the drive of {words.when(drive)}.{warning}",
+  )
 }
