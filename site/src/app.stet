@@ -7,6 +7,7 @@ import widgets/toasts
 import widgets/tooltips
 import ./logbook
 import ./parts/drive_form
+import ./parts/merge_dialog { MergeDialog }
 import ./parts/storage_alerts { UnreadAlert, UnstoredAlert }
 import ./rules/profile { Profile }
 import ./screens/drives { Drives }
@@ -32,6 +33,7 @@ live screen = Screen.from_name(router.query("screen") else "") else Screen.all[0
 view Page() {
   if logbook.is_loading { return }
   if logbook.profile is some(profile) { <Frame profile={profile}/> } else { <Welcome/> }
+  <MergeDialog/>
   <dialog.ConfirmDialog/>
   <toasts.ToastList/>
   <tooltips.Tooltips/>

@@ -9,6 +9,7 @@ import ./rules/examples { new_york }
 import ./rules/profile { Profile }
 import ./rules/progress { Requirements }
 import ./rules/sun { NightRule }
+import ./rules/versions { Log }
 
 // Noon on December 23, 2027.
 const usual_time = "2027-12-23T17:00:00Z"
@@ -117,7 +118,9 @@ pub fn backup_of(drives: [Drive], required: Requirements = Requirements {}) -> T
   })
 }
 
-pub fn drives_in(text: Str) -> List<Drive> {
-  book = json.try_decode<Book>(text) else panic("not a backup")
-  book.drives.sorted_by(it => it.start.at)
-}
+pub fn book_in(text: Str) -> Book { json.try_decode<Book>(text) else panic("not a backup") }
+
+pub fn drives_in(text: Str) -> List<Drive> { book_in(text).drives.sorted_by(it => it.start.at) }
+
+// All that the tab would back up, in a form where the order of the drives doesn't matter.
+pub fn log_on(tab: BrowserTab) -> Log { Log.of(book_in(download(tab)).versions()) }

@@ -6,16 +6,46 @@ import time { Date }
 import ./rules/drive { Drive }
 import ./rules/entry { Checked }
 import ./rules/ledger { Line }
+import ./rules/merging { Side }
+import ./rules/offer { Offer }
 import ./rules/profile { Profile }
 import ./rules/progress { Requirements }
 import ./rules/sample
 import ./rules/versions { Content, Log, Subject, Version, revise }
 
-pub data Book { profile: Profile, drives: List<Drive> }
-pub Book is Json { is_saved = true }
-
 // Settings from before changes were recorded count as one setup that has never been changed.
 const older_setup: Set<Text> = Set.of(["older"])
+
+// A backup. Older ones have just `profile` and `drives`.
+pub data Book {
+  profile: Profile,
+  profile_changes: Set<Text> = older_setup,
+  drive_changes: Map<Text, Set<Text>> = Map(),  // By id, for each drive that has any.
+  deleted: List<Drive> = [],
+  drives: List<Drive>,
+}
+
+pub Book is Json { is_saved = true }
+
+pub fn Book.of(log: Log) -> Book? {
+  var book = Book { profile: try log.profile(), deleted: log.deleted(), drives: log.drives() }
+  for subject, version in log.versions {
+    match subject {
+      :settings => book.profile_changes = version.changes
+      :drive(id) => if not version.changes.is_empty() { book.drive_changes[id] = version.changes }
+    }
+  }
+
+  book
+}
+
+pub fn Book.versions(self) -> List<Version> {
+  [Version { content: :settings(@profile), changes: @profile_changes }]
+    + @drives.map(it => Version { content: :logged(it), changes: @changes_to(it) })
+    + @deleted.map(it => Version { content: :deleted(it), changes: @changes_to(it) })
+}
+
+fn Book.changes_to(self, drive: Drive) -> Set<Text> { @drive_changes.get(drive.id) else Set() }
 
 data Saved { profile: Profile? = none, changes: Set<Text> = older_setup }
 Saved is Json
@@ -71,7 +101,7 @@ pub live is_unread = @saved_drives.is_unavailable and not @is_sample
 pub live unreadable_count = @saved_drives.unreadable.size
 pub live drives = @log.drives()
 pub live deleted = @log.deleted()
-pub live lines = tally(@drives)
+pub live lines = tally(@drives, @profile)
 
 // A change that the browser refuses stays in the open log, and goes with the next save of its kind.
 pub live has_failed_to_store = @saved.has_failed or @saved_drives.has_failed
@@ -86,14 +116,19 @@ pub fn wait_until_stored(expected: [Drive]) -> Bool {
   expected.all(it => version_of(:drive(it.id))?.content == :logged(it))
 }
 
-fn tally(drives: [Drive]) -> List<Line> {
-  required = @profile?.required else Requirements {}
+fn tally(drives: [Drive], settings: Profile?) -> List<Line> {
+  required = settings?.required else Requirements {}
   ledger.tally(drives, required.night_rule, required.cap_minutes())
 }
 
 pub fn line_if_saved(drive: Drive) -> Line? {
   others = @drives.filter(it => it.id != drive.id)
-  tally(others + [drive]).first_where(line => line.drive.id == drive.id)
+  tally(others + [drive], @profile).first_where(line => line.drive.id == drive.id)
+}
+
+pub fn lines_if_merged(offer: Offer, answers: Map<Subject, Side>) -> List<Line> {
+  merged = merging.merge(@log, offer.accepted, answers, "preview")
+  tally(merged.drives(), merged.profile())
 }
 
 pub fn drives_overlapping(drive: Drive) -> List<Drive> {
@@ -132,16 +167,17 @@ pub fn save_profile(changed: Profile) { save(:settings(changed)) }
 // Adds the drive, or replaces the one that has its id, even if that was deleted.
 pub fn save_drive(checked: Checked) { save(:logged(checked.drive)) }
 
-// Adds the drives that the log doesn't have, leaves the others as they are, and returns the new.
-pub fn add_missing(offered: [Checked]) -> List<Drive> {
-  known = Set.of(@drives.map(it => it.id))
-  missing = offered.filter(it => not known.has(it.drive.id))
-  for checked in missing { save_drive(checked) }
-  missing.map(it => it.drive)
+// Nothing waits in between, so the drives are stored all or none.
+pub fn merge(offer: Offer, answers: Map<Subject, Side>) {
+  retry_failed_saves()
+  merged = merging.merge(@log, offer.accepted, answers, page.uuid())
+  for subject, version in merged.versions {
+    if version_of(subject) != version { put(version) }
+  }
 }
 
 // A backup that's opened again has nothing new to save, though its drives may not be stored yet.
-pub fn retry_failed_saves() {
+fn retry_failed_saves() {
   if @saved.has_failed { @saved.set(@saved.value) }
   if @saved_drives.has_failed and @saved_drives.all.values().first() is some(first) {
     put(first.version())

@@ -1,5 +1,5 @@
 import test_tabs { BrowserTab, css, open_tab, wait }
-import ./family { backup_of, download, drives_in, log_drive, open, open_page, start_log }
+import ./family { backup_of, book_in, download, drives_in, log_drive, open, open_page, start_log }
 import ./rules/examples { drive_on }
 
 with test_tabs
@@ -33,12 +33,13 @@ table Change | report: Str {
   new_drive  | "Saved a drive of 20 min."
   edit_drive | "Saved a drive of 1 h."
   backup     | "Added 1 drive from the backup."
+  merge      | "Merged the backup."
   settings   | "Settings saved."
   deletion   | "Deleted the drive of Dec 1, 10:00 AM."
 }
 
 fn Change.make(self, tab: BrowserTab) {
-  tab.click(if self is :backup | :settings { "Settings" } else { "Drives" })
+  tab.click(if self is :backup | :merge | :settings { "Settings" } else { "Drives" })
   match self {
     :new_drive => log_drive(tab, 20, "10:00", "10:20", supervisor: "changed")
     :edit_drive => {
@@ -46,7 +47,15 @@ fn Change.make(self, tab: BrowserTab) {
       tab.type("Notes", "changed")
       tab.click("Save drive")
     }
-    :backup => open(tab, backup_of([Drive { ..drive_on(1, "10:00", 30), notes: "changed" }]))
+    :backup => {
+      added = Drive { ..drive_on(1, "10:00", 30), supervisor: "changed" }
+      open(tab, json.encode(Book { ..book_in(download(tab)), drives: [added] }))
+    }
+    :merge => {
+      open(tab, backup_of([]).replace(`"permit":""`, `"permit":"changed"`))
+      tab.click(css(".version", showing: "The backup"))
+      tab.click("Merge")
+    }
     :settings => {
       tab.type("Permit number", "changed")
       tab.click("Save settings")

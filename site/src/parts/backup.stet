@@ -1,4 +1,4 @@
-// Saves the log to a file, and reads one back. That's also how two devices share their drives.
+// Saves the log to a file, and reads one back. That's also how two devices share one log.
 import browser
 import icons { Icon }
 import json
@@ -10,15 +10,18 @@ import widgets/toasts
 import ../logbook { Book }
 import ../rules/clocks
 import ../rules/drive { Drive }
-import ../rules/entry { Checked, recheck }
+import ../rules/entry { recheck }
+import ../rules/merging { Difference }
+import ../rules/offer { Offer }
 import ../rules/profile { Profile }
 import ../today
+import ./merge_dialog
 import ./storage_alerts
 import ./words
 
 pub view DownloadButton(profile: Profile) {
   fn download() {
-    text = json.encode(Book { profile, drives: logbook.drives })
+    text = json.encode(Book.of(logbook.log) else return)
     Files.download(File([text], "milepost-{today.at(profile.home).date()}.json"))
 
     refused = logbook.drives.filter(it => recheck(it, Clock.now()) is none)
@@ -48,7 +51,7 @@ action open_backup(file: File) {
   queue if running
 
   text = (await Files.read_text(file)) else ""
-  Backup { profile, checked, refused } = read_book(text, Clock.now()) else {
+  Backup { learner, offer } = read_book(text, Clock.now()) else {
     toasts.show(
       "That file isn't a Milepost backup, or it's damaged. Nothing was changed.",
       kind: :error,
@@ -56,50 +59,59 @@ action open_backup(file: File) {
     return
   }
 
-  if not await may_leave_out(refused) { return }
-  if logbook.profile is none { logbook.save_profile(profile) }
-  if not await is_for_this_learner(profile.learner) { return }
+  if not await is_for_this_learner(learner) { return }
+  if not await may_leave_out(offer.left_out_of(logbook.log)) { return }
 
-  // A read may have been refused during those waits, and then what's missing isn't known.
+  // A read may have been refused during those waits, and then what's new isn't known.
   if logbook.is_unread { return }
 
-  logbook.retry_failed_saves()
-  added = logbook.add_missing(checked)
-  storage_alerts.report_when_stored(
-    added,
-    "Added {added.size.with_noun("drive", "drives")} from the backup.",
-  )
+  found = merging.differences(logbook.log, offer.accepted)
+  if found.any(it => it.effect.needs_look) { return merge_dialog.review(offer) }
+  report = describe(found, not offer.left_out_of(logbook.log).is_empty())
+  logbook.merge(offer, Map())
+  storage_alerts.report_merge_when_stored(report)
 }
 
-data Backup { profile: Profile, checked: List<Checked> = [], refused: List<Drive> = [] }
+// What a backup did that went straight in.
+fn describe(found: [Difference], has_left_out: Bool) -> Text {
+  if found.is_empty() {
+    return "{if has_left_out { "The rest of that" } else { "That" }} backup has nothing new."
+  }
+
+  drives = found.count(it => it.effect == :addition)
+  deleted = found.count(it => it.effect == :deleted_entry)
+  var added = List<Text>()
+  if drives > 0 { added.push(drives.with_noun("drive", "drives")) }
+  if deleted > 0 {
+    added.push(deleted.with_noun("deleted drive", "deleted drives"))
+  }
+
+  "Added {if added.is_empty() { "the settings" } else { locale.list(added) }} from the backup."
+}
+
+data Backup { learner: Text, offer: Offer }
 
 // A file gets nothing into the log that the forms would refuse. It may be the only copy, so one bad
 // drive doesn't cost the others.
 fn read_book(text: Str, now: Moment) -> Backup? {
-  Book { profile, drives } = try json.try_decode<Book>(text)
+  book = try json.try_decode<Book>(text)
+  profile = book.profile
   if unicode.trim(profile.learner).is_empty() or profile.required.total_hours == 0 { return none }
   if not clocks.is_zone(profile.home.zone) { return none }
-  if Set.of(drives.map(it => it.id)).size < drives.size { return none }
 
-  var backup = Backup { profile }
-  for drive in drives {
-    if recheck(drive, now) is some(checked) {
-      backup.checked.push(checked)
-    } else {
-      backup.refused.push(drive)
-    }
-  }
+  ids = (book.drives + book.deleted).map(it => it.id)
+  if Set.of(ids).size < ids.size { return none }
 
-  if backup.checked.is_empty() and not backup.refused.is_empty() { return none }
-  backup
+  offer = Offer.of(book.versions(), now)
+  if offer.is_useless_to(logbook.log) { return none }
+  Backup { learner: profile.learner, offer }
 }
 
 fn may_leave_out(refused: [Drive]) -> Bool {
-  missing = refused.filter(drive => not logbook.drives.any(it => it.id == drive.id))
-  if missing.is_empty() { return true }
+  if refused.is_empty() { return true }
   await dialog.confirm(
-    "Leave out {missing.size.with_noun("drive", "drives")}?",
-    detail: "The form would refuse {name_drives(missing)}. What's left out can be logged by hand.",
+    "Leave out {refused.size.with_noun("drive", "drives")}?",
+    detail: "The form would refuse {name_drives(refused)}. The log keeps any version of its own, and what's left out can be logged by hand.",
     accept: "Add the rest",
   )
 }

@@ -7,7 +7,7 @@ import ../rules/moments { Stamp }
 
 with test_tabs
 
-test "a backup starts a second device, and opening it again adds only what's missing" {
+test "a backup starts a second device, and opening it again undoes nothing there" {
   text = download(busy_week())
   phone = open_page(browser: "phone")
   open(phone, text)
@@ -18,9 +18,9 @@ test "a backup starts a second device, and opening it again adds only what's mis
   phone.click("Delete Dec 19, 8:00 PM")
   phone.click("Settings")
   open(phone, text)
-  expect phone.is_visible("Added 1 drive from the backup.")
+  expect phone.is_visible("That backup has nothing new.")
   phone.click("Progress")
-  expect phone.texts(css(".earned"))[0] == "2 h 30 min"
+  expect phone.texts(css(".earned"))[0] == "1 h 50 min"
 }
 
 test "a backup doesn't undo a correction to a drive, or a change of the settings" {
@@ -35,7 +35,7 @@ test "a backup doesn't undo a correction to a drive, or a change of the settings
   tab.click("Save drive")
   tab.click("Settings")
   open(tab, text)
-  expect tab.is_visible("Added 0 drives from the backup.")
+  expect tab.is_visible("That backup has nothing new.")
   tab.click("Drives")
   expect tab.texts(css(".credit")) == ["0:45 0:05 over cap"]
 }
@@ -65,7 +65,10 @@ test "another learner's drives are added only after a yes" {
   tab.press("escape")
   open(tab, text)
   tab.click("Add them")
-  expect tab.is_visible("Added 1 drive from the backup.")
+  expect tab.texts(css(".merge h3")) == ["1 disagreement", "1 new drive"]
+  tab.click(css(".version", showing: "This device"))
+  tab.click("Merge")
+  expect tab.value("Learner's name") == "Maya" and drives_in(download(tab)).size == 2
 }
 
 // One drive, from 9:00 to 9:30 AM on December 21 in New York, where the offset is -300.
@@ -123,6 +126,7 @@ test "a backup with anything that a form would refuse changes nothing" {
   phone = open_page(browser: "phone")
   for bad in spoiled(drive).map(it => text.replace(drive, it)) + [
     text.replace(drive, "{drive},{drive}"),
+    text.replace(`"deleted":[]`, `"deleted":[` + drive + "]"),
     text.replace(drive, "").replace("America/New_York", ""),
     text.replace(`"Maya"`, `" "`),
     text.replace(`"total_hours":10`, `"total_hours":0`),
@@ -178,7 +182,7 @@ test "a download names a drive that it can't restore, until that's corrected" {
 
   // The log has that drive, so there's nothing to leave out.
   open(tab, text)
-  expect tab.is_visible("Added 0 drives from the backup.")
+  expect tab.is_visible("That backup has nothing new.")
 }
 
 // The backup that the same typing gives in a browser that takes New York to be an hour ahead, as

@@ -15,8 +15,14 @@ pub view UnreadAlert() {
 pub view UnstoredAlert() {
   if logbook.has_failed_to_store {
     <div class="alert danger unstored" role="alert">
-      "Your changes couldn't be saved on this device. "
-      "To keep them, download a backup in Settings before you close this page."
+      if report_merge_when_stored.running {
+        "The merge couldn't be saved on this device."
+      } else {
+        "Your changes couldn't be saved on this device."
+      }
+      if not logbook.is_unread {
+        " To keep your changes, download a backup in Settings before you close this page."
+      }
     </div>
   }
 }
@@ -26,4 +32,11 @@ pub action report_when_stored(drives: List<Drive>, report: Text) {
   overlap if running
 
   if await logbook.wait_until_stored(drives) { toasts.show(report, kind: :success) }
+}
+
+pub action report_merge_when_stored(report: Text) {
+  overlap if running
+
+  await until logbook.are_drives_stored and logbook.is_profile_stored
+  toasts.show(report, kind: :success)
 }

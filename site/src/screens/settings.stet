@@ -26,7 +26,7 @@ pub view Settings(profile: Profile) {
           <h2>"Backups"</h2>
           <p>
             "The log is kept only in this browser, so download a copy now and then. "
-            "Opening one adds the drives that are missing here, which also merges two devices' logs."
+            "Opening one from another device brings its new drives, corrections, deletions and settings."
           </p>
         </hgroup>
         <div class="row"><backup.DownloadButton profile={profile}/><backup.OpenButton/></div>

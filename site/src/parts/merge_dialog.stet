@@ -1,0 +1,190 @@
+// Lists all that a backup would do, and asks about each disagreement, before anything changes.
+import locale
+import page
+import widgets/dialog
+import ../logbook
+import ../rules/ledger { Line }
+import ../rules/merging { Difference, Effect, Side }
+import ../rules/offer { Offer }
+import ../rules/versions { Content, Subject }
+import ./facts
+import ./storage_alerts { UnreadAlert }
+import ./words
+
+var opened: Offer? = none
+
+pub fn review(offer: Offer) { @opened = offer }
+
+pub view MergeDialog() {
+  if @opened is some(offer) { <Review offer={offer}/> }
+}
+
+view Review(offer: Offer) {
+  var answers = Map<Subject, Side>()
+  live found = merging.differences(logbook.log, offer.accepted).sorted_by(it => start_of(it.theirs))
+  live disputed = @found.filter(it => it.effect == :disagreement).map(it => it.subject)
+  live unanswered = @disputed.count(it => not @answers.has(it))
+  live after = logbook.lines_if_merged(offer, @answers)
+
+  // An answer is only good for the versions that were shown, and another tab may change those.
+  task forget_answers {
+    restart on @found
+
+    @answers = Map()
+  }
+
+  fn merge() {
+    logbook.merge(offer, @answers)
+    storage_alerts.report_merge_when_stored("Merged the backup.")
+    @opened = none
+  }
+
+  <dialog.AlertDialog class="merge" aria-label="Merge this backup?" on.close={@opened = none}>
+    <h2>"Merge this backup?"</h2>
+    <UnreadAlert/>
+    if not logbook.is_unread {
+      <div class="effects" tabindex="0">
+        for effect in Effect.all {
+          listed = @found.filter(it => it.effect == effect)
+          if listed.is_empty() { continue }
+          <section>
+            <h3>{heading(effect, listed.size)}</h3>
+            if effect == :disagreement and listed.size > 1 {
+              <div class="row">
+                for side in Side.all {
+                  <button class="small" on.click={@answers = Map.of(@disputed, it => (it, side))}>
+                    "Keep all from {side.label.lower_ascii()}"
+                  </button>
+                }
+              </div>
+            }
+            for item in listed key item.subject {
+              if effect == :disagreement and item.own is some(own) {
+                <Question
+                  own={own}
+                  theirs={item.theirs}
+                  answer={@answers.get(item.subject)}
+                  on.answer={@answers[item.subject] = value}
+                />
+              } else {
+                <Change item={item}/>
+              }
+            }
+          </section>
+        }
+        if @found.is_empty() { <p>"The log now has all that's in this backup."</p> }
+      </div>
+    }
+    <footer>
+      if not logbook.is_unread { <Outcome after={@after} unanswered={@unanswered}/> }
+      <button on.click={@opened = none}>"Cancel"</button>
+      <button class="primary" disabled={@unanswered > 0 or logbook.is_unread} on.click={merge()}>
+        "Merge"
+      </button>
+    </footer>
+  </dialog.AlertDialog>
+}
+
+fn start_of(content: Content) -> Int {
+  if content is :logged(drive) | :deleted(drive) { drive.start.at } else { -1 }
+}
+
+fn heading(effect: Effect, count: Int) -> Text {
+  match effect {
+    :disagreement => count.with_noun("disagreement", "disagreements")
+    :new_settings | :first_settings => "New settings"
+    :correction => count.with_noun("correction", "corrections")
+    :deletion => count.with_noun("deletion", "deletions")
+    :restoration => count.with_noun("restoration", "restorations")
+    :addition => count.with_noun("new drive", "new drives")
+    :deleted_entry => "{count.with_commas()} for the list of deleted drives"
+  }
+}
+
+fn title(content: Content) -> Text {
+  (:logged(drive) | :deleted(drive)) = content else return "Settings"
+  "{locale.date(drive.start.date())}, {words.times(drive)}"
+}
+
+view Change(item: Difference) {
+  before = item.own else item.theirs
+
+  <div class="change">
+    if before is :logged(drive) | :deleted(drive) {
+      <h4>{title(before)}</h4>
+      if item.effect != :correction {
+        <p class="muted">"{drive.supervisor} · {drive.place.name} · {words.labels(drive.met)}"</p>
+      }
+    }
+    <dl>
+      for fact in facts.compare(before, item.theirs) {
+        if fact.differs {
+          <div>
+            <dt>{fact.label}</dt>
+            <dd><del>{fact.here}</del>" → "<ins>{fact.backup}</ins></dd>
+          </div>
+        } else if item.effect == :first_settings {
+          <div><dt>{fact.label}</dt><dd>{fact.backup}</dd></div>
+        }
+      }
+    </dl>
+  </div>
+}
+
+view Question(own: Content, theirs: Content, answer: Side?, on.answer: Side) {
+  var group = page.uuid()
+  live compared = facts.compare(own, theirs)
+
+  <fieldset class="question">
+    <legend>"{title(own)}: which do you want to keep?"</legend>
+    for side in Side.all {
+      <label class="version">
+        <span class="side">
+          <input
+            type="radio"
+            name="keep-{@group}"
+            checked={answer == side}
+            on.change={on.answer(side)}
+          />
+          {side.label}
+          if (if side == :here { own } else { theirs }) is :deleted(_) {
+            " " <mark>"Deleted"</mark>
+          }
+        </span>
+        for fact in @compared {
+          <span class="fact">
+            <span class="muted">{fact.label}</span>
+            if fact.differs {
+              <mark>{fact.on_side(side)}</mark>
+            } else {
+              <span>{fact.on_side(side)}</span>
+            }
+          </span>
+        }
+      </label>
+    }
+  </fieldset>
+}
+
+view Outcome(after: List<Line>, unanswered: Int) {
+  live overlapping = after.count(line => line.is_overlapping)
+
+  <div class="outcome" role="status">
+    <p>
+      "Total credit: "<strong>{credit_of(logbook.lines)}</strong>" before, "
+      <strong>{credit_of(after)}</strong>" after"
+    </p>
+    if @overlapping == 0 {
+      <p>"No entries would overlap."</p>
+    } else {
+      <p class="warning">"{@overlapping.with_commas()} entries would overlap, and earn nothing."</p>
+    }
+    if unanswered > 0 {
+      <p class="warning">
+        "{unanswered.with_noun("disagreement", "disagreements")} left to answer."
+      </p>
+    }
+  </div>
+}
+
+fn credit_of(lines: [Line]) -> Text { words.length(lines.sum(line => line.credit().total())) }

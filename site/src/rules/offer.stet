@@ -1,0 +1,40 @@
+// Puts a backup's drives through the form's checks.
+import ./drive { Drive }
+import ./entry { recheck }
+import ./merging { effect_of }
+import ./versions { Log, Version }
+
+// Only `Offer.of` makes one, and the log merges nothing else.
+pub type Offer { pub readonly accepted: Log, refused: List<Version> }
+
+// A deleted drive isn't checked until it's restored, or a bad drive's deletion could never travel.
+pub fn Offer.of(versions: [Version], now: Moment) -> Offer {
+  var accepted = Log {}, refused = List<Version>()
+  for version in versions {
+    var content = version.content
+    if version.content is :logged(drive) {
+      checked = recheck(drive, now) else {
+        refused.push(version)
+        continue
+      }
+
+      content = :logged(checked.drive)
+    }
+
+    accepted.versions[content.subject()] = Version { ..version, content }
+  }
+
+  Offer { accepted, refused }
+}
+
+// The refused drives that would otherwise have made a difference to this log.
+pub fn Offer.left_out_of(self, log: Log) -> List<Drive> {
+  Log.of(@refused.filter(it => effect_of(log.versions.get(it.content.subject()), it) is not none)).drives()
+}
+
+// A backup is taken to be damaged if its drives are all refused, and all unknown to the log.
+pub fn Offer.is_useless_to(self, log: Log) -> Bool {
+  not @refused.is_empty()
+    and @accepted.versions.all((subject, _) => subject == :settings)
+    and not @refused.any(it => log.versions.has(it.content.subject()))
+}
