@@ -147,3 +147,161 @@ test "Dad answers each disagreement once, and Mom isn't asked again" {
   mom.click("Merge")
   expect total(mom) == "1 h 40 min" and deleted(mom).is_empty()
 }
+
+fn merge_from(tab: BrowserTab, backup: Str, expected: List<Text>) {
+  look_at(tab, backup)
+  expect listed(tab) == expected
+  tab.click("Merge")
+}
+
+test "when each deletes the other's double, both are gone until one is restored" {
+  set_time_limit(120s)
+  (mom, dad) = parents_with_a_double()
+  delete(mom, "Jun 8, 10:05 AM")
+  delete(dad, "Jun 8, 10:00 AM")
+  look_at(dad, download(mom))
+  expect listed(dad) == ["1 deletion"]
+  expect outcome(dad)[0] == "Total credit: 3 h 55 min before, 3 h after"
+  dad.click("Merge")
+  merge_from(mom, download(dad), ["1 deletion"])
+  for tab in [dad, mom] {
+    tab.click("Print")
+    expect tab.count(css(".date")) == 3 and total(tab) == "3 h" and deleted(tab).size == 2
+  }
+
+  mom.click("Restore Jun 8, 10:00 AM")
+  merge_from(dad, download(mom), ["1 restoration"])
+  expect has_nothing_new(mom, download(dad)) and log_on(mom) == log_on(dad)
+  for tab in [mom, dad] { expect total(tab) == "4 h" and deleted(tab).size == 1 }
+}
+
+// The tabs share one clock, so test/storage.py has the phone that's a day slow.
+test "a correction of a correction passes through a third phone, with no disagreement" {
+  set_time_limit(120s)
+  mom = moms_phone()
+  first = download(mom)
+  (dad, maya) = (phone_from(first, "dad"), phone_from(first, "maya"))
+  end_at(mom, 3, "10:30", picks: ["Help with side streets"])
+  look_at(dad, download(mom))
+  expect dad.texts(css(".change dl > div"))
+    == ["Time 10:00 AM – 11:00 AM → 10:00 AM – 10:30 AM", "Help with none → Side streets"]
+  dad.click("Merge")
+  end_at(dad, 3, "10:45")
+  merge_from(maya, download(dad), ["1 correction"])
+  merge_from(mom, download(maya), ["1 correction"])
+  for tab in [mom, dad, maya] {
+    expect has_nothing_new(tab, first) and total(tab) == "2 h 45 min"
+    tab.click("Skills")
+    tab.click(role(:tab, "Roads"))
+    expect tab.is_visible("Side streets + daylight: Needed help")
+  }
+}
+
+test "the settings travel as one item, and saving them unaltered isn't a change" {
+  set_time_limit(120s)
+  (night_hours, expected) = each(("10", "New settings"), ("15", "1 disagreement"))
+  (mom, dad) = parents()
+  mom.type("Daily cap, in minutes", "30")
+  mom.click("Save settings")
+  log_june(dad, 4)
+  dad.click("Settings")
+  dad.type("Night hours", night_hours)
+  dad.click("Save settings")
+
+  look_at(dad, download(mom))
+  expect listed(dad) == [expected]
+  if night_hours == "10" {
+    expect dad.texts(css(".change dl > div")) == ["Daily cap none → 30 min"]
+  } else {
+    expect dad.texts(css(".merge mark")) == ["15", "none", "10", "30 min"]
+    keep(dad, 1, :backup)
+  }
+
+  expect outcome(dad)[0] == "Total credit: 4 h before, 2 h after"
+  dad.click("Merge")
+  expect dad.value("Daily cap, in minutes") == "30" and dad.value("Night hours") == "10"
+  expect total(dad) == "2 h"
+}
+
+test "Undo travels, and the backup from before it then does nothing" {
+  set_time_limit(120s)
+  (mom, dad) = parents()
+  delete(dad, "Jun 3, 10:00 AM")
+  earlier = download(dad)
+  dad.click("Undo")
+  merge_from(mom, earlier, ["1 deletion"])
+  expect total(mom) == "2 h"
+  merge_from(mom, download(dad), ["1 restoration"])
+  expect total(mom) == "3 h" and has_nothing_new(mom, earlier) and total(mom) == "3 h"
+}
+
+// These are as the page wrote them before backups carried changes.
+const older_town =
+  `{"name":"New York, NY","latitude":40.71,"longitude":-74.01,"zone":"America/New_York"}`
+
+fn older_profile() -> Text {
+  `{"learner":"Maya","permit":"","home":`
+    + older_town
+    + `,"required":{"total_hours":50,"day_hours":0,"night_hours":10,"bad_weather_hours":0,"night_rule":"sunset"}}`
+}
+
+fn older_drive(day: Int, minutes: Int = 60) -> Text {
+  start = (20_604 + day) * 1440 + 14 * 60
+  `{"id":"june DAY","start":{"at":START,"offset":-240},"end":{"at":END,"offset":-240},"place":TOWN,"met":["side_streets","dry","light_traffic"],"helped":[],"supervisor":"Mom","notes":""}`
+    .replace("DAY", "{day}")
+    .replace("START", "{start}")
+    .replace("END", "{start + minutes}")
+    .replace("TOWN", older_town)
+}
+
+fn older_backup(drives: [Text]) -> Text {
+  `{"profile":` + older_profile() + `,"drives":[` + drives.join(",") + "]}"
+}
+
+fn older_log() -> BrowserTab {
+  tab = open_page()
+  tab.store(:unsent, "profile", `{"profile":` + older_profile() + "}")
+  for day in 1..=3 { tab.store_file("drives/june {day}", older_drive(day).bytes) }
+  tab.reload()
+  tab
+}
+
+test "older copies that differ are a disagreement, unless the log's has been changed since" {
+  set_time_limit(120s)
+  tab = older_log()
+  expect total(tab) == "3 h"
+  backup = older_backup([older_drive(1), older_drive(2, minutes: 30), older_drive(3)])
+  match each("untouched", "saved unaltered", "edited", "deleted") {
+    "untouched" => {}
+    "saved unaltered" => end_at(tab, 2, "11:00")
+    "edited" => {
+      end_at(tab, 2, "10:45")
+      expect has_nothing_new(tab, backup) and total(tab) == "2 h 45 min"
+      return
+    }
+    else => {
+      delete(tab, "Jun 2, 10:00 AM")
+      expect has_nothing_new(tab, backup) and total(tab) == "2 h"
+      return
+    }
+  }
+
+  look_at(tab, backup)
+  expect listed(tab) == ["1 disagreement"]
+  keep(tab, 1, :here)
+  tab.click("Merge")
+  expect has_nothing_new(tab, backup) and total(tab) == "3 h"
+}
+
+test "settings that were set up separately disagree if they differ, even with older ones" {
+  set_time_limit(120s)
+  (permit, expected) = each(("", List<Text>()), ("X1", ["1 disagreement"]))
+  tab = open_page()
+  tab.type("Learner's name", "Maya")
+  tab.type("Permit number", permit)
+  tab.type("Home town", "New York")
+  tab.click("Start the log")
+  look_at(tab, older_backup([]))
+  expect listed(tab) == expected
+  expect tab.is_visible("That backup has nothing new.") == expected.is_empty()
+}
