@@ -7,7 +7,7 @@ h4 { margin: 0; font-size: 1em }
 .effects { display: grid; grid-template-columns: minmax(0, 1fr); gap: 1.25rem; margin: 0; padding: 0 1rem 1rem; overflow-y: auto; outline-offset: -2px }
 section { display: grid; grid-template-columns: minmax(0, 1fr); gap: 0.6rem }
 
-.change, .version { display: grid; align-content: start; gap: 0.25rem; padding: 0.6rem 0.75rem; border: 1px solid var(--border); border-radius: var(--radius); font-weight: 400 }
+.change, .version { display: flex; flex-direction: column; align-items: stretch; gap: 0.25rem; padding: 0.6rem 0.75rem; border: 1px solid var(--border); border-radius: var(--radius); font-weight: 400 }
 dl { display: grid; gap: 0.25rem; margin: 0 }
 dl:empty { display: none }
 dl > div, .fact { display: grid; grid-template-columns: 5.25rem minmax(0, 1fr); align-items: start; justify-items: start; gap: 0.5rem }
@@ -23,3 +23,4 @@ legend { margin-bottom: 0.4rem; padding: 0; font-weight: 600 }
 
 footer { display: flex; flex: none; flex-flow: row wrap; align-items: center; justify-content: end; gap: 0.5rem; margin: 0; padding: 0.75rem 1rem; border-top: 1px solid var(--border) }
 .outcome { flex: 1 1 18rem }
+.outcome strong { white-space: nowrap }

@@ -49,6 +49,9 @@ view Review(offer: Offer) {
           if listed.is_empty() { continue }
           <section>
             <h3>{heading(effect, listed.size)}</h3>
+            if effect == :disagreement {
+              <p>"Which do you want to keep? The differences are marked."</p>
+            }
             if effect == :disagreement and listed.size > 1 {
               <div class="row">
                 for side in Side.all {
@@ -136,7 +139,7 @@ view Question(own: Content, theirs: Content, answer: Side?, on.answer: Side) {
   live compared = facts.compare(own, theirs)
 
   <fieldset class="question">
-    <legend>"{title(own)}: which do you want to keep?"</legend>
+    <legend>{title(own)}</legend>
     for side in Side.all {
       <label class="version">
         <span class="side">

@@ -1,4 +1,4 @@
-import test_tabs { BrowserTab, css, role }
+import test_tabs { BrowserTab, css, open_tab, role, wait }
 import ../family { download, log_drive, log_on, open, open_page }
 
 with test_tabs
@@ -304,4 +304,136 @@ test "settings that were set up separately disagree if they differ, even with ol
   look_at(tab, older_backup([]))
   expect listed(tab) == expected
   expect tab.is_visible("That backup has nothing new.") == expected.is_empty()
+}
+
+fn move_to(tab: BrowserTab, town: Str) {
+  tab.click("Settings")
+  tab.type("Home town", town)
+  tab.click("Save settings")
+  tab.click("Move")
+}
+
+test "one answer can settle every disagreement, either way, and moves no other drive" {
+  set_time_limit(120s)
+  (answer, town) = each(("the backup", "Boston, MA"), ("this device", "Chicago, IL"))
+  (mom, dad) = parents()
+  move_to(mom, "Boston")
+  log_june(dad, 4)
+  move_to(dad, "Chicago")
+  look_at(dad, download(mom))
+  expect listed(dad) == ["4 disagreements"]
+  keep(dad, 2, :here)
+  keep(dad, 3, :backup)
+  dad.click("Keep all from {answer}")
+  expect dad.count(css(".merge :checked")) == 4
+  dad.click("Merge")
+  expect dad.count(role(:dialog)) == 0 and dad.value("Home town") == town
+  expect family.drives_in(download(dad)).map(it => it.place.name)
+    == [town, town, town, "Chicago, IL"]
+}
+
+test "the list has what needs no look too, and counts the entries that would overlap" {
+  set_time_limit(120s)
+  (mom, dad) = parents()
+  for day in [4, 5] { log_june(mom, day) }
+  delete(mom, "Jun 5, 10:00 AM")
+  end_at(mom, 1, "10:30")
+  log_june(dad, 4, from: "10:30", supervisor: "Dad")
+  look_at(dad, download(mom))
+  expect listed(dad) == ["1 correction", "1 new drive", "1 for the list of deleted drives"]
+  expect outcome(dad) == [
+    "Total credit: 3 h 30 min before, 2 h 30 min after",
+    "2 entries would overlap, and earn nothing.",
+  ]
+}
+
+test "a drive that was deleted before this log had it goes straight among the deleted" {
+  set_time_limit(120s)
+  (mom, dad) = parents()
+  log_june(mom, 4)
+  delete(mom, "Jun 4, 10:00 AM")
+  look_at(dad, download(mom))
+  expect dad.is_visible("Added 1 deleted drive from the backup.")
+  expect total(dad) == "3 h" and log_on(dad) == log_on(mom)
+  expect log_on(phone_from(download(dad), "maya")) == log_on(mom)
+}
+
+test "a refused version is named after the question about the learner, and the log keeps its own" {
+  set_time_limit(120s)
+  (mom, dad) = parents()
+  delete(mom, "Jun 3, 10:00 AM")
+  for day in [1, 2] { end_at(mom, day, "10:30") }
+
+  // No drive has a supervisor now, which doesn't stop the deletion.
+  look_at(dad, download(mom).replace(`"Mom"`, `""`).replace("Maya", "Leo"))
+  dad.click("Add them")
+  expect dad.has_text(role(:dialog), "Jun 1, 10:00 AM")
+    and dad.has_text(role(:dialog), "Jun 2, 10:00 AM")
+  dad.click("Add the rest")
+  expect listed(dad) == ["1 disagreement", "1 deletion"]
+  keep(dad, 1, :here)
+  dad.click("Merge")
+  expect total(dad) == "2 h"
+
+  // The real backup also has the deleted drive's supervisor.
+  merge_from(dad, download(mom), ["2 corrections", "1 for the list of deleted drives"])
+  expect total(dad) == "1 h"
+}
+
+test "an answer doesn't choose against a change that another tab makes meanwhile" {
+  set_time_limit(120s)
+  (mom, dad) = parents()
+  end_at(mom, 1, "10:30")
+  end_at(dad, 1, "10:40")
+  hers = download(mom)
+  look_at(dad, hers)
+  keep(dad, 1, :backup)
+  other = open_tab("/", browser: "dad")
+  end_at(other, 1, "10:50")
+  expect dad.is_disabled("Merge") and dad.count(css(".merge :checked")) == 0
+  expect dad.texts(css(".merge mark")) == ["10:00 AM – 10:50 AM", "10:00 AM – 10:30 AM"]
+
+  look_at(other, hers)
+  keep(dad, 1, :backup)
+  keep(other, 1, :here)
+  other.click("Merge")
+  expect dad.is_visible("The log now has all that's in this backup.")
+  dad.click("Merge")
+  expect total(dad) == "2 h 50 min"
+}
+
+test "a merge that can't be stored says only that, until it is" {
+  set_time_limit(120s)
+  (mom, dad) = parents()
+  move_to(mom, "Boston")
+  hers = download(mom)
+  look_at(dad, hers)
+  dad.set_storage_full(true)
+  dad.click("Merge")
+  open(dad, hers)
+  wait(1m)
+  expect dad.has_text(role(:alert), "The merge couldn't be saved") and dad.count(css(".toast")) == 0
+
+  dad.set_storage_full(false)
+  open(dad, hers)
+  expect dad.is_visible("Merged the backup.") and dad.count(css(".unstored")) == 0
+  dad.reload()
+  expect log_on(dad) == log_on(mom)
+}
+
+test "on a small phone, the list fits and the totals and buttons stay in sight" {
+  set_time_limit(120s)
+  tab = older_log()
+  tab.resize(320, 568)
+  notes = `"notes":"` + "long".repeat(40)
+  drives = [1, 2, 3].map(day => older_drive(day, minutes: 30).replace(`"notes":"`, notes))
+  look_at(tab, older_backup(drives))
+  expect listed(tab) == ["3 disagreements"] and not tab.overflows_horizontally(css(".effects"))
+  expect tab.bounding_boxes(css(".fact")).all(box => box.width >= 200.0)
+  for box in tab.bounding_boxes(css(".merge, .merge footer")) {
+    expect box.x >= 0.0
+      and box.x + box.width <= 320.0
+      and box.y >= 0.0
+      and box.y + box.height <= 568.0
+  }
 }
