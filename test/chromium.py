@@ -71,7 +71,7 @@ class Tab:
         self.call("Page.addScriptToEvaluateOnNewDocument", source=prelude)
 
     def run(self, script):
-        answer = self.call("Runtime.evaluate", expression=script, returnByValue=True)
+        answer = self.call("Runtime.evaluate", expression=script, returnByValue=True, awaitPromise=True)
         assert "exceptionDetails" not in answer, answer
         return answer["result"].get("value")
 
@@ -99,9 +99,9 @@ class Tab:
         place = self.buttons().index(label)
         self.run(f"document.querySelectorAll('button:enabled')[{place}].click()")
 
-    def type_in_dialog(self, label, text):
+    def type(self, label, text):
         self.run(f"""{{
-            const field = [...document.querySelectorAll('dialog label')]
+            const field = [...(document.querySelector(':modal') ?? document).querySelectorAll('label')]
                 .find(it => it.innerText.trim() == {json.dumps(label)}).control
             field.value = {json.dumps(text)}
             field.dispatchEvent(new Event('input', {{ bubbles: true }}))

@@ -10,6 +10,7 @@ PRELUDE = """
 for (const [owner, names] of [
   [IDBFactory, ['open']],
   [IDBObjectStore, ['get', 'getAll', 'getAllKeys', 'openCursor', 'put', 'add', 'delete']],
+  [Storage, ['setItem']],
 ]) {
   for (const name of names) {
     const real = owner.prototype[name]
@@ -19,7 +20,13 @@ for (const [owner, names] of [
     }
   }
 }
+
+// The latest download is kept, and not saved.
+const link = URL.createObjectURL
+URL.createObjectURL = file => link(window.downloaded = file)
+HTMLAnchorElement.prototype.click = () => {}
 """
+A_DAY_SLOW = "{ const now = Date.now; Date.now = () => now() - 86_400_000 }"
 OPENING = "open"
 READS = "get getAll getAllKeys openCursor"
 WRITES = "put add delete"
@@ -63,7 +70,7 @@ def fill_drive(tab, date):
     tab.click("Log a drive")
     tab.wait_for("Save drive")
     for label, text in [("Date", date), ("Start", "10:00"), ("End", "11:00"), ("Supervisor", "Dad")]:
-        tab.type_in_dialog(label, text)
+        tab.type(label, text)
     tab.click("Highway")
 
 
@@ -145,8 +152,125 @@ def test_refused_writes_are_not_called_saved_or_deleted(browser):
     tab.wait_for("couldn't be saved")
     tab.run("document.querySelector('[aria-label^=\"Delete Jun 1\"]').click()")
     tab.wait_for("may be back after a reload")
-    assert "Saved a drive" not in tab.text() and "Deleted" not in tab.text(), tab.text()
+    assert "Saved a drive" not in tab.text() and "Deleted the drive" not in tab.text(), tab.text()
     assert total(tab) == "3 h", tab.text()
+
+
+def download(tab):
+    tab.visit("settings")
+    tab.click("Download a backup")
+    tab.wait_until("window.downloaded")
+    return tab.run("downloaded.text()")
+
+
+def towns(tab):
+    """The home town, and then each drive's."""
+    book = json.loads(download(tab))
+    return [book["profile"]["home"]["name"]] + [it["place"]["name"] for it in book["drives"]]
+
+
+def move_all(tab, town):
+    tab.visit("settings")
+    tab.type("Home town", town)
+    tab.click("Save settings")
+    tab.wait_for("Move 1,000 drives")
+    tab.click("Move")
+
+    # This is reported only once all before it is stored.
+    tab.choose_file(backup(0))
+    tab.wait_for("nothing new")
+
+
+def look_at(tab, text):
+    tab.visit("settings")
+    tab.choose_file(text)
+    tab.wait_for("Merge this backup?")
+    return tab.run("[...document.querySelectorAll('dialog h3')].map(it => it.innerText)")
+
+
+def moved_to_boston():
+    with Browser() as browser:
+        mom = Tab(browser, PRELUDE)
+        start_log(mom, 1000)
+        move_all(mom, "Boston")
+        return download(mom)
+
+
+def test_a_thousand_corrections_are_stored_by_the_time_that_the_page_says_so(browser):
+    hers, dad = moved_to_boston(), Tab(browser, PRELUDE)
+    start_log(dad, 1000)
+    assert look_at(dad, hers) == ["New settings", "1,000 corrections"]
+    assert dad.text().count("New York, NY → Boston, MA") == 1001
+
+    refuse(dad, WRITES + " setItem")
+    dad.click("Merge")
+    dad.wait_for("The merge couldn't be saved")
+    assert not dad.run("document.querySelectorAll('.toast, dialog').length"), dad.text()
+    assert towns(dad) == ["New York, NY"] * 1001
+
+    refuse(dad, "")
+    look_at(dad, hers)
+    dad.click("Merge")
+    dad.wait_for("Merged the backup.")
+    assert "Move" not in dad.text(), dad.text()
+    assert towns(dad) == ["Boston, MA"] * 1001
+
+
+def test_one_answer_settles_a_thousand_disagreements(browser):
+    hers, dad = moved_to_boston(), Tab(browser, PRELUDE)
+    start_log(dad, 1000)
+    move_all(dad, "Chicago")
+    assert look_at(dad, hers) == ["1,001 disagreements"]
+    assert "Merge" not in dad.buttons()
+    dad.click("Keep all from the backup")
+    dad.click("Merge")
+    dad.wait_for("Merged the backup.")
+    assert towns(dad) == ["Boston, MA"] * 1001
+
+
+def end_june_1_at(tab, time):
+    tab.visit("drives")
+    tab.run("document.querySelector('[aria-label^=\"Edit Jun 1\"]').click()")
+    tab.wait_for("Save drive")
+    tab.type("End", time)
+    tab.click("Save drive")
+    tab.wait_for("Saved a drive")
+
+
+def test_a_correction_from_a_slow_clock_still_replaces_what_it_was_made_from(browser):
+    mom = Tab(browser, PRELUDE)
+    start_log(mom, 3)
+    end_june_1_at(mom, "10:30")
+    with Browser() as other:
+        dad = Tab(other, PRELUDE + A_DAY_SLOW)
+        dad.visit()
+        dad.choose_file(download(mom))
+        dad.wait_for("Added 3 drives")
+        end_june_1_at(dad, "10:45")
+        assert look_at(mom, download(dad)) == ["1 correction"]
+    assert "2 h 30 min before, 2 h 45 min after" in mom.text(), mom.text()
+
+
+def test_unread_drives_block_every_backup_even_while_a_change_is_unstored(browser):
+    tab, other = Tab(browser, PRELUDE), Tab(browser, PRELUDE)
+    start_log(tab, 3)
+    tab.visit("settings")
+    refuse(tab, WRITES)
+    fill_drive(tab, "2026-06-02")
+    tab.click("Save drive")
+    tab.wait_for("download a backup in Settings")
+    tab.choose_file(backup(3).replace("Mom", "Dad"))
+    tab.wait_for("3 disagreements")
+    tab.click("Keep all from the backup")
+    assert "Merge" in tab.buttons(), tab.buttons()
+
+    refuse(tab, f"{WRITES} {READS}")
+    end_june_1_at(other, "10:30")
+    tab.wait_for(UNREAD)
+    assert "Merge" not in tab.buttons() and "Total credit" not in tab.text(), tab.text()
+    tab.click("Cancel")
+    expect_only_the_warning(tab)
+    assert "couldn't be saved" in tab.text() and "download a backup" not in tab.text(), tab.text()
 
 
 for name, test in list(globals().items()):
