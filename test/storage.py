@@ -200,7 +200,11 @@ def test_a_thousand_corrections_are_stored_by_the_time_that_the_page_says_so(bro
     hers, dad = moved_to_boston(), Tab(browser, PRELUDE)
     start_log(dad, 1000)
     assert look_at(dad, hers) == ["New settings", "1,000 corrections"]
-    assert dad.text().count("New York, NY → Boston, MA") == 1001
+    assert re.search(r"Home town\s+New York, NY → Boston, MA", dad.text()), dad.text()
+    assert re.search(r"Sep 6, 2023, .*\s+Near\s+New York, NY → Boston, MA", dad.text()), dad.text()
+
+    # Only the rows in sight are drawn.
+    dad.wait_until("document.querySelector('.effects').scrollBy(0, 1e6) ?? document.body.innerText.includes('Jun 1, 2026')")
 
     refuse(dad, WRITES + " setItem")
     dad.click("Merge")

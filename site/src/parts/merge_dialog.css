@@ -5,7 +5,7 @@ h2 { margin: 0; padding: 1rem }
 h4 { margin: 0; font-size: 1em }
 
 .effects { display: grid; grid-template-columns: minmax(0, 1fr); gap: 1.25rem; margin: 0; padding: 0 1rem 1rem; overflow-y: auto; outline-offset: -2px }
-section { display: grid; grid-template-columns: minmax(0, 1fr); gap: 0.6rem }
+section > p, section > .row, .change { margin-top: 0.6rem }
 
 .change, .version { display: flex; flex-direction: column; align-items: stretch; gap: 0.25rem; padding: 0.6rem 0.75rem; border: 1px solid var(--border); border-radius: var(--radius); font-weight: 400 }
 dl { display: grid; gap: 0.25rem; margin: 0 }
@@ -15,7 +15,7 @@ dt, del { color: var(--muted-foreground); font-weight: 400 }
 dt, dd { margin: 0; font-size: 1em }
 ins, mark { padding-inline: 0.2rem; border-radius: 4px; background: var(--sign-yellow); color: var(--sign-ink); font-weight: 600; text-decoration: none; box-decoration-break: clone }
 
-.question { display: grid; grid-template-columns: repeat(auto-fit, minmax(min(17rem, 100%), 1fr)); align-items: stretch; gap: 0.5rem; min-width: 0; margin: 0.4rem 0 0; padding: 0; border: 0 }
+.question { display: grid; grid-template-columns: repeat(auto-fit, minmax(min(17rem, 100%), 1fr)); align-items: stretch; gap: 0.5rem; min-width: 0; margin: 1rem 0 0; padding: 0; border: 0 }
 legend { margin-bottom: 0.4rem; padding: 0; font-weight: 600 }
 .version { cursor: pointer }
 .version:has(:checked) { border-color: var(--primary); outline: 1px solid var(--primary) }

@@ -61,7 +61,7 @@ view Review(offer: Offer) {
                 }
               </div>
             }
-            for item in listed key item.subject {
+            for item in listed key item.subject row_height 120 {
               if effect == :disagreement and item.own is some(own) {
                 <Question
                   own={own}

@@ -29,7 +29,8 @@ pub fn Offer.of(versions: [Version], now: Moment) -> Offer {
 
 // The refused drives that would otherwise have made a difference to this log.
 pub fn Offer.left_out_of(self, log: Log) -> List<Drive> {
-  Log.of(@refused.filter(it => effect_of(log.versions.get(it.content.subject()), it) is not none)).drives()
+  Log.of(@refused.filter(it => effect_of(log.versions.get(it.content.subject()), it) is not none))
+    .drives()
 }
 
 // A backup is taken to be damaged if its drives are all refused, and all unknown to the log.
