@@ -93,7 +93,7 @@ pub fn Entry.sketch(self) -> Drive fails Problem {
 pub type Checked { pub readonly drive: Drive }
   claim is_complete(@drive)
 
-spec fn is_complete(drive: Drive) -> Bool {
+pub spec fn is_complete(drive: Drive) -> Bool {
   (any it in drive.met { it.kind == :road })
     and drive.met.count(it => it.kind == :weather) == 1
     and drive.met.count(it => it.kind == :traffic) == 1

@@ -1,14 +1,21 @@
 // Puts a backup's drives through the form's checks.
 import ./drive { Drive }
-import ./entry { recheck }
+import ./entry { is_complete, recheck }
 import ./merging { effect_of }
 import ./versions { Log, Version }
 
 // Only `Offer.of` makes one, and the log merges nothing else.
 pub type Offer { pub readonly accepted: Log, refused: List<Version> }
+  claim every _, version in @accepted.versions {
+    if version.content is :logged(drive) { is_complete(drive) }
+  }
 
 // A deleted drive isn't checked until it's restored, or a bad drive's deletion could never travel.
 pub fn Offer.of(versions: [Version], now: Moment) -> Offer {
+  claim every _, version in result.accepted.versions {
+    if version.content is :logged(drive) { drive.end.moment() <= now }
+  }
+
   var accepted = Log {}, refused = List<Version>()
   for version in versions {
     var content = version.content

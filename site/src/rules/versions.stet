@@ -31,11 +31,24 @@ pub fn Content.is_like(self, other: Content) -> Bool {
 pub data Version { content: Content, changes: Set<Text> = Set() }
 
 pub fn Version.is_made_from(self, other: Version) -> Bool {
+  claim result
+    == ((every it in other.changes { @changes.has(it) })
+      and any it in @changes { not other.changes.has(it) })
+
   @changes.has_all(other.changes) and not other.changes.has_all(@changes)
 }
 
 // The version that results from saving `content` over `before`. `change` is an id that's new.
 pub fn revise(before: Version?, content: Content, change: Text) -> Version {
+  claim result.content == content
+  claim if before is some(was) {
+    if content.is_like(was.content) {
+      result.changes == was.changes
+    } else {
+      was.changes.has(change) or result.is_made_from(was)
+    }
+  }
+
   earlier = before else {
     // Drives that are logged separately have different ids, but settings need telling apart.
     return Version {
@@ -47,6 +60,11 @@ pub fn revise(before: Version?, content: Content, change: Text) -> Version {
   var changes = earlier.changes
   if not content.is_like(earlier.content) { changes.add(change) }
   Version { content, changes }
+}
+
+pub proof fn being_made_from_passes_on(first: Version, second: Version, third: Version) {
+  require second.is_made_from(first) and third.is_made_from(second)
+  claim third.is_made_from(first) and not first.is_made_from(third)
 }
 
 // The version that stands for each drive, and for the settings once they've been set up.
