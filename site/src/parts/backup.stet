@@ -79,14 +79,14 @@ fn describe(found: [Difference], has_left_out: Bool) -> Text {
   }
 
   drives = found.count(it => it.effect == :addition)
-  deleted = found.count(it => it.effect == :deleted_entry)
+  deleted = found.count(it => it.effect == :deleted_entry and it.own is none)
   var added = List<Text>()
   if drives > 0 { added.push(drives.with_noun("drive", "drives")) }
   if deleted > 0 {
     added.push(deleted.with_noun("deleted drive", "deleted drives"))
   }
 
-  "Added {if added.is_empty() { "the settings" } else { locale.list(added) }} from the backup."
+  if added.is_empty() { "Merged the backup." } else { "Added {locale.list(added)} from the backup." }
 }
 
 data Backup { learner: Text, offer: Offer }

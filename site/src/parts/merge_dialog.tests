@@ -437,3 +437,15 @@ test "on a small phone, the list fits and the totals and buttons stay in sight" 
       and box.y + box.height <= 568.0
   }
 }
+
+test "two deletions ask nothing, and leave both with the details that were corrected" {
+  set_time_limit(120s)
+  (mom, dad) = parents()
+  end_at(mom, 2, "10:30")
+  for tab in [mom, dad] { delete(tab, "Jun 2, 10:00 AM") }
+  look_at(dad, download(mom))
+  expect dad.is_visible("Merged the backup.")
+  expect deleted(dad) == ["Jun 2, 2026 10:00 AM – 10:30 AM"]
+  look_at(mom, download(dad))
+  expect mom.is_visible("That backup has nothing new.") and log_on(mom) == log_on(dad)
+}
