@@ -29,14 +29,21 @@ These are proved for every log, for calls that return. The claims are in site/sr
 5. **A drive is offered whenever there is one.** The next drive is in the chosen weather, and has a condition or a combination that she has yet to manage. There's none only if no such drive keeps rule 4. A square under Skills gets a drive for its own combination if any such drive keeps rule 4 (suggestions.stet). Both rules take the tables `has_room_for` and `groundwork` as given. It's proved that those put no passing, merging, lane changes or heavy traffic in a parking lot or on side streets, and no stopping, parking or turning around on the highway, and that darkness, bad weather and busy roads wait for more than a parking lot. Tests sample the rest. The order of the suggestions, and that a smaller step leads toward the square, are only tested. One test also follows the suggestions from a first lesson until every combination is covered.
 6. **Each goal adds up just its own credit,** and the total is the sum of the days' credit in rule 3. The time to go is the least driving that could meet every goal, so it's zero only when all are met, and no goal is at 100% early (progress.stet).
 7. **The sign's pace finishes by the date,** and a minute a week less wouldn't. With under a week left, it's all of the time to go. **It never gives a pace for a date that the daily cap rules out,** and names the earliest finish instead: the cap leaves room for the time to go by the end of that day, and of no earlier one. While there's time to go, every other date that hasn't passed gets a pace, which is never more than seven days' cap (progress.stet). A test also logs each day's whole cap, and sees the hours end on the day that was named.
+8. **Merging loses nothing, and settles.** These are proved for each drive and for the settings, once every disagreement is answered, and given that a choice's random id is new (merging.stet, versions.stet).
+   - After one device merges another's backup, and the other merges the one that it then downloads, both have versions that are alike, and the second has nothing to answer.
+   - A version's result still stands after a merge, unless the other side's was made from it or was chosen over it. Two deletions leave a deletion, with the details of one of them.
+   - Merging the same backup again changes nothing, and asks nothing.
+   - A backup that goes straight in leaves each drive and the settings alike, apart from a deleted drive's details.
+
+   The proofs start from the versions that the form accepted. That a backup file and the form's checks hand on every such version unaltered is only tested. So are which versions count as alike, and the old and new values that the page lists. A test also runs three phones through random changes and backups, against a slow model that keeps a family tree of the changes.
 
 One rule is checked each time that a drive is saved:
 
-8. **A drive gets into the log only through the form's checks,** whether it's typed, moved to a new town or read from a backup. The compiler sees to that, since logbook.stet takes only a `Checked`, or a drive that it has just deleted. It's proved that such a drive had ended when it was checked, and has a road, one weather, one kind of traffic and a supervisor, with help marked only for darkness or for what it had (entry.stet). That its times and time zone are real, and that every drive from the form is accepted from a backup, are only tested. What's already in the browser's storage isn't checked again, apart from each drive's length.
+9. **A drive gets into the log only through the form's checks,** whether it's typed, moved to a new town, restored or read from a backup. The compiler sees to that, since logbook.stet takes only a `Checked`, a backup's checked `Offer`, or a drive that it has just deleted. It's proved that such a drive had ended when it was checked, and has a road, one weather, one kind of traffic and a supervisor, with help marked only for darkness or for what it had (entry.stet, offer.stet). That its times and time zone are real, and that every drive from the form is accepted from a backup, are only tested. What's already in the browser's storage isn't checked again, apart from each drive's length, and a deleted drive isn't checked until it's restored.
 
 The proofs stop at the rules' functions. That each screen passes them the right log, requirements and date, and shows their answers, is only tested. So are reading typed times across time zones and clock changes, saving, and the rest of backups. Credit is also compared with a slow model that walks through every minute, and a test adds up the printed sheet by date.
 
-What the page does when the browser refuses its storage is only tested. Page tests fill the storage, and test/storage.py makes Chromium's IndexedDB calls throw, for reads and for writes. A disk that's really full or damaged is untested, and so is a read that's refused while a backup is being opened.
+What the page does when the browser refuses its storage is only tested. Page tests fill the storage, and test/storage.py makes Chromium's IndexedDB calls throw, for reads and for writes. It also merges 1,000 corrections, and 1,000 disagreements. A disk that's really full or damaged is untested.
 
 ## Smaller rules
 
@@ -57,6 +64,7 @@ What the page does when the browser refuses its storage is only tested. Page tes
 - The latest drive with a condition decides whether she handles it, so help that's needed again makes it unfamiliar again.
 - Some conditions wait for others, as the highway does for merging, unless she has met them already. The table is `groundwork` in suggestions.stet.
 - Settings that one tab saves appear in the others, apart from any field that has been changed there.
+- If two tabs edit one drive, the later save stands, unless it altered nothing.
 - A form with unsaved changes asks before a link or a reload leaves it. A phone may not ask at a reload.
 - The page says that a drive or the settings were saved, or that a backup was merged or has nothing new, only once they're stored. If storing fails, a warning stays on every screen, and the change stays in the open log, where a backup includes it. It's tried again with the next save of its kind, or when a backup is merged. A deletion that isn't stored within a second is said to be only off this page, and can still be undone.
 - While the browser refuses to read the saved drives, every screen says so and suggests reloading. There are then no totals, squares, suggestions or sheet, no backup in or out, even while a change is unstored, and no new drive. The sample still works. So do the settings, but a new home town can't offer to move drives that weren't read.
@@ -68,16 +76,16 @@ What the page does when the browser refuses its storage is only tested. Page tes
 - A version that was made from another replaces it, through any number of changes and devices. The devices' clocks have no say, and an older backup undoes nothing. Drives that were logged separately stay separate, and may overlap.
 - If both sides changed a drive or the settings without having the other's change, and the results differ, that's a disagreement. So is an edit against a deletion, and so are differing settings that were set up separately. The page shows both, and asks which to keep. The choice is a change that's made from both.
 - Two versions of a drive are alike if the form would show the same for each. Two deletions never disagree. If their details differ, the deleted drive has those of the one that was changed more often, and every device breaks a tie in the same way.
-- A backup that would correct, delete or restore a drive, change the settings or raise a disagreement is listed first, with the total credit before and after, and the entries that would then overlap. Those figures take this device's version for a disagreement that has no answer yet. If another tab changes the log meanwhile, the list follows, and the answers are cleared. Any other backup goes straight in.
+- A backup that would correct, delete or restore a drive, change the settings or raise a disagreement is listed first, with the total credit before and after, and the entries that would then overlap. Those figures take this device's version for a disagreement that has no answer yet. If another tab changes the log meanwhile, the list follows, and the answers are cleared. Any other backup goes straight in, and one with nothing new says so.
 - A deleted drive earns nothing, overlaps nothing, shows neither skill nor help, and isn't printed. Restore puts it through the form's checks, and opens the form if it needs correcting. Undo puts back what was just deleted, unless it's back already.
 - The question about another learner's backup comes first, and is also asked when the learner has been renamed. Then the page names any version of a drive that the form would refuse, unless the log has it or a later one, and offers to go on without it. The log keeps its own. Downloading a backup names such drives too. A deletion is never refused.
 - A backup is refused whole if the forms would refuse its learner, its town's time zone or its hours, or if two of its drives have one id. So is one whose drives are all unknown to the log, and would all be refused.
 - A backup's drive is also refused if its clock is more than an hour from its town's. Browsers disagree for a while after a law changes the clocks, so a drive whose clock is out by an hour or less is accepted, and keeps the date and times that were typed.
 - The browser stores the settings apart from the drives, so it may refuse just one half of a merge. The page then says that the merge couldn't be saved, and opening the backup again brings the rest.
-- **Logs and backups from before backups carried changes have a limit.** They still open, but what's in them counts as never changed. So two such copies that differ are a disagreement, even if one was a correction of the other, and a copy that has been changed since replaces both without that question. A drive that was deleted back then left no trace, so a backup that has it adds it again. Delete it once more, and that travels.
+- **Logs and backups from before backups carried changes have a limit.** They still open, but what's in them counts as never changed. So two such copies that differ are a disagreement, even if one was a correction of the other, and a copy that has been changed since replaces both without that question. A drive that was deleted back then left no trace, so a backup that has it adds it again. Delete it once more, and that travels. A page from back then can't read a drive that this one has stored, so reload any tab that was left open.
 
 ## The code
 
 In site/src, rules/ has plain functions with no state or views, logbook.stet has all that's saved, screens/ has a file for each screen, and parts/ has the views that those are made of. test/ drives the built site in Chromium, for what a page test can't make a browser do.
 
-The page uses Stet's look, data_table, dialog, toasts, tabs, tooltips, combobox, uploads and icons. It leaves out two parts where they might have fit. The sheet for signing is a plain table, since it needs every row drawn and a last row of totals, and nothing to sort or page. The drive form has buttons in place of MultiSelect, since seeing every road and maneuver reminds people of what they did, and needs no typing on a phone.
+The page uses Stet's look, data_table, dialog, toasts, tabs, tooltips, combobox, uploads and icons. It leaves out three parts where they might have fit. The sheet for signing is a plain table, since it needs every row drawn and a last row of totals, and nothing to sort or page. The drive form has buttons in place of MultiSelect, since seeing every road and maneuver reminds people of what they did, and needs no typing on a phone. A merge is listed as cards in place of diff_view, since that compares lines of text, where these are labeled values and a disagreement's two sides are the controls for answering it.
