@@ -86,7 +86,11 @@ fn describe(found: [Difference], has_left_out: Bool) -> Text {
     added.push(deleted.with_noun("deleted drive", "deleted drives"))
   }
 
-  if added.is_empty() { "Merged the backup." } else { "Added {locale.list(added)} from the backup." }
+  if added.is_empty() {
+    "Merged the backup."
+  } else {
+    "Added {locale.list(added)} from the backup."
+  }
 }
 
 data Backup { learner: Text, offer: Offer }
