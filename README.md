@@ -11,7 +11,7 @@ A practice log for a learner driver and her parents. It counts supervised hours 
 Enter the learner, her town and what your licensing office asks for, or look around the sample first. Then press **Log a drive** after each drive, and mark where help was needed.
 
 - **Progress** has the hours by day, at night and in bad weather, and a next drive for the weather outside.
-- **Drives** lists what each entry earned, and lets you edit or delete it. Below are the drives that were deleted on any device, each with **Restore**.
+- **Drives** lists what each entry earned, and lets you edit or delete it. Below are the drives that were deleted on any device, each with **Restore** and **Erase**.
 - **Skills** has a square for each of 193 combinations, such as reversing in the rain. Pick one to plan a drive for it.
 - **Print** is the log for signing.
 - **Settings** has the requirements and backups. Clearing the browser's data erases the log, so download a backup now and then. To keep one log on several phones, open each other's backups.
@@ -72,17 +72,27 @@ What the page does when the browser refuses its storage is only tested. Page tes
 
 ## One log on several phones
 
-- A backup carries every change: edits, moves to another town, deletions, Undo and restorations, and the settings as one item. Saving something unaltered isn't a change. Taking a backup's home town moves no drive.
+- A backup carries every change: edits, moves to another town, deletions, erasures, Undo and restorations, and the settings as one item. Saving something unaltered isn't a change. Taking a backup's home town moves no drive.
 - A version that was made from another replaces it, through any number of changes and devices. The devices' clocks have no say, and an older backup undoes nothing. Drives that were logged separately stay separate, and may overlap.
 - If both sides changed a drive or the settings without having the other's change, and the results differ, that's a disagreement. So is an edit against a deletion, and so are differing settings that were set up separately. The page shows both, and asks which to keep. The choice is a change that's made from both.
 - Two versions of a drive are alike if the form would show the same for each. Two deletions never disagree. If their details differ, the deleted drive has those of the one that was changed more often, and every device breaks a tie in the same way.
-- A backup that would correct, delete or restore a drive, change the settings or raise a disagreement is listed first, with the total credit before and after, and the entries that would then overlap. Those figures take this device's version for a disagreement that has no answer yet. If another tab changes the log meanwhile, the list follows, and the answers are cleared. Any other backup goes straight in, and one with nothing new says so.
-- A deleted drive earns nothing, overlaps nothing, shows neither skill nor help, and isn't printed. Restore puts it through the form's checks, and opens the form if it needs correcting. Undo puts back what was just deleted, unless it's back already.
+- A backup that would correct, delete, erase or restore a drive, change the settings or raise a disagreement is listed first, with the total credit before and after, and the entries that would then overlap. Those figures take this device's version for a disagreement that has no answer yet. If another tab changes the log meanwhile, the list follows, and the answers are cleared. Any other backup goes straight in, and one with nothing new says so.
+- A deleted drive earns nothing, overlaps nothing, shows neither skill nor help, and isn't printed. Restore puts it through the form's checks, and opens the form if it needs correcting. Undo puts back what was just deleted, unless it's back already or has been erased.
 - The question about another learner's backup comes first, and is also asked when the learner has been renamed. Then the page names any version of a drive that the form would refuse, unless the log has it or a later one, and offers to go on without it. The log keeps its own. Downloading a backup names such drives too. A deletion is never refused.
 - A backup is refused whole if the forms would refuse its learner, its town's time zone or its hours, or if two of its drives have one id. So is one whose drives are all unknown to the log, and would all be refused.
 - A backup's drive is also refused if its clock is more than an hour from its town's. Browsers disagree for a while after a law changes the clocks, so a drive whose clock is out by an hour or less is accepted, and keeps the date and times that were typed.
 - The browser stores the settings apart from the drives, so it may refuse just one half of a merge. The page then says that the merge couldn't be saved, and opening the backup again brings the rest.
 - **Logs and backups from before backups carried changes have a limit.** They still open, but what's in them counts as never changed. So two such copies that differ are a disagreement, even if one was a correction of the other, and a copy that has been changed since replaces both without that question. A drive that was deleted back then left no trace, so a backup that has it adds it again. Delete it once more, and that travels. A page from back then can't read a drive that this one has stored, so reload any tab that was left open.
+
+## Erasing a deleted drive
+
+- **Erase** asks first, and so does **Erase all**, which appears with two or more deleted drives and covers every page of the list. Only drives that were listed when the question was asked, and are deleted when it's answered, are erased. Canceling changes nothing, and neither does agreeing while the saved drives can't be read.
+- Erasing changes no logged drive, total, square, suggestion or line of the sheet. Erasing in the sample touches nothing that's saved.
+- An erased drive has no Restore and no Undo. A form that another tab still has open on it says that it was erased, and won't save it.
+- All that was entered for it goes from the browser's storage, and from later backups. Only its random id and those of its changes stay, so that an older backup can't bring it back. Backups that were downloaded earlier still have it, as does another phone until it merges a newer one.
+- The page says that a drive was erased only once that's stored. If storing fails, the usual warning shows, and a reload before the next successful save brings the deleted drive back.
+- An erasure travels in backups. One that would erase a drive that the log has, logged or deleted, is listed first. One of a drive that the log never had is kept, but isn't listed or counted as new.
+- An erasure and a deletion never disagree, and the erasure stands unless the deletion was made from it. An erasure against an edit or a restoration that was made without it is a disagreement. Keeping the drive there is the only way to bring it back, and the phone that erased it lists that first.
 
 ## The code
 
