@@ -1,10 +1,10 @@
 /* Only the list scrolls, so the totals and the buttons stay in sight. */
 .merge { width: min(44rem, 100vw - 1rem); max-width: none; max-height: calc(100dvh - 1rem); padding: 0; overflow: hidden; overflow-wrap: anywhere }
 .merge[open] { display: flex; flex-direction: column; gap: 0 }
-h2 { margin: 0; padding: 1rem }
+h2 { margin: 0; padding: 1rem 1rem 0.25rem }
 h4 { margin: 0; font-size: 1em }
 
-.effects { display: grid; grid-template-columns: minmax(0, 1fr); gap: 1.25rem; margin: 0; padding: 0 1rem 1rem; overflow-y: auto; outline-offset: -2px }
+.effects { display: grid; grid-template-columns: minmax(0, 1fr); gap: 1.25rem; margin: 0; padding: 0.75rem 1rem 1rem; overflow-y: auto; outline-offset: -2px }
 section > p, section > .row, .change { margin-top: 0.6rem }
 
 .change, .version { display: flex; flex-direction: column; align-items: stretch; gap: 0.25rem; padding: 0.6rem 0.75rem; border: 1px solid var(--border); border-radius: var(--radius); font-weight: 400 }

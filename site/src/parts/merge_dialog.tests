@@ -449,3 +449,11 @@ test "two deletions ask nothing, and leave both with the details that were corre
   look_at(mom, download(dad))
   expect mom.is_visible("That backup has nothing new.") and log_on(mom) == log_on(dad)
 }
+
+test "the focus ring around the list keeps clear of its first heading" {
+  set_time_limit(120s)
+  tab = older_log()
+  look_at(tab, older_backup([older_drive(1, minutes: 30)]))
+  expect tab.is_focused(css(".effects"))
+  expect tab.bounding_box(css(".merge h3")).y - tab.bounding_box(css(".effects")).y >= 8.0
+}

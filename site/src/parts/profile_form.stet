@@ -118,7 +118,7 @@ pub view ProfileForm(saved: Profile?, submit_label: Str, on.save: Profile) {
     </div>
     <PlacePicker label="Home town" place={edit @draft.home}/>
     <small class="muted">
-      "The town gives the times of sunrise and sunset, and stays on this device."
+      "The town gives the times of sunrise and sunset, and is never sent to a server."
     </small>
     <hr/>
     <hgroup>

@@ -120,3 +120,11 @@ test "a link doesn't throw away settings that haven't been saved" {
   expect tab.browser_messages() == ["Leave without saving the settings?"]
   expect tab.value("Daily cap, in minutes") == "60"
 }
+
+test "Settings says that the town is never sent to a server" {
+  tab = start_log()
+  tab.click("Settings")
+  expect tab.is_visible(
+    "The town gives the times of sunrise and sunset, and is never sent to a server."
+  )
+}
