@@ -22,6 +22,7 @@ pub data Book {
   profile_changes: Set<Text> = older_setup,
   drive_changes: Map<Text, Set<Text>> = Map(),  // By id, for each drive that has any.
   deleted: List<Drive> = [],
+  erased: List<Text> = [],  // Only their ids.
   drives: List<Drive>,
 }
 
@@ -30,6 +31,7 @@ pub Book is Json { is_saved = true }
 pub fn Book.of(log: Log) -> Book? {
   var book = Book { profile: try log.profile(), deleted: log.deleted(), drives: log.drives() }
   for subject, version in log.versions {
+    if version.content is :erased(id) { book.erased.push(id) }
     match subject {
       :settings => book.profile_changes = version.changes
       :drive(id) => if not version.changes.is_empty() { book.drive_changes[id] = version.changes }
@@ -41,11 +43,12 @@ pub fn Book.of(log: Log) -> Book? {
 
 pub fn Book.versions(self) -> List<Version> {
   [Version { content: :settings(@profile), changes: @profile_changes }]
-    + @drives.map(it => Version { content: :logged(it), changes: @changes_to(it) })
-    + @deleted.map(it => Version { content: :deleted(it), changes: @changes_to(it) })
+    + @drives.map(it => Version { content: :logged(it), changes: @changes_to(it.id) })
+    + @deleted.map(it => Version { content: :deleted(it), changes: @changes_to(it.id) })
+    + @erased.map(id => Version { content: :erased(id), changes: @changes_to(id) })
 }
 
-fn Book.changes_to(self, drive: Drive) -> Set<Text> { @drive_changes.get(drive.id) else Set() }
+fn Book.changes_to(self, id: Str) -> Set<Text> { @drive_changes.get(id) else Set() }
 
 data Saved { profile: Profile? = none, changes: Set<Text> = older_setup }
 Saved is Json
@@ -54,7 +57,9 @@ fn Saved.version(self) -> Version? {
   Version { content: :settings(try @profile), changes: @changes }
 }
 
-data SavedDrive { drive: Drive, is_deleted: Bool = false, changes: Set<Text> = Set() }
+// `drive` is none once it has been erased.
+data SavedDrive { drive: Drive?, is_deleted: Bool = false, changes: Set<Text> = Set() }
+  where is_deleted or drive is not none
 
 SavedDrive is Json {
   is_saved = true
@@ -62,11 +67,9 @@ SavedDrive is Json {
   fn upgrade(take old: Drive) -> SavedDrive { SavedDrive { drive: old } }
 }
 
-fn SavedDrive.version(self) -> Version {
-  Version {
-    content: if @is_deleted { :deleted(@drive) } else { :logged(@drive) },
-    changes: @changes,
-  }
+fn SavedDrive.version(self, id: Str) -> Version {
+  drive = @drive else return Version { content: :erased(id), changes: @changes }
+  Version { content: if @is_deleted { :deleted(drive) } else { :logged(drive) }, changes: @changes }
 }
 
 // Stet's own notice doesn't come back once it's dismissed, so the page draws `has_failed_to_store`.
@@ -81,7 +84,7 @@ pub live is_sample = @sample_log is not none
 pub live log: Log = @sample_log else stored_log()
 
 fn stored_log() -> Log {
-  var all = @saved_drives.all.map((_, it) => it.version())
+  var all = @saved_drives.all.map((id, it) => it.version(id))
   if @saved.value.version() is some(settings) { all.push(settings) }
   Log.of(all)
 }
@@ -139,7 +142,7 @@ pub fn drives_overlapping(drive: Drive) -> List<Drive> {
 fn version_of(subject: Subject) -> Version? {
   if @sample_log is some(open) { return open.versions.get(subject) }
   match subject {
-    :drive(id) => @saved_drives.all.get(id)?.version()
+    :drive(id) => @saved_drives.all.get(id)?.version(id)
     :settings => @saved.value.version()
   }
 }
@@ -158,6 +161,7 @@ fn put(version: Version) {
   match version.content {
     :logged(drive) => @saved_drives.set(drive.id, SavedDrive { drive, changes })
     :deleted(drive) => @saved_drives.set(drive.id, SavedDrive { drive, is_deleted: true, changes })
+    :erased(id) => @saved_drives.set(id, SavedDrive { drive: none, is_deleted: true, changes })
     :settings(changed) => @saved.set(Saved { profile: changed, changes })
   }
 }
@@ -179,8 +183,8 @@ pub fn merge(offer: Offer, answers: Map<Subject, Side>) {
 // A backup that's opened again has nothing new to save, though its drives may not be stored yet.
 fn retry_failed_saves() {
   if @saved.has_failed { @saved.set(@saved.value) }
-  if @saved_drives.has_failed and @saved_drives.all.values().first() is some(first) {
-    put(first.version())
+  if @saved_drives.has_failed and @saved_drives.all.keys().first() is some(id) {
+    if version_of(:drive(id)) is some(first) { put(first) }
   }
 }
 

@@ -103,7 +103,7 @@ fn read_book(text: Str, now: Moment) -> Backup? {
   if unicode.trim(profile.learner).is_empty() or profile.required.total_hours == 0 { return none }
   if not clocks.is_zone(profile.home.zone) { return none }
 
-  ids = (book.drives + book.deleted).map(it => it.id)
+  ids = (book.drives + book.deleted).map(it => it.id) + book.erased
   if Set.of(ids).size < ids.size { return none }
 
   offer = Offer.of(book.versions(), now)

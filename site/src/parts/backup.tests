@@ -127,6 +127,7 @@ test "a backup with anything that a form would refuse changes nothing" {
   for bad in spoiled(drive).map(it => text.replace(drive, it)) + [
     text.replace(drive, "{drive},{drive}"),
     text.replace(`"deleted":[]`, `"deleted":[` + drive + "]"),
+    text.replace(`"erased":[]`, `"erased":` + json.encode([drives_in(text)[0].id])),
     text.replace(drive, "").replace("America/New_York", ""),
     text.replace(`"Maya"`, `" "`),
     text.replace(`"total_hours":10`, `"total_hours":0`),

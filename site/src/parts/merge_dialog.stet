@@ -21,7 +21,7 @@ pub view MergeDialog() {
 
 view Review(offer: Offer) {
   var answers = Map<Subject, Side>()
-  live found = merging.differences(logbook.log, offer.accepted).sorted_by(it => start_of(it.theirs))
+  live found = merging.differences(logbook.log, offer.accepted).sorted_by(start_of)
   live disputed = @found.filter(it => it.effect == :disagreement).map(it => it.subject)
   live unanswered = @disputed.count(it => not @answers.has(it))
   live after = logbook.lines_if_merged(offer, @answers)
@@ -88,8 +88,18 @@ view Review(offer: Offer) {
   </dialog.AlertDialog>
 }
 
-fn start_of(content: Content) -> Int {
-  if content is :logged(drive) | :deleted(drive) { drive.start.at } else { -1 }
+// An erased version has nothing to show, so the other side's stands for both.
+fn to_show(own: Content, theirs: Content) -> (Content, Content) {
+  match (own, theirs) {
+    (:erased(_), _) => (theirs, theirs)
+    (_, :erased(_)) => (own, own)
+    else => (own, theirs)
+  }
+}
+
+fn start_of(item: Difference) -> Int {
+  (_, after) = to_show(item.own else item.theirs, item.theirs)
+  if after is :logged(drive) | :deleted(drive) { drive.start.at } else { -1 }
 }
 
 fn heading(effect: Effect, count: Int) -> Text {
@@ -98,7 +108,10 @@ fn heading(effect: Effect, count: Int) -> Text {
     :new_settings | :first_settings => "New settings"
     :correction => count.with_noun("correction", "corrections")
     :deletion => count.with_noun("deletion", "deletions")
+    :erased_drive => "{count.with_noun("deletion", "deletions")}, erased for good"
+    :erased_entry => "{count.with_noun("deleted drive", "deleted drives")}, erased for good"
     :restoration => count.with_noun("restoration", "restorations")
+    :returned_entry => "{count.with_noun("erased drive", "erased drives")}, back among the deleted"
     :addition => count.with_noun("new drive", "new drives")
     :deleted_entry => "{count.with_commas()} for the list of deleted drives"
   }
@@ -110,7 +123,7 @@ fn title(content: Content) -> Text {
 }
 
 view Change(item: Difference) {
-  before = item.own else item.theirs
+  (before, after) = to_show(item.own else item.theirs, item.theirs)
 
   <div class="change">
     if before is :logged(drive) | :deleted(drive) {
@@ -120,7 +133,7 @@ view Change(item: Difference) {
       }
     }
     <dl>
-      for fact in facts.compare(before, item.theirs) {
+      for fact in facts.compare(before, after) {
         if fact.differs {
           <div>
             <dt>{fact.label}</dt>
@@ -136,11 +149,13 @@ view Change(item: Difference) {
 
 view Question(own: Content, theirs: Content, answer: Side?, on.answer: Side) {
   var group = page.uuid()
-  live compared = facts.compare(own, theirs)
+  live shown = to_show(own, theirs)
+  live compared = facts.compare(@shown.0, @shown.1)
 
   <fieldset class="question">
-    <legend>{title(own)}</legend>
+    <legend>{title(@shown.0)}</legend>
     for side in Side.all {
+      content = if side == :here { own } else { theirs }
       <label class="version">
         <span class="side">
           <input
@@ -150,11 +165,11 @@ view Question(own: Content, theirs: Content, answer: Side?, on.answer: Side) {
             on.change={on.answer(side)}
           />
           {side.label}
-          if (if side == :here { own } else { theirs }) is :deleted(_) {
-            " " <mark>"Deleted"</mark>
-          }
+          if content is :deleted(_) { " " <mark>"Deleted"</mark> }
+          if content is :erased(_) { " " <mark>"Erased for good"</mark> }
         </span>
         for fact in @compared {
+          if content is :erased(_) { continue }
           <span class="fact">
             <span class="muted">{fact.label}</span>
             if fact.differs {

@@ -457,3 +457,18 @@ test "the focus ring around the list keeps clear of its first heading" {
   expect tab.is_focused(css(".effects"))
   expect tab.bounding_box(css(".merge h3")).y - tab.bounding_box(css(".effects")).y >= 8.0
 }
+
+test "an erasure in a backup is stored and passed on, and outlasts an older copy of its drive" {
+  set_time_limit(120s)
+  tab = older_log()
+  erasure = older_backup([]).replace(
+    `"drives"`,
+    `"drive_changes":{"june 3":["delete","erase"]},"erased":["june 3"],"drives"`,
+  )
+  look_at(tab, erasure)
+  expect listed(tab) == ["1 deletion, erased for good"]
+  tab.click("Merge")
+  expect has_nothing_new(tab, older_backup([older_drive(3)]))
+  expect total(tab) == "2 h" and tab.count(css(".alert")) == 0 and deleted(tab).is_empty()
+  expect family.book_in(download(tab)).erased == ["june 3"]
+}

@@ -11,11 +11,17 @@ spec fn are_both_deleted(a: Version, b: Version) -> Bool {
   a.content is :deleted(_) and b.content is :deleted(_)
 }
 
+spec fn is_erased_by(deletion: Version, erasure: Version) -> Bool {
+  deletion.content is :deleted(_) and erasure.content is :erased(_)
+}
+
 spec fn disagree(a: Version, b: Version) -> Bool {
   not (a.is_made_from(b)
     or b.is_made_from(a)
     or a.content.is_like(b.content)
-    or are_both_deleted(a, b))
+    or are_both_deleted(a, b)
+    or is_erased_by(a, b)
+    or is_erased_by(b, a))
 }
 
 // The version that stands without anyone being asked. It's none if the two are a disagreement.
@@ -29,6 +35,12 @@ pub fn settle(own: Version, theirs: Version) -> Version? {
 
   changes = own.changes.union(theirs.changes)
   if own.content.is_like(theirs.content) { return Version { content: own.content, changes } }
+
+  // Both sides have deleted the drive, and one wants it gone for good.
+  if (own.content, theirs.content) is (:erased(id), :deleted(_)) | (:deleted(_), :erased(id)) {
+    return Version { content: :erased(id), changes }
+  }
+
   (:deleted(mine), :deleted(other)) = (own.content, theirs.content) else return none
 
   // Two deletions can differ in their details, and every device has to keep the same ones.
@@ -104,7 +116,10 @@ pub table Effect | needs_look: Bool {
   new_settings   | true
   correction     | true
   deletion       | true
+  erased_drive   | true  // A drive that's logged here would be deleted, and erased too.
+  erased_entry   | true  // One that's already deleted here would be erased.
   restoration    | true
+  returned_entry | true  // One that was erased here would be back among the deleted.
   first_settings | false
   addition       | false
   deleted_entry  | false  // Only the list of deleted drives changes.
@@ -115,6 +130,7 @@ pub fn effect_of(own: read Version?, theirs: Version) -> Effect? {
     return match theirs.content {
       :logged(_) => :addition
       :deleted(_) => :deleted_entry
+      :erased(_) => none
       :settings(_) => :first_settings
     }
   }
@@ -124,7 +140,10 @@ pub fn effect_of(own: read Version?, theirs: Version) -> Effect? {
   match (mine.content, settled.content) {
     (:logged(_), :logged(_)) => :correction
     (:logged(_), :deleted(_)) => :deletion
-    (:deleted(_), :logged(_)) => :restoration
+    (:logged(_), :erased(_)) => :erased_drive
+    (:deleted(_), :erased(_)) => :erased_entry
+    (:deleted(_) | :erased(_), :logged(_)) => :restoration
+    (:erased(_), :deleted(_)) => :returned_entry
     (:deleted(_), :deleted(_)) => :deleted_entry
     else => :new_settings
   }
@@ -203,6 +222,7 @@ spec fn is_accounted_for(
   (every it in version.changes { merged.changes.has(it) })
     and (merged.content.is_like(version.content)
       or (are_both_deleted(version, rival) and merged.content == rival.content)
+      or (is_erased_by(version, rival) and merged.content == rival.content)
       or (rival.is_made_from(version) and merged.content == rival.content)
       or (disagree(version, rival) and is_rival_chosen and merged.content == rival.content))
 }

@@ -9,6 +9,9 @@ type Note = Int where 0 <= it < 3
 // What the model knows of a drive or the settings: its note, and whether it's deleted.
 data State { note: Int, is_deleted: Bool = false }
 
+// An erased drive is a deleted one whose note is gone.
+const erased = State { note: -1, is_deleted: true }
+
 fn State.content(self, is_settings: Bool) -> Content {
   if is_settings {
     return :settings(Profile {
@@ -20,6 +23,7 @@ fn State.content(self, is_settings: Bool) -> Content {
   }
 
   drive = Drive { ..drive_on(1, "10:00", 60), notes: "{@note}" }
+  if self == erased { return :erased(drive.id) }
   if @is_deleted { :deleted(drive) } else { :logged(drive) }
 }
 
@@ -46,7 +50,11 @@ fn changed(edit tree: List<List<Int>>, parents: List<Int>, state: State) -> Copy
 }
 
 // Every step leaves a backup, and a merge opens the one from `age` steps ago.
-type Step = write(Phone, Note) | delete_or_restore(Phone) | open(Phone, age: u8, Side)
+type Step =
+  | write(Phone, Note)
+  | delete_or_restore(Phone)
+  | erase(Phone)
+  | open(Phone, age: u8, Side)
 
 fn follow(notes: [Note; 3], is_settings: Bool, steps: [Step]) {
   var tree = List<List<Int>>()
@@ -55,7 +63,7 @@ fn follow(notes: [Note; 3], is_settings: Bool, steps: [Step]) {
   var backups = List.filled_by(3, i => (copies[i], logs[i]))
   subject = State { note: 0 }.content(is_settings).subject()
   for i, step in steps {
-    (:write(phone, _) | :delete_or_restore(phone) | :open(phone, _, _)) = step
+    (:write(phone, _) | :delete_or_restore(phone) | :erase(phone) | :open(phone, _, _)) = step
     own: Copy = copies[phone]
     if step is :open(_, age, side) {
       (theirs, backup) = backups[backups.size - 1 - Int(age) % backups.size]
@@ -72,6 +80,8 @@ fn follow(notes: [Note; 3], is_settings: Bool, steps: [Step]) {
         changed(edit tree, both, if side == :here { own.state } else { theirs.state })
       } else if is_behind != is_ahead {
         if is_behind { theirs } else { own }
+      } else if own.state == erased or theirs.state == erased {
+        Copy { state: erased, latest: both }
       } else {
         // The ticket leaves open whose details two deletions keep.
         kept = [own.state, theirs.state].first_where(
@@ -80,12 +90,18 @@ fn follow(notes: [Note; 3], is_settings: Bool, steps: [Step]) {
         Copy { state: kept else panic("neither version was kept"), latest: both }
       }
 
+      if (own.state == erased) != (copies[phone].state == erased) {
+        expect found.any(it => it.effect.needs_look)
+      }
+
       expect found.is_empty() == (not is_asked and copies[phone].state == own.state)
       expect differences(logs[phone], backup).is_empty()
       expect merge(logs[phone], backup, Map(), "again") == logs[phone]
       expect differences(merge(backup, logs[phone], Map(), "back"), logs[phone]).is_empty()
     } else {
       state = match step {
+        _ if own.state == erased => erased
+        :erase(_) => if own.state.is_deleted { erased } else { own.state }
         :write(_, note) => State { note }
         else => State { ..own.state, is_deleted: not is_settings and not own.state.is_deleted }
       }
@@ -112,6 +128,28 @@ test "two phones that answer one disagreement differently disagree again" {
   follow([0, 0, 0], false, [
     :write(0, 1), :write(1, 2), :open(0, 0, :here), :open(1, 2, :here), :open(0, 0, :backup),
   ])
+}
+
+test "an erasure meets every other change to its drive, from either side" {
+  dads: List<Step> = each(
+    List<Step>(),
+    [:write(1, 1)],
+    [:delete_or_restore(1)],
+    [:write(1, 1), :delete_or_restore(1)],
+    [:delete_or_restore(1), :delete_or_restore(1)],
+    [:delete_or_restore(1), :erase(1)],
+  )
+  moms: List<Step> = [:delete_or_restore(0), :erase(0)]
+  side = each(Side.all)
+  follow([0, 0, 0], false, dads + moms + [:open(1, 0, side), :open(0, 0, side)])
+  follow([0, 0, 0], false, moms + dads + [:open(0, 0, side), :open(1, 0, side)])
+
+  // Dad may keep the drive, and then delete it.
+  follow(
+    [0, 0, 0],
+    false,
+    dads + moms + [:open(1, 0, side), :delete_or_restore(1), :open(0, 0, side)],
+  )
 }
 
 test "two deletions keep the details of the one that was corrected, whoever merges" {

@@ -4,7 +4,8 @@ import ./drive { Drive }
 import ./entry { Entry }
 import ./profile { Profile }
 
-pub type Content = logged(Drive) | deleted(Drive) | settings(Profile)
+// An erased drive leaves its random id behind, or any older backup would add it again.
+pub type Content = logged(Drive) | deleted(Drive) | erased(id: Text) | settings(Profile)
 
 // What a version is a version of.
 pub type Subject = drive(id: Text) | settings
@@ -12,6 +13,7 @@ pub type Subject = drive(id: Text) | settings
 pub fn Content.subject(self) -> Subject {
   match self {
     :logged(drive) | :deleted(drive) => :drive(drive.id)
+    :erased(id) => :drive(id)
     :settings(_) => :settings
   }
 }
@@ -21,6 +23,7 @@ pub fn Content.subject(self) -> Subject {
 pub fn Content.is_like(self, other: Content) -> Bool {
   match (self, other) {
     (:logged(a), :logged(b)) | (:deleted(a), :deleted(b)) => Entry.shown(a) == Entry.shown(b)
+    (:erased(_), :erased(_)) => true
     (:settings(a), :settings(b)) => a == b
     else => false
   }
