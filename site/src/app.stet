@@ -19,6 +19,9 @@ import ./screens/welcome { Welcome }
 
 const config = site.Config { base: "./", permissions: [:feature(:geolocation)] }
 
+// Canceling the question erases nothing.
+claim before logbook.erase_drives(_) { last dialog.confirm returned true }
+
 table Screen | label: Str | icon: icons.Drawing {
   overview   | "Progress" | icons.route
   drives     | "Drives"   | icons.list

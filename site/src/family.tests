@@ -124,3 +124,53 @@ pub fn drives_in(text: Str) -> List<Drive> { book_in(text).drives.sorted_by(it =
 
 // All that the tab would back up, in a form where the order of the drives doesn't matter.
 pub fn log_on(tab: BrowserTab) -> Log { Log.of(book_in(download(tab)).versions()) }
+
+pub fn log_june(tab: BrowserTab, day: Int, from: Str = "10:00", supervisor: Str = "Mom") {
+  log_drive(tab, day, from, "11:00", supervisor: supervisor, month: 6, year: 2026)
+}
+
+pub fn phone_from(backup: Str, name: Str) -> BrowserTab {
+  tab = open_page(browser: name)
+  open(tab, backup)
+  tab
+}
+
+// A reload clears away the earlier notices.
+pub fn look_at(tab: BrowserTab, backup: Str) {
+  tab.click("Settings")
+  tab.reload()
+  open(tab, backup)
+}
+
+pub fn has_nothing_new(tab: BrowserTab, backup: Str) -> Bool {
+  before = log_on(tab)
+  look_at(tab, backup)
+  tab.is_visible("That backup has nothing new.") and log_on(tab) == before
+}
+
+pub fn listed(tab: BrowserTab) -> List<Text> { tab.texts(css(".merge h3")) }
+
+pub fn outcome(tab: BrowserTab) -> List<Text> { tab.texts(css(".outcome p")) }
+
+pub fn total(tab: BrowserTab) -> Text {
+  tab.click("Progress")
+  tab.texts(css(".earned"))[0]
+}
+
+pub fn deleted(tab: BrowserTab) -> List<Text> {
+  tab.click("Drives")
+  tab.texts(css(".deleted .when"))
+}
+
+pub fn delete(tab: BrowserTab, drive: Str) {
+  tab.click("Drives")
+  tab.click("Delete {drive}")
+}
+
+pub fn end_at(tab: BrowserTab, day: Int, end: Str, picks: [Str] = []) {
+  tab.click("Drives")
+  tab.click("Edit Jun {day}, 10:00 AM")
+  tab.type("End", end)
+  for pick in picks { tab.click(pick) }
+  tab.click("Save drive")
+}

@@ -5,6 +5,7 @@ import storage
 import time { Date }
 import ./rules/drive { Drive }
 import ./rules/entry { Checked }
+import ./rules/erasing
 import ./rules/ledger { Line }
 import ./rules/merging { Side }
 import ./rules/offer { Offer }
@@ -111,12 +112,12 @@ pub live has_failed_to_store = @saved.has_failed or @saved_drives.has_failed
 pub live is_profile_stored = not @saved.has_failed
 pub live are_drives_stored = @saved_drives.is_saved
 
-// Waits for the disk, however many saves fail first. Returns false if any of these has been changed
-// or deleted by then. The sample's drives have nothing to wait for.
-pub fn wait_until_stored(expected: [Drive]) -> Bool {
+// Waits for the disk, however many saves fail first. Returns false if any of these drives has been
+// changed again by then. The sample's have nothing to wait for.
+pub fn wait_until_stored(expected: [Content]) -> Bool {
   if @is_sample { return true }
   await until @are_drives_stored
-  expected.all(it => version_of(:drive(it.id))?.content == :logged(it))
+  expected.all(it => version_of(it.subject())?.content == it)
 }
 
 fn tally(drives: [Drive], settings: Profile?) -> List<Line> {
@@ -172,12 +173,15 @@ pub fn save_profile(changed: Profile) { save(:settings(changed)) }
 pub fn save_drive(checked: Checked) { save(:logged(checked.drive)) }
 
 // Nothing waits in between, so the drives are stored all or none.
-pub fn merge(offer: Offer, answers: Map<Subject, Side>) {
-  retry_failed_saves()
-  merged = merging.merge(@log, offer.accepted, answers, page.uuid())
-  for subject, version in merged.versions {
+fn put_all(changed: Log) {
+  for subject, version in changed.versions {
     if version_of(subject) != version { put(version) }
   }
+}
+
+pub fn merge(offer: Offer, answers: Map<Subject, Side>) {
+  retry_failed_saves()
+  put_all(merging.merge(@log, offer.accepted, answers, page.uuid()))
 }
 
 // A backup that's opened again has nothing new to save, though its drives may not be stored yet.
@@ -203,6 +207,18 @@ pub fn put_back(removed: Removed) {
   is_deleted = @deleted.any(it => it.id == removed.drive.id)
   if removed.was_sample == @is_sample and is_deleted { save(:logged(removed.drive)) }
 }
+
+// Erases those of the drives that are still deleted, and returns what they were.
+pub fn erase_drives(ids: Set<Text>) -> List<Drive> {
+  // Another tab may have restored one, in a save that this tab couldn't read.
+  if @is_unread { return [] }
+
+  found = @deleted.filter(it => ids.has(it.id))
+  put_all(erasing.erase(@log, ids, page.uuid()))
+  found
+}
+
+pub fn is_erased(id: Str) -> Bool { version_of(:drive(id))?.content == :erased(id) }
 
 pub fn open_sample(today: Date) {
   required = Requirements {

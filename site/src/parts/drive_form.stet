@@ -74,7 +74,7 @@ view DriveForm(start: Entry) {
     checked = Entry { ..@draft, helped }.finish(Clock.now()) catch _ { return }
     logbook.save_drive(checked)
     storage_alerts.report_when_stored(
-      [checked.drive],
+      [:logged(checked.drive)],
       "Saved a drive of {words.length(checked.drive.length())}.",
     )
     @opened = none

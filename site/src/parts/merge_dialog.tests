@@ -1,11 +1,7 @@
 import test_tabs { BrowserTab, css, open_tab, role, wait }
-import ../family { download, log_drive, log_on, open, open_page }
+import ../family { delete, deleted, download, end_at, has_nothing_new, listed, log_june, log_on, look_at, open, open_page, outcome, phone_from, total }
 
 with test_tabs
-
-fn log_june(tab: BrowserTab, day: Int, from: Str = "10:00", supervisor: Str = "Mom") {
-  log_drive(tab, day, from, "11:00", supervisor: supervisor, month: 6, year: 2026)
-}
 
 // Mom's log, with an hour on each of June's first three days.
 fn moms_phone() -> BrowserTab {
@@ -17,55 +13,10 @@ fn moms_phone() -> BrowserTab {
   tab
 }
 
-fn phone_from(backup: Str, name: Str) -> BrowserTab {
-  tab = open_page(browser: name)
-  open(tab, backup)
-  tab
-}
-
 fn parents() -> (BrowserTab, BrowserTab) {
   mom = moms_phone()
   dad = phone_from(download(mom), "dad")
   (mom, dad)
-}
-
-// A reload clears away the earlier notices.
-fn look_at(tab: BrowserTab, backup: Str) {
-  tab.click("Settings")
-  tab.reload()
-  open(tab, backup)
-}
-
-fn has_nothing_new(tab: BrowserTab, backup: Str) -> Bool {
-  before = log_on(tab)
-  look_at(tab, backup)
-  tab.is_visible("That backup has nothing new.") and log_on(tab) == before
-}
-
-fn listed(tab: BrowserTab) -> List<Text> { tab.texts(css(".merge h3")) }
-fn outcome(tab: BrowserTab) -> List<Text> { tab.texts(css(".outcome p")) }
-
-fn total(tab: BrowserTab) -> Text {
-  tab.click("Progress")
-  tab.texts(css(".earned"))[0]
-}
-
-fn deleted(tab: BrowserTab) -> List<Text> {
-  tab.click("Drives")
-  tab.texts(css(".deleted .when"))
-}
-
-fn delete(tab: BrowserTab, drive: Str) {
-  tab.click("Drives")
-  tab.click("Delete {drive}")
-}
-
-fn end_at(tab: BrowserTab, day: Int, end: Str, picks: [Str] = []) {
-  tab.click("Drives")
-  tab.click("Edit Jun {day}, 10:00 AM")
-  tab.type("End", end)
-  for pick in picks { tab.click(pick) }
-  tab.click("Save drive")
 }
 
 fn keep(tab: BrowserTab, question: Int, side: Side) {

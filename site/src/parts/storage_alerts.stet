@@ -1,7 +1,7 @@
 // What the page says about the browser's storage, which may be slow or refuse it.
 import widgets/toasts
 import ../logbook
-import ../rules/drive { Drive }
+import ../rules/versions { Content }
 
 pub view UnreadAlert() {
   if logbook.is_unread {
@@ -27,8 +27,8 @@ pub view UnstoredAlert() {
   }
 }
 
-// Reports that these drives are in the log, but only once they'd outlast a reload.
-pub action report_when_stored(drives: List<Drive>, report: Text) {
+// Reports that these drives are logged or erased, but only once that would outlast a reload.
+pub action report_when_stored(drives: List<Content>, report: Text) {
   overlap if running
 
   if await logbook.wait_until_stored(drives) { toasts.show(report, kind: :success) }

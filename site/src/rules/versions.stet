@@ -42,7 +42,7 @@ pub fn Version.is_made_from(self, other: Version) -> Bool {
 }
 
 // The version that results from saving `content` over `before`. `change` is an id that's new.
-pub fn revise(before: Version?, content: Content, change: Text) -> Version {
+pub fn revise(before: read Version?, content: Content, change: Text) -> Version {
   claim result.content == content
   claim if before is some(was) {
     if content.is_like(was.content) {

@@ -4,4 +4,5 @@
 .credit strong { display: block }
 .actions { display: flex; gap: 0.25rem }
 .actions button { flex: none; width: 2.25rem }
+.choices { display: flex; gap: 0.5rem }
 main.flow section.deleted { margin-top: 1rem }

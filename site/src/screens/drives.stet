@@ -3,6 +3,7 @@ import icons { Icon }
 import locale
 import router
 import extra/data_table { DataTable, Query, column }
+import widgets/dialog
 import widgets/toasts
 import ../logbook
 import ../parts/drive_form
@@ -13,6 +14,7 @@ import ../rules/conditions { Condition }
 import ../rules/drive { Drive }
 import ../rules/entry { Entry, recheck }
 import ../rules/ledger { Line }
+import ../rules/versions { Content }
 
 // What the table sorts and searches by.
 data Row {
@@ -168,7 +170,10 @@ action delete(drive: Drive) {
     "The drive of {words.when(drive)} is off this page, but may be back after a reload."
   }
 
-  if await toasts.show_with_button(report, "Undo") { logbook.put_back(removed) }
+  await race(
+    () => { await until logbook.is_erased(drive.id) },
+    () => if await toasts.show_with_button(report, "Undo") { logbook.put_back(removed) },
+  )
 }
 
 data DeletedRow { id: Text, start: Moment, supervisor: Text }
@@ -180,7 +185,7 @@ view DeletedDrives() {
     column("start", "When"),
     column("practice", "Practiced", sortable: false, cell_class: "wrap", has_data: false),
     column("supervisor", "Supervisor"),
-    data_table.actions_column("Actions", width: 120),
+    data_table.actions_column("Actions", width: 170),
   ]
   live table = data_table.table(
     logbook.deleted.map(it => DeletedRow {
@@ -194,16 +199,21 @@ view DeletedDrives() {
   )
 
   <section class="panel deleted">
-    <hgroup>
-      <h2>"Deleted drives"</h2>
-      <p>
-        if @drives.is_empty() {
-          "A drive that's deleted on any device can be restored here."
-        } else {
-          "These earn nothing, show no skill or help, and aren't printed."
-        }
-      </p>
-    </hgroup>
+    <header>
+      <hgroup>
+        <h2>"Deleted drives"</h2>
+        <p>
+          if @drives.is_empty() {
+            "A drive that's deleted on any device can be restored here."
+          } else {
+            "These earn nothing, show no skill or help, and aren't printed."
+          }
+        </p>
+      </hgroup>
+      if @drives.size > 1 {
+        <button class="small" on.click={ask_to_erase(logbook.deleted)}>"Erase all"</button>
+      }
+    </header>
     if not @drives.is_empty() {
       <data_table.Table table={@table} label="Deleted drives">
         view cell(row, field) {
@@ -220,14 +230,17 @@ view DeletedCell(drive: Drive, field: Str) {
     "start" => <div class="when"><When drive={drive}/></div>
     "practice" => <Practice drive={drive}/>
     "supervisor" => "{drive.supervisor}"
-    else => <button
-      class="small"
-      aria-label="Restore {words.when(drive)}"
-      on.click={restore(drive)}
-    >
-      "Restore"
-    </button>
+    else => <div class="choices"><DeletedActions drive={drive}/></div>
   }
+}
+
+view DeletedActions(drive: Drive) {
+  <button class="small" aria-label="Restore {words.when(drive)}" on.click={restore(drive)}>
+    "Restore"
+  </button>
+  <button class="small" aria-label="Erase {words.when(drive)}" on.click={ask_to_erase([drive])}>
+    "Erase"
+  </button>
 }
 
 // A drive that the form refuses is opened in it, to be corrected.
@@ -241,7 +254,36 @@ fn restore(drive: Drive) {
   }
 
   storage_alerts.report_when_stored(
-    [checked.drive],
+    [:logged(checked.drive)],
     "Restored the drive of {words.when(drive)}.{warning}",
   )
+}
+
+action ask_to_erase(listed: List<Drive>) {
+  skip if running
+
+  if not await dialog.confirm(
+    "Erase {name_or_count(listed, "deleted drives")} for good?",
+    detail: "This can't be undone. It doesn't change the backups that you've already downloaded.",
+    accept: "Erase",
+    decline: "Cancel",
+    is_destructive: true,
+  ) {
+    return
+  }
+
+  erased = logbook.erase_drives(Set.of(listed.map(it => it.id)))
+  if erased.is_empty() {
+    return toasts.show("The list has changed, so nothing was erased.")
+  }
+
+  storage_alerts.report_when_stored(
+    erased.map(it => Content.erased(it.id)),
+    "Erased {name_or_count(erased, "drives")}.",
+  )
+}
+
+fn name_or_count(drives: [Drive], plural: Str) -> Text {
+  [only] = drives else return "{drives.size.with_commas()} {plural}"
+  "the drive of {words.when(only)}"
 }

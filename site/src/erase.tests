@@ -1,0 +1,204 @@
+// Erasing deleted drives, as the family does it.
+import json
+import test_tabs { BrowserTab, css, open_tab, role, wait }
+import ./family {
+  book_in, delete, deleted, download, fill_drive, log_june, log_on, open, open_page, total,
+}
+import ./logbook { Book }
+import ./rules/drive { Drive }
+import ./rules/moments { Stamp }
+
+with test_tabs
+
+const june_2 = "Jun 2, 10:00 AM"
+const june_3 = "Jun 3, 10:00 AM"
+
+// An hour on each of June's first three days. Mom regrets the last one's note.
+fn moms_phone() -> BrowserTab {
+  tab = open_page(browser: "mom")
+  tab.type("Learner's name", "Maya")
+  tab.type("Home town", "New York")
+  tab.click("Start the log")
+  for day in 1..=2 { log_june(tab, day) }
+  fill_drive(tab, 3, "10:00", "11:00", supervisor: "Grandpa", month: 6, year: 2026)
+  tab.type("Notes", "Hopeless today")
+  tab.click("Save drive")
+  tab
+}
+
+fn agree(tab: BrowserTab) { tab.click(css("dialog button", text: "Erase")) }
+
+fn erase(tab: BrowserTab, drive: Str) {
+  tab.click("Erase {drive}")
+  agree(tab)
+}
+
+fn mentions_june_3(text: Str) -> Bool { text.contains("Hopeless") or text.contains("Grandpa") }
+
+test "a drive is erased only after a yes, and leaves nothing in storage or in a backup" {
+  set_time_limit(120s)
+  tab = moms_phone()
+  delete(tab, june_3)
+  before = download(tab)
+  key = "drives/{book_in(before).deleted[0].id}"
+  expect deleted(tab).size == 1 and not tab.is_visible("Erase all")
+  tab.click("Erase {june_3}")
+  expect tab.is_visible("Erase the drive of Jun 3, 10:00 AM for good?")
+  tab.click("Cancel")
+  expect download(tab) == before and deleted(tab).size == 1
+  expect mentions_june_3(before) and mentions_june_3(tab.stored_file(key)?.text() else "")
+
+  erase(tab, june_3)
+  expect tab.is_visible("Erased the drive of Jun 3, 10:00 AM.")
+  for _ in 0..2 {
+    expect deleted(tab).is_empty() and total(tab) == "2 h"
+    tab.click("Print")
+    expect tab.count(css(".date")) == 2
+    tab.reload()
+  }
+
+  stored = json.parse((tab.stored_file(key) else panic("no record")).text())
+  expect stored.root().entries().map(it => it.name) == ["stet_version", "is_deleted", "changes"]
+  expect not mentions_june_3(download(tab))
+
+  fill_drive(tab, 3, "10:00", "11:00", month: 6, year: 2026)
+  expect tab.count(css(".preview p")) == 1
+  tab.click("Save drive")
+  expect total(tab) == "3 h"
+}
+
+test "erasing a drive takes away its Undo, and no other's" {
+  set_time_limit(120s)
+  tab = moms_phone()
+  for drive in [june_2, june_3] { delete(tab, drive) }
+  expect tab.count(role(:button, "Undo")) == 2
+  erase(tab, june_3)
+  tab.click("Undo")
+  expect not tab.is_visible("Undo") and total(tab) == "2 h" and deleted(tab).is_empty()
+}
+
+fn days_before(drive: Drive, days: Int) -> Drive {
+  Drive {
+    ..drive,
+    id: "{days} days before",
+    start: Stamp { ..drive.start, at: drive.start.at - days * 1440 },
+    end: Stamp { ..drive.end, at: drive.end.at - days * 1440 },
+  }
+}
+
+fn other_screens(tab: BrowserTab) -> List<Text> {
+  var seen = List<Text>()
+  for screen in ["Progress", "Skills", "Print"] {
+    tab.click(screen)
+    seen.extend(tab.texts(css("main")))
+  }
+
+  seen
+}
+
+test "Erase all covers every page of the list, and changes no other screen" {
+  set_time_limit(120s)
+  tab = moms_phone()
+  text = download(tab)
+  june_1 = family.drives_in(text)[0]
+  april = List.filled_by(30, i => days_before(june_1, 32 + i))
+  open(tab, json.encode(Book { ..book_in(text), deleted: april }))
+  before = other_screens(tab)
+  expect deleted(tab).size == 25
+  tab.click("Erase all")
+  expect tab.is_visible("Erase 30 deleted drives for good?")
+  tab.press("escape")
+  expect book_in(download(tab)).deleted.size == 30
+
+  tab.click("Drives")
+  tab.click("Erase all")
+  agree(tab)
+  expect tab.is_visible("Erased 30 drives.") and not tab.is_visible("Erase all")
+  for _ in 0..2 {
+    expect deleted(tab).is_empty() and total(tab) == "3 h" and other_screens(tab) == before
+    tab.reload()
+  }
+}
+
+test "only drives that were asked about, and are still deleted, are erased" {
+  set_time_limit(120s)
+  tab = moms_phone()
+  for drive in [june_2, june_3] { delete(tab, drive) }
+  tab.click("Erase all")
+  other = open_tab("/?screen=drives", browser: "mom")
+  other.click("Restore {june_2}")
+  delete(other, "Jun 1, 10:00 AM")
+  expect tab.is_visible("Erase 2 deleted drives for good?")
+  agree(tab)
+  expect tab.is_visible("Erased the drive of Jun 3, 10:00 AM.")
+  for it in [tab, other] {
+    expect total(it) == "1 h" and deleted(it) == ["Jun 1, 2026 10:00 AM – 11:00 AM"]
+  }
+}
+
+test "a drive that's put back while the question is open isn't erased" {
+  set_time_limit(120s)
+  tab = moms_phone()
+  delete(tab, june_3)
+  tab.click("Erase {june_3}")
+  tab.click("Undo")
+
+  // The dialog takes its question back once a click in its own tab has changed the screen.
+  expect tab.count(css("dialog")) == 0 and total(tab) == "3 h"
+
+  delete(tab, june_3)
+  tab.click("Erase {june_3}")
+  open_tab("/?screen=drives", browser: "mom").click("Restore {june_3}")
+  agree(tab)
+  expect tab.is_visible("The list has changed, so nothing was erased.") and total(tab) == "3 h"
+}
+
+test "a drive isn't called erased until that's stored" {
+  set_time_limit(120s)
+  tab = moms_phone()
+  delete(tab, june_3)
+  tab.set_storage_full(true)
+  erase(tab, june_3)
+  always(() => not tab.has_text(css("body"), "Erased"), () => wait(1m))
+  expect tab.has_text(role(:alert), "Your changes couldn't be saved on this device.")
+
+  tab.set_storage_full(false)
+  log_june(tab, 4)
+  expect tab.is_visible("Erased the drive of Jun 3, 10:00 AM.") and tab.count(css(".unstored")) == 0
+  tab.reload()
+  expect deleted(tab).is_empty()
+}
+
+test "erasing in the sample touches nothing that's saved" {
+  set_time_limit(120s)
+  sample = open_page(browser: "mom")
+  sample.click("Look around a sample log")
+  tab = moms_phone()
+  delete(tab, june_3)
+  before = log_on(tab)
+
+  sample.click("Drives")
+  for _ in 0..2 {
+    sample.click(css("tbody tr:first-child [aria-label^=Delete]"))
+  }
+
+  sample.click("Erase all")
+  agree(sample)
+  expect sample.is_visible("Erased 2 drives.") and deleted(sample).is_empty()
+  tab.reload()
+  expect log_on(tab) == before
+}
+
+test "Restore and Erase are both in sight on a small phone, and stand apart" {
+  set_time_limit(120s)
+  tab = moms_phone()
+  for drive in [june_2, june_3] { delete(tab, drive) }
+  for width in [320, 800, 1280] {
+    tab.resize(width, 700)
+    (left, right) = (tab.bounding_box("Restore {june_3}"), tab.bounding_box("Erase {june_3}"))
+    list = tab.bounding_box(css(".deleted"))
+    expect left.x >= list.x and right.x - left.x - left.width >= 6.0
+    expect right.x + right.width <= list.x + list.width <= F64(width)
+    expect not tab.overflows_horizontally(css("html"))
+  }
+}
