@@ -153,6 +153,30 @@ test "a drive that's put back while the question is open isn't erased" {
   expect tab.is_visible("The list has changed, so nothing was erased.") and total(tab) == "3 h"
 }
 
+test "a form that another tab has open doesn't bring an erased drive back" {
+  set_time_limit(120s)
+  tab = moms_phone()
+  other = open_tab("/?screen=drives", browser: "mom")
+  if each("edit", "restore") == "edit" {
+    other.click("Edit {june_3}")
+    delete(tab, june_3)
+  } else {
+    // Restore opens the form only for a drive that needs correcting.
+    bad = Drive { ..family.drives_in(download(tab))[2], supervisor: "" }
+    tab.store_file("drives/{bad.id}", json.encode(bad).bytes)
+    delete(tab, june_3)
+    other.click("Restore {june_3}")
+  }
+
+  other.type(role(:field, "Supervisor"), "Dad")
+  expect not other.is_disabled("Save drive")
+  erase(tab, june_3)
+  expect other.is_visible("This drive was erased in another tab, so it can't be saved.")
+  expect other.is_disabled("Save drive")
+  other.press_in("Notes", "enter")
+  expect total(tab) == "2 h" and not mentions_june_3(download(tab))
+}
+
 test "a drive isn't called erased until that's stored" {
   set_time_limit(120s)
   tab = moms_phone()

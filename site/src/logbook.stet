@@ -169,8 +169,11 @@ fn put(version: Version) {
 
 pub fn save_profile(changed: Profile) { save(:settings(changed)) }
 
-// Adds the drive, or replaces the one that has its id, even if that was deleted.
-pub fn save_drive(checked: Checked) { save(:logged(checked.drive)) }
+// Adds the drive, or replaces the one that has its id, even if that was deleted. An erased one
+// stays erased.
+pub fn save_drive(checked: Checked) {
+  if not is_erased(checked.drive.id) { save(:logged(checked.drive)) }
+}
 
 // Nothing waits in between, so the drives are stored all or none.
 fn put_all(changed: Log) {

@@ -41,6 +41,7 @@ view DriveForm(start: Entry) {
   live preview = line_for(@draft)
   live problem: Problem? = if @tried_at is some(now) { problem_with(@draft, now) } else { none }
   live is_logged = logbook.lines.any(line => line.drive.id == start.id)
+  live is_erased = logbook.is_erased(start.id)
   live title = if @is_logged {
     "Edit drive"
   } else if @is_restoring {
@@ -127,9 +128,13 @@ view DriveForm(start: Entry) {
       <label>"Notes" <input placeholder="Optional" value={edit @draft.notes}/></label>
       <UnreadAlert/>
       <footer>
-        if @problem is some(problem) { <p class="danger" role="alert">{problem.message}</p> }
+        if @is_erased {
+          <p class="danger" role="alert">"This drive was erased in another tab, so it can't be saved."</p>
+        } else if @problem is some(problem) {
+          <p class="danger" role="alert">{problem.message}</p>
+        }
         <button type="button" on.click={close()}>"Cancel"</button>
-        <button class="primary" disabled={logbook.is_unread}>"Save drive"</button>
+        <button class="primary" disabled={logbook.is_unread or @is_erased}>"Save drive"</button>
       </footer>
     </form>
   </dialog.Dialog>
