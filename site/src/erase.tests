@@ -2,7 +2,8 @@
 import json
 import test_tabs { BrowserTab, css, open_tab, role, wait }
 import ./family {
-  book_in, delete, deleted, download, fill_drive, log_june, log_on, open, open_page, total,
+  book_in, delete, deleted, download, end_at, fill_drive, has_nothing_new, listed, log_june, log_on,
+  look_at, open, open_page, outcome, phone_from, total,
 }
 import ./logbook { Book }
 import ./rules/drive { Drive }
@@ -225,4 +226,90 @@ test "Restore and Erase are both in sight on a small phone, and stand apart" {
     expect right.x + right.width <= list.x + list.width <= F64(width)
     expect not tab.overflows_horizontally(css("html"))
   }
+}
+
+fn erase_june_3(tab: BrowserTab) {
+  delete(tab, june_3)
+  erase(tab, june_3)
+}
+
+test "no older backup brings an erased drive back, even on a phone that never had it" {
+  set_time_limit(120s)
+  mom = moms_phone()
+  while_logged = download(mom)
+  delete(mom, june_3)
+  while_deleted = download(mom)
+  mom.click("Drives")
+  erase(mom, june_3)
+  maya = phone_from(download(mom), "maya")
+  expect maya.is_visible("Added 2 drives from the backup.")
+  for tab in [mom, maya] {
+    expect has_nothing_new(tab, while_logged) and has_nothing_new(tab, while_deleted)
+    expect not mentions_june_3(download(tab))
+  }
+}
+
+test "an erasure reaches Dad's phone once he has seen it, even if he deleted the drive too" {
+  set_time_limit(120s)
+  (has_deleted, heading, before) = each(
+    (false, "1 deletion, erased for good", "3 h"),
+    (true, "1 deleted drive, erased for good", "2 h"),
+  )
+  mom = moms_phone()
+  dad = phone_from(download(mom), "dad")
+  erase_june_3(mom)
+  if has_deleted { delete(dad, june_3) }
+
+  hers = download(mom)
+  look_at(dad, hers)
+  expect listed(dad) == [heading] and outcome(dad)[0] == "Total credit: {before} before, 2 h after"
+  expect dad.texts(css(".change h4")) == ["Jun 3, 2026, 10:00 AM – 11:00 AM"]
+  dad.click("Cancel")
+  expect mentions_june_3(download(dad))
+
+  open(dad, hers)
+  dad.click("Merge")
+  expect has_nothing_new(dad, hers) and not mentions_june_3(download(dad))
+  look_at(mom, download(dad))
+  expect mom.is_visible("That backup has nothing new.") and log_on(mom) == log_on(dad)
+}
+
+test "an erasure against an edit is a disagreement, whichever phone meets it" {
+  set_time_limit(120s)
+  is_mom_first = each(true, false)
+  mom = moms_phone()
+  dad = phone_from(download(mom), "dad")
+  erase_june_3(mom)
+  end_at(dad, 3, "10:30")
+  (first, second) = if is_mom_first { (mom, dad) } else { (dad, mom) }
+  look_at(first, download(second))
+  expect listed(first) == ["1 disagreement"] and first.is_disabled("Merge")
+  expect first.texts(css(".merge legend")) == ["Jun 3, 2026, 10:00 AM – 10:30 AM"]
+  expect first.texts(css(".merge mark")) == ["Erased for good"]
+  expect first.texts(css(".version")).map(mentions_june_3) == [not is_mom_first, is_mom_first]
+  first.click(css(".version", showing: "This device"))
+  first.click("Merge")
+
+  look_at(second, download(first))
+  expect listed(second)
+    == [if is_mom_first { "1 deletion, erased for good" } else { "1 restoration" }]
+  second.click("Merge")
+  expect log_on(mom) == log_on(dad) and mentions_june_3(download(mom)) != is_mom_first
+  expect total(mom) == if is_mom_first { "2 h" } else { "2 h 30 min" }
+}
+
+test "Mom is shown a drive that Dad kept and then deleted, before it's back in her list" {
+  set_time_limit(120s)
+  mom = moms_phone()
+  dad = phone_from(download(mom), "dad")
+  erase_june_3(mom)
+  end_at(dad, 3, "10:30")
+  look_at(dad, download(mom))
+  dad.click(css(".version", showing: "This device"))
+  dad.click("Merge")
+  delete(dad, june_3)
+  look_at(mom, download(dad))
+  expect listed(mom) == ["1 erased drive, back among the deleted"]
+  mom.click("Merge")
+  expect deleted(mom) == ["Jun 3, 2026 10:00 AM – 10:30 AM"]
 }
