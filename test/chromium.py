@@ -114,3 +114,12 @@ class Tab:
             field.files = chosen.files
             field.dispatchEvent(new Event('change', {{ bubbles: true }}))
         }}""")
+
+
+def run_tests(names):
+    """Gives each test a browser of its own."""
+    for name, test in list(names.items()):
+        if name.startswith("test_"):
+            print(name, flush=True)
+            with Browser() as browser:
+                test(browser)

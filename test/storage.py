@@ -3,7 +3,7 @@
 import json, re, sys
 
 sys.dont_write_bytecode = True
-from chromium import Browser, Tab
+from chromium import Browser, Tab, run_tests
 
 # The browser refuses whichever calls are named in the tab's session.
 PRELUDE = """
@@ -277,8 +277,5 @@ def test_unread_drives_block_every_backup_even_while_a_change_is_unstored(browse
     assert "couldn't be saved" in tab.text() and "download a backup" not in tab.text(), tab.text()
 
 
-for name, test in list(globals().items()):
-    if name.startswith("test_"):
-        print(name, flush=True)
-        with Browser() as browser:
-            test(browser)
+if __name__ == "__main__":
+    run_tests(globals())

@@ -144,7 +144,7 @@ test "a drive that's put back while the question is open isn't erased" {
   tab.click("Erase {june_3}")
   tab.click("Undo")
 
-  // The dialog takes its question back once a click in its own tab has changed the screen.
+  // The row has gone, and the dialog takes its question back.
   expect tab.count(css("dialog")) == 0 and total(tab) == "3 h"
 
   delete(tab, june_3)

@@ -129,7 +129,9 @@ view DriveForm(start: Entry) {
       <UnreadAlert/>
       <footer>
         if @is_erased {
-          <p class="danger" role="alert">"This drive was erased in another tab, so it can't be saved."</p>
+          <p class="danger" role="alert">
+            "This drive was erased in another tab, so it can't be saved."
+          </p>
         } else if @problem is some(problem) {
           <p class="danger" role="alert">{problem.message}</p>
         }

@@ -1,5 +1,8 @@
 import test_tabs { BrowserTab, css, open_tab, role, wait }
-import ../family { delete, deleted, download, end_at, has_nothing_new, listed, log_june, log_on, look_at, open, open_page, outcome, phone_from, total }
+import ../family {
+  delete, deleted, download, end_at, has_nothing_new, listed, log_june, log_on, look_at, open,
+  open_page, outcome, phone_from, total,
+}
 
 with test_tabs
 

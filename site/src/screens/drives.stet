@@ -210,9 +210,10 @@ view DeletedDrives() {
           }
         </p>
       </hgroup>
-      if @drives.size > 1 {
-        <button class="small" on.click={ask_to_erase(logbook.deleted)}>"Erase all"</button>
-      }
+      // The dialog may take its question back if the button that asked it is removed.
+      <button class="small" hidden={@drives.size < 2} on.click={ask_to_erase(logbook.deleted)}>
+        "Erase all"
+      </button>
     </header>
     if not @drives.is_empty() {
       <data_table.Table table={@table} label="Deleted drives">
