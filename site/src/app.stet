@@ -20,7 +20,7 @@ import ./screens/welcome { Welcome }
 const config = site.Config { base: "./", permissions: [:feature(:geolocation)] }
 
 // Canceling the question erases nothing.
-claim before logbook.erase_drives(_) { last dialog.confirm returned true }
+claim before logbook.erase_drives(_) { dialog.confirm returned true }
 
 table Screen | label: Str | icon: icons.Drawing {
   overview   | "Progress" | icons.route

@@ -262,3 +262,30 @@ pub proof fn nothing_is_altered_unseen(own: Version, theirs: Version, answer: Si
     merged.content.is_like(own.content) or are_both_deleted(merged, own)
   }
 }
+
+// An erased drive comes back only from a version that was made from the erasure, or by a choice.
+pub proof fn an_erased_drive_stays_erased(
+  own: Version,
+  theirs: Version,
+  answer: Side?,
+  change: Text,
+) {
+  require own.content is :erased(_) and merge_one(own, theirs, answer, change) returns _
+  claim merge_one(own, theirs, answer, change).content is :erased(_)
+    or theirs.is_made_from(own)
+    or (disagree(own, theirs) and answer == :backup)
+}
+
+// An erasure takes a logged drive only if it was made from that version, or by a choice.
+pub proof fn an_erasure_spares_what_it_never_saw(
+  own: Version,
+  theirs: Version,
+  answer: Side?,
+  change: Text,
+) {
+  require own.content is :logged(_) and theirs.content is :erased(_)
+  require merge_one(own, theirs, answer, change) returns _
+  claim theirs.is_made_from(own)
+    or answer == :backup
+    or merge_one(own, theirs, answer, change).content == own.content
+}
