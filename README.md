@@ -4,7 +4,7 @@ A practice log for a learner driver and her parents. It counts supervised hours 
 
     stet run --watch    # serves it at http://127.0.0.1:8080 (needs Node 22.15 or later)
     stet test           # some of the tests need Chromium
-    stet test --scripts # also runs test/storage.py, which needs Python 3
+    stet test --scripts # also runs the scripts in test/, which need Python 3
     stet prove
     stet release        # writes a site for any file host to site/dist
 
@@ -31,19 +31,21 @@ These are proved for every log, for calls that return. The claims are in site/sr
 7. **The sign's pace finishes by the date,** and a minute a week less wouldn't. With under a week left, it's all of the time to go. **It never gives a pace for a date that the daily cap rules out,** and names the earliest finish instead: the cap leaves room for the time to go by the end of that day, and of no earlier one. While there's time to go, every other date that hasn't passed gets a pace, which is never more than seven days' cap (progress.stet). A test also logs each day's whole cap, and sees the hours end on the day that was named.
 8. **Merging loses nothing, and settles.** These are proved for each drive and for the settings, once every disagreement is answered, and given that a choice's random id is new (merging.stet, versions.stet).
    - After one device merges another's backup, and the other merges the one that it then downloads, both have versions that are alike, and the second has nothing to answer.
-   - A version's result still stands after a merge, unless the other side's was made from it or was chosen over it. Two deletions leave a deletion, with the details of one of them.
+   - A version's result still stands after a merge, unless the other side's was made from it or was chosen over it. Two deletions leave a deletion, with the details of one of them, or with none if one was erased.
    - Merging the same backup again changes nothing, and asks nothing.
-   - A backup that goes straight in leaves each drive and the settings alike, apart from a deleted drive's details.
+   - A backup that goes straight in leaves each drive and the settings alike, apart from a deleted drive's details. So it neither erases a drive nor brings an erased one back.
+   - An erased drive stays erased, unless the backup's version was made from the erasure or was chosen over it. An erasure takes a logged drive only if it was made from that version, or was chosen over it.
 
    The proofs start from the versions that the form accepted. That a backup file and the form's checks hand on every such version unaltered is only tested. So are which versions count as alike, and the old and new values that the page lists. A test also runs three phones through random changes and backups, against a slow model that keeps a family tree of the changes.
+9. **Erasing changes no logged drive and no setting.** It erases just the drives that it's given and that are deleted, and leaves only their ids (erasing.stet). Erase and Erase all do nothing until a question has been answered yes (app.stet). That they pass on the drives that were asked about, that the totals, squares, suggestions and sheet then stay the same, and that nothing of the drive is left in the browser's storage or in a backup, are only tested.
 
 One rule is checked each time that a drive is saved:
 
-9. **A drive gets into the log only through the form's checks,** whether it's typed, moved to a new town, restored or read from a backup. The compiler sees to that, since logbook.stet takes only a `Checked`, a backup's checked `Offer`, or a drive that it has just deleted. It's proved that such a drive had ended when it was checked, and has a road, one weather, one kind of traffic and a supervisor, with help marked only for darkness or for what it had (entry.stet, offer.stet). That its times and time zone are real, and that every drive from the form is accepted from a backup, are only tested. What's already in the browser's storage isn't checked again, apart from each drive's length, and a deleted drive isn't checked until it's restored.
+10. **A drive gets into the log only through the form's checks,** whether it's typed, moved to a new town, restored or read from a backup. The compiler sees to that, since logbook.stet takes only a `Checked`, a backup's checked `Offer`, or a drive that it has just deleted. It's proved that such a drive had ended when it was checked, and has a road, one weather, one kind of traffic and a supervisor, with help marked only for darkness or for what it had (entry.stet, offer.stet). That its times and time zone are real, and that every drive from the form is accepted from a backup, are only tested. What's already in the browser's storage isn't checked again, apart from each drive's length, and a deleted drive isn't checked until it's restored.
 
 The proofs stop at the rules' functions. That each screen passes them the right log, requirements and date, and shows their answers, is only tested. So are reading typed times across time zones and clock changes, saving, and the rest of backups. Credit is also compared with a slow model that walks through every minute, and a test adds up the printed sheet by date.
 
-What the page does when the browser refuses its storage is only tested. Page tests fill the storage, and test/storage.py makes Chromium's IndexedDB calls throw, for reads and for writes. It also merges 1,000 corrections, and 1,000 disagreements. A disk that's really full or damaged is untested.
+What the page does when the browser refuses its storage is only tested. Page tests fill the storage, and test/storage.py makes Chromium's IndexedDB calls throw, for reads and for writes. It also merges 1,000 corrections, and 1,000 disagreements. test/erasing.py erases 1,000 drives, and searches all that the page has stored for an erased drive's details. Whether the browser's own files keep old bytes is beyond the page. A disk that's really full or damaged is untested.
 
 ## Smaller rules
 
@@ -90,9 +92,10 @@ What the page does when the browser refuses its storage is only tested. Page tes
 - Erasing changes no logged drive, total, square, suggestion or line of the sheet. Erasing in the sample touches nothing that's saved.
 - An erased drive has no Restore and no Undo. A form that another tab still has open on it says that it was erased, and won't save it.
 - All that was entered for it goes from the browser's storage, and from later backups. Only its random id and those of its changes stay, so that an older backup can't bring it back. Backups that were downloaded earlier still have it, as does another phone until it merges a newer one.
-- The page says that a drive was erased only once that's stored. If storing fails, the usual warning shows, and a reload before the next successful save brings the deleted drive back.
+- The page says that a drive was erased only once that's stored. If storing fails, the usual warning shows, and a reload before the next successful save brings the deleted drive back. If another tab restores the drive before that save, the later save stands, and erases it.
 - An erasure travels in backups. One that would erase a drive that the log has, logged or deleted, is listed first. One of a drive that the log never had is kept, but isn't listed or counted as new.
 - An erasure and a deletion never disagree, and the erasure stands unless the deletion was made from it. An erasure against an edit or a restoration that was made without it is a disagreement. Keeping the drive there is the only way to bring it back, and the phone that erased it lists that first.
+- A page from before erasing can't read an erased drive's record, and skips the erasures in a backup, so reload any tab that was left open.
 
 ## The code
 
