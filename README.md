@@ -20,30 +20,37 @@ The page is written in Stet, whose pages are experimental. It has been tried onl
 
 ## The rules, and what's proved
 
-These are proved for every log, for calls that return. The claims are in site/src/rules.
+These are proved for every log, apart from what's marked as only tested. The proofs say that an answer is right, and not that one always comes. The claims are in site/src/rules. An entry is a logged drive, and a condition is a road, a light, a weather, a kind of traffic or a maneuver.
 
 1. **Day minutes and night minutes add up exactly to each drive's length,** and night has just the minutes that the sun's formula calls dark (legs.stet). That formula is only tested: it's within a minute of the almanac's times for three cities at both solstices, and its margins match a look at every minute on the shortest polar days.
 2. **An entry that shares a minute with another earns nothing,** and no other entry is treated as overlapping (ledger.stet).
-3. **No day earns more than the cap.** A day runs from midnight to midnight by each drive's own clock, which may change during it. Its credit is exactly the cap, or all of its minutes in entries that don't overlap if that's less. No drive is credited with more daylight or more night than it had on that day (ledger.stet). That a drive's clock is its town's is only tested, through a year's changes in every time zone, since the browser supplies the zones. So is that the cap goes to the earliest minutes.
-4. **A suggested drive has at most one condition that she hasn't managed without help.** Managed means that she has met it alone, on an entry that overlaps nothing, since the last help with it on any entry. The same goes for each square under Skills, among the entries that had both of its conditions, and neither the night rule nor the cap changes any square (experience.stet). That the night rule changes no suggestion is only tested, as is the card's advice on when to go. A suggestion has exactly one road, light, weather and kind of traffic, its road has room for all the rest, and nothing on it is still waiting for its groundwork (plans.stet, suggestions.stet).
-5. **A drive is offered whenever there is one.** The next drive is in the chosen weather, and has a condition or a combination that she has yet to manage. There's none only if no such drive keeps rule 4. A square under Skills gets a drive for its own combination if any such drive keeps rule 4 (suggestions.stet). Both rules take the tables `has_room_for` and `groundwork` as given. It's proved that those put no passing, merging, lane changes or heavy traffic in a parking lot or on side streets, and no stopping, parking or turning around on the highway, and that darkness, bad weather and busy roads wait for more than a parking lot. Tests sample the rest. The order of the suggestions, and that a smaller step leads toward the square, are only tested. One test also follows the suggestions from a first lesson until every combination is covered.
+3. **No day earns more than the cap.** A day earns all of its minutes in entries that don't overlap, up to the cap. It runs from midnight to midnight by each drive's own clock. No drive is credited with more daylight or more night than it had on that day (ledger.stet). It's only tested that the cap goes to the earliest minutes, and that a drive's clock is its town's, through a year's clock changes in every time zone.
+4. **A suggested drive has at most one condition that she hasn't managed without help** (experience.stet, plans.stet, suggestions.stet).
+   - She has managed a condition if she has met it without help, on an entry that overlaps nothing, since she last had help with it on any entry. A square under Skills goes the same way, among the entries that had both of its conditions.
+   - A suggestion has exactly one road, light, weather and kind of traffic, and its road has room for all the rest. So there's no passing, merging, lane change or heavy traffic in a parking lot or on side streets, and no stopping, parking or turning around on the highway. The rest of that table, `has_room_for`, is only sampled by tests.
+   - Some conditions aren't suggested until she has managed an easier one, or has already met them, even with help. Which easier one comes from the table `groundwork`, which tests only sample.
+   - Darkness, bad weather and busy roads are meant to wait for more than a parking lot. **That isn't proved, and doesn't always hold** (REVIEWS.md). It's only proved that each waits for some condition other than the parking lot itself, which may be one that she logged in a parking lot.
+   - Neither the night rule nor the cap changes any square. That the night rule changes no suggestion is only tested, as is the advice on when to go.
+5. **A drive is offered whenever there is one.** The next drive is in the chosen weather, and has a condition or a combination that she has yet to manage. There's none only if no such drive keeps rule 4. A square under Skills gets a drive for its own combination if any such drive keeps rule 4 (suggestions.stet). The order of the suggestions is only tested, as is that a smaller step, offered in place of a square's drive, leads toward it. One test also follows the suggestions from a first lesson until every combination is covered.
 6. **Each goal adds up just its own credit,** and the total is the sum of the days' credit in rule 3. The time to go is the least driving that could meet every goal, so it's zero only when all are met, and no goal is at 100% early (progress.stet).
-7. **The sign's pace finishes by the date,** and a minute a week less wouldn't. With under a week left, it's all of the time to go. **It never gives a pace for a date that the daily cap rules out,** and names the earliest finish instead: the cap leaves room for the time to go by the end of that day, and of no earlier one. While there's time to go, every other date that hasn't passed gets a pace, which is never more than seven days' cap (progress.stet). A test also logs each day's whole cap, and sees the hours end on the day that was named.
-8. **Merging loses nothing, and settles.** These are proved for each drive and for the settings, once every disagreement is answered, and given that a choice's random id is new (merging.stet, versions.stet).
-   - After one device merges another's backup, and the other merges the one that it then downloads, both have versions that are alike, and the second has nothing to answer.
-   - A version's result still stands after a merge, unless the other side's was made from it or was chosen over it. Two deletions leave a deletion, with the details of one of them, or with none if one was erased.
+7. **The weekly pace on Progress covers the time to go by the finish date,** and a minute a week less wouldn't. With under a week left, it's all of the time to go (progress.stet).
+   - If the daily cap rules that date out, there's no pace, and the page names the earliest finish that the cap allows.
+   - While there's time to go, every other date that hasn't passed gets a pace, which is never more than seven days' cap.
+   - Both figures assume that the driving has the darkness or bad weather that's still needed, and that what's left of today's cap can be driven, however late it is.
+8. **Merging drops a change only for one that was made from it or chosen over it, and swapping backups settles.** The one exception is a drive that both sides deleted. It keeps the details from just one side, or none if either erased it. These are proved for each drive and for the settings, once every disagreement is answered, and given that random ids don't repeat (merging.stet, versions.stet).
+   - After one device merges another's backup, and the other merges the one that it then downloads, both show the same, and the second has nothing to answer.
    - Merging the same backup again changes nothing, and asks nothing.
-   - A backup that goes straight in leaves each drive and the settings alike, apart from a deleted drive's details. So it neither erases a drive nor brings an erased one back.
-   - An erased drive stays erased, unless the backup's version was made from the erasure or was chosen over it. An erasure takes a logged drive only if it was made from that version, or was chosen over it.
+   - A backup that isn't listed for review first alters nothing that the log already has, apart from a deleted drive's details. It may add drives, but neither erases one nor brings an erased one back.
+   - A merge brings an erased drive back only if the backup's version was made from the erasure, or was chosen over it. It erases a logged drive only if the erasure was made from that version, or was chosen over it.
 
-   The proofs start from the versions that the form accepted. That a backup file and the form's checks hand on every such version unaltered is only tested. So are which versions count as alike, and the old and new values that the page lists. A test also runs three phones through random changes and backups, against a slow model that keeps a family tree of the changes.
-9. **Erasing changes no logged drive and no setting.** It erases just the drives that it's given and that are deleted, and leaves only their ids (erasing.stet). Erase and Erase all do nothing until a question has been answered yes (app.stet). That they pass on the drives that were asked about, that the totals, squares, suggestions and sheet then stay the same, and that nothing of the drive is left in the browser's storage or in a backup, are only tested.
+   The rest of merging is only tested: that every save records what it was made from, that a backup file carries each version unaltered, and which versions count as the same. So is that the page shows the list, with the right old and new values, and waits for every answer. One test runs three phones through random changes and backups, against a slow model. Data from before backups carried changes has a limit, under "One log on several phones".
+9. **Erasing changes no logged drive and no setting.** It erases just the drives that it's given and that are deleted, and leaves only their ids (erasing.stet). Erase and Erase all do nothing until a question has been answered yes (app.stet). It's only tested that they erase the drives that were asked about, that the totals, squares, suggestions and sheet then stay the same, and that nothing of the drive is left in the browser's storage or in a backup. **That an erased drive stays gone is proved only for merging,** and another tab's failed save can bring it back (REVIEWS.md).
 
 One rule is checked each time that a drive is saved:
 
-10. **A drive gets into the log only through the form's checks,** whether it's typed, moved to a new town, restored or read from a backup. The compiler sees to that, since logbook.stet takes only a `Checked`, a backup's checked `Offer`, or a drive that it has just deleted. It's proved that such a drive had ended when it was checked, and has a road, one weather, one kind of traffic and a supervisor, with help marked only for darkness or for what it had (entry.stet, offer.stet). That its times and time zone are real, and that every drive from the form is accepted from a backup, are only tested. What's already in the browser's storage isn't checked again, apart from each drive's length, and a deleted drive isn't checked until it's restored.
+10. **A drive gets into the log only through the form's checks,** whether it's typed, moved to a new town, restored or read from a backup. The compiler sees to that, since logbook.stet takes only a checked drive, or one that it has just deleted, for Undo. It's proved that such a drive had ended when it was checked, and has a road, one weather, one kind of traffic and a supervisor, with help marked only for darkness or for what it had (entry.stet, offer.stet). That its times and time zone are real, and that every drive from the form is accepted from a backup, are only tested. What's already in the browser's storage isn't checked again, apart from each drive's length, and a deleted drive isn't checked until it's restored.
 
-The proofs stop at the rules' functions. That each screen passes them the right log, requirements and date, and shows their answers, is only tested. So are reading typed times across time zones and clock changes, saving, and the rest of backups. Credit is also compared with a slow model that walks through every minute, and a test adds up the printed sheet by date.
+The proofs stop at the rules' functions. That each screen passes them the right log, requirements and date, and shows their answers, is only tested. So are reading typed times across time zones and clock changes, saving what was entered, and the rest of backups. Credit is also compared with a slow model that walks through every minute, and a test adds up the printed sheet by date.
 
 What the page does when the browser refuses its storage is only tested. Page tests fill the storage, and test/storage.py makes Chromium's IndexedDB calls throw, for reads and for writes. It also merges 1,000 corrections, and 1,000 disagreements. test/erasing.py erases 1,000 drives, and searches all that the page has stored for an erased drive's details. Whether the browser's own files keep old bytes is beyond the page. A disk that's really full or damaged is untested.
 
