@@ -39,6 +39,15 @@ pub fn start_log(
   tab
 }
 
+// A log in New York, with the usual requirements and no cap.
+pub fn usual_log(browser: Str = "tab") -> BrowserTab {
+  tab = open_page(browser: browser)
+  tab.type("Learner's name", "Maya")
+  tab.type("Home town", "New York")
+  tab.click("Start the log")
+  tab
+}
+
 pub fn set_night_rule(tab: BrowserTab, rule: NightRule) {
   tab.click("Settings")
   tab.type("Night lasts", rule.label)
@@ -125,8 +134,14 @@ pub fn drives_in(text: Str) -> List<Drive> { book_in(text).drives.sorted_by(it =
 // All that the tab would back up, in a form where the order of the drives doesn't matter.
 pub fn log_on(tab: BrowserTab) -> Log { Log.of(book_in(download(tab)).versions()) }
 
-pub fn log_june(tab: BrowserTab, day: Int, from: Str = "10:00", supervisor: Str = "Mom") {
-  log_drive(tab, day, from, "11:00", supervisor: supervisor, month: 6, year: 2026)
+pub fn log_june(
+  tab: BrowserTab,
+  day: Int,
+  from: Str = "10:00",
+  supervisor: Str = "Mom",
+  picks: [Str] = ["Side streets"],
+) {
+  log_drive(tab, day, from, "11:00", picks: picks, supervisor: supervisor, month: 6, year: 2026)
 }
 
 pub fn phone_from(backup: Str, name: Str) -> BrowserTab {

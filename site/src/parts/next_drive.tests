@@ -1,6 +1,6 @@
 import clock { FakeClock }
 import test_tabs { BrowserTab, css, role, wait }
-import ../family { busy_week, log_drive, set_night_rule, start_log }
+import ../family { busy_week, log_drive, log_june, set_night_rule, start_log, usual_log }
 import ../rules/conditions { Kind }
 
 with test_tabs
@@ -137,4 +137,61 @@ test "a weather is called complete only once its last combination has been manag
     == ["Every combination in this weather has been managed without help."]
   tab.type("Weather outside", "Weather: Fog")
   expect planned(tab).has("Fog") and tab.count(css(".plan .new")) == 0
+}
+
+// The new thing in each of the ideas for this weather.
+fn ideas(tab: BrowserTab, weather: Str) -> List<Text> {
+  tab.click("Progress")
+  tab.type("Weather outside", "Weather: {weather}")
+  var found = List<Text>()
+  while tab.texts(css(".plan h3")) is [aim] and not found.has(aim) {
+    found.push(aim)
+    if tab.is_visible("Another idea") { tab.click("Another idea") }
+  }
+
+  found
+}
+
+// The new thing in the drive that a square among the roads offers.
+fn new_for_square(tab: BrowserTab, square: Str) -> List<Text> {
+  tab.click("Skills")
+  tab.click(role(:tab, "Roads"))
+  tab.click("{square}: Not met yet")
+  new = tab.texts(css(".plan .new"))
+  tab.click("Close")
+  new
+}
+
+test "main roads wait until she has managed a road other than a parking lot" {
+  set_time_limit(120s)
+  tab = usual_log()
+  log_june(tab, 1, picks: [
+    "Parking lot", "Smooth stops", "Reversing", "Bay parking", "Intersections",
+  ])
+  expect ideas(tab, "Dry") == ["Side streets", "Three-point turn", "Parallel parking"]
+  expect new_for_square(tab, "Main roads + daylight") == ["Side streets"]
+  log_june(tab, 2, picks: ["Side streets", "Help with side streets"])
+  expect new_for_square(tab, "Main roads + daylight") == ["Side streets"]
+  log_june(tab, 3)
+  expect new_for_square(tab, "Main roads + daylight") == ["Main roads"]
+}
+
+test "merging in a parking lot doesn't ready her for the highway" {
+  set_time_limit(120s)
+  tab = usual_log()
+  log_june(tab, 1, picks: ["Parking lot", "Merging"])
+  expect ideas(tab, "Dry")
+    == ["Smooth stops", "Side streets", "Reversing", "Bay parking", "Three-point turn"]
+  expect new_for_square(tab, "Highway + daylight") == ["Side streets"]
+}
+
+test "rain in a parking lot doesn't ready her for fog or snow" {
+  set_time_limit(120s)
+  tab = usual_log()
+  log_june(tab, 1, picks: ["Parking lot", "Rain"])
+  expect ideas(tab, "Fog").is_empty()
+  expect tab.is_visible("Leave fog for later, and get used to side streets first.")
+  expect ideas(tab, "Snow or ice").is_empty() and ideas(tab, "Rain").has("Side streets")
+  log_june(tab, 2, picks: ["Side streets", "Rain"])
+  expect ideas(tab, "Fog") == ["Fog"] and ideas(tab, "Snow or ice") == ["Snow or ice"]
 }
