@@ -166,6 +166,27 @@ fn first_step(lines: [Line], goal: Condition) -> Condition {
   step
 }
 
+// Until she has managed a road other than a parking lot, the drive has no busy road, darkness or
+// bad weather that she hasn't met, whatever was logged there.
+spec fn spares_a_beginner(lines: [Line], drive: [Condition]) -> Bool {
+  (any road: Condition {
+    road.kind == :road and road != :parking_lot and has_managed(lines, road)
+  })
+    or every it in drive {
+      if it is :main_roads | :downtown | :highway | :heavy_traffic | :darkness | :rain | :fog
+          | :snow {
+        has_met(lines, it)
+      }
+    }
+}
+
+// Every drive that the page offers comes from one of these two functions.
+pub proof fn no_offer_rushes_a_beginner(lines: [Line], weather: Condition, aim: List<Condition>) {
+  require weather.kind == :weather
+  claim every drive in suggestions(lines, weather) { spares_a_beginner(lines, drive.conditions) }
+  claim if step_toward(lines, aim) is some(step) { spares_a_beginner(lines, step.conditions) }
+}
+
 // The rest of this file proves that the searches above miss no drive.
 
 // No drive within reach has all of these, and nothing else that's new.
