@@ -29,7 +29,7 @@ These are proved for every log, apart from what's marked as only tested. The pro
    - She has managed a condition if she has met it without help, on an entry that overlaps nothing, since she last had help with it on any entry. A square under Skills goes the same way, among the entries that had both of its conditions.
    - A suggestion has exactly one road, light, weather and kind of traffic, and its road has room for all the rest. So there's no passing, merging, lane change or heavy traffic in a parking lot or on side streets, and no stopping, parking or turning around on the highway. The rest of that table, `has_room_for`, is only sampled by tests.
    - Some conditions aren't suggested until she has managed an easier one, or has already met them, even with help. Which easier one comes from the table `groundwork`, which tests only sample.
-   - Darkness, bad weather and busy roads are meant to wait for more than a parking lot. **That isn't proved, and doesn't always hold** (REVIEWS.md). It's only proved that each waits for some condition other than the parking lot itself, which may be one that she logged in a parking lot.
+   - Until she has managed a road other than a parking lot, no drive that's offered has main roads, downtown, the highway, heavy traffic, darkness, rain, fog or snow, unless she has already met that condition. That holds whatever was logged in the lot.
    - Neither the night rule nor the cap changes any square. That the night rule changes no suggestion is only tested, as is the advice on when to go.
 5. **A drive is offered whenever there is one.** The next drive is in the chosen weather, and has a condition or a combination that she has yet to manage. There's none only if no such drive keeps rule 4. A square under Skills gets a drive for its own combination if any such drive keeps rule 4 (suggestions.stet). The order of the suggestions is only tested, as is that a smaller step, offered in place of a square's drive, leads toward it. One test also follows the suggestions from a first lesson until every combination is covered.
 6. **Each goal adds up just its own credit,** and the total is the sum of the days' credit in rule 3. The time to go is the least driving that could meet every goal, so it's zero only when all are met, and no goal is at 100% early (progress.stet).
@@ -71,7 +71,7 @@ What the page does when the browser refuses its storage is only tested. Page tes
 - The form offers help with the darkness if the sun was down for any of the drive. That help shows that there was some, and stays marked unless it's cleared or an edit of the times or the town leaves the sun up throughout.
 - A plan for daylight says to be back by sunset, or that it's dark while the sun is down. Where the night rule has a margin, a plan for darkness also says when night hours begin, if that's still to come today. In the small hours, it says when they begin again.
 - The latest drive with a condition decides whether she handles it, so help that's needed again makes it unfamiliar again.
-- Some conditions wait for others, as the highway does for merging, unless she has met them already. The table is `groundwork` in suggestions.stet.
+- Some conditions wait for others, as the highway does for merging, unless she has met them already. The table is `groundwork` in suggestions.stet. What she managed in a parking lot counts toward a busy road, darkness or bad weather only once she has managed another road too. Until then, the page points her to side streets.
 - Settings that one tab saves appear in the others, apart from any field that has been changed there.
 - If two tabs edit one drive, the later save stands, unless it altered nothing.
 - A form with unsaved changes asks before a link or a reload leaves it. A phone may not ask at a reload.

@@ -3,7 +3,7 @@ import ../rules/conditions { Condition, Kind }
 import ../rules/experience { handles }
 import ../rules/ledger { Line }
 import ../rules/profile { Profile }
-import ../rules/suggestions { groundwork, is_ready_for, suggestions }
+import ../rules/suggestions { suggestions, waits_for }
 import ./plan_card { PlanCard, log_plan }
 
 pub view NextDrive(profile: Profile) {
@@ -47,7 +47,7 @@ fn explain_none(lines: [Line], weather: Condition) -> Text {
     return "Suggestions build on what's been managed without help, so they begin once the first drive is logged."
   }
 
-  if not is_ready_for(lines, weather) and groundwork(weather) is some(first) {
+  if waits_for(lines, weather) is some(first) {
     return "Leave {weather.label.lower_ascii()} for later, and get used to {first.label.lower_ascii()} first."
   }
 

@@ -1,5 +1,5 @@
 // Chooses what to practice next. Whatever is chosen here, `plan` keeps it to one new thing.
-import ./conditions { Condition, go_together }
+import ./conditions { Condition, Kind, go_together }
 import ./experience { combinations, handles, has_managed, has_managed_together, has_met }
 import ./experience { lists_every_combination, pair_standing, standing }
 import ./ledger { Line }
@@ -8,7 +8,7 @@ import ./plans { Plan, has_at_most_one_new, is_built_around, is_drivable, plan }
 const max_suggestions = 5
 
 // What she should handle before she first tries a condition.
-pub table groundwork(condition: Condition) -> Condition? {
+table groundwork(condition: Condition) -> Condition? {
   :side_streets                          => :parking_lot
   :country_roads or :darkness or :rain   => :side_streets
   :main_roads                            => :intersections
@@ -19,24 +19,49 @@ pub table groundwork(condition: Condition) -> Condition? {
   else                                   => none
 }
 
-// Whatever the table says, a parking lot alone readies her for no darkness, bad weather or busy
-// road.
+// Busy roads, darkness and bad weather.
+fn is_demanding(condition: Condition) -> Bool {
+  condition is :main_roads | :downtown | :highway | :heavy_traffic | :darkness
+    or condition.is_bad_weather()
+}
+
+// Whatever the table says, each of those waits for something other than the parking lot.
 claim every it: Condition {
   if it is :darkness | :rain | :fog | :snow | :heavy_traffic | :main_roads | :downtown | :highway {
     groundwork(it) is some(first) and first != :parking_lot
   }
 }
 
-pub fn is_ready_for(lines: [Line], condition: Condition) -> Bool {
-  claim result == has_groundwork(lines, condition)
+// What she has yet to manage before she's offered a condition. It's none if she's ready.
+pub fn waits_for(lines: [Line], condition: Condition) -> Condition? {
+  claim (result is none) == has_groundwork(lines, condition)
+  claim if result is some(first) {
+    first.level < condition.level and not has_managed(lines, first)
+  }
 
-  first = groundwork(condition) else return true
-  handles(lines, first) or standing(lines, condition) != :unmet
+  first = groundwork(condition) else return none
+  if standing(lines, condition) != :unmet { return none }
+  if not handles(lines, first) { return first }
+
+  // Any groundwork can be ticked in a parking lot, even merging.
+  if is_demanding(condition)
+      and not Kind.road.conditions().any(road => road != :parking_lot and handles(lines, road)) {
+    return :side_streets
+  }
+
+  none
 }
 
 spec fn has_groundwork(lines: [Line], condition: Condition) -> Bool {
   first = groundwork(condition) else return true
-  has_managed(lines, first) or has_met(lines, condition)
+  has_met(lines, condition)
+    or (has_managed(lines, first) and (has_left_the_lot(lines) or not is_demanding(condition)))
+}
+
+spec fn has_left_the_lot(lines: [Line]) -> Bool {
+  any road: Condition {
+    road.kind == :road and road != :parking_lot and has_managed(lines, road)
+  }
 }
 
 // A real drive with at most one new thing, and nothing that should wait for something else.
@@ -119,7 +144,7 @@ fn plan_if_ready(lines: [Line], aim: List<Condition>, given: List<Condition> = [
 
   claim if result is none { is_out_of_reach(lines, aim + given) }
 
-  if (aim + given).all(it => is_ready_for(lines, it)) {
+  if (aim + given).all(it => waits_for(lines, it) is none) {
     plan(lines, aim, given: given)
   } else {
     none
@@ -157,10 +182,10 @@ fn first_step(lines: [Line], goal: Condition) -> Condition {
   claim terminates
 
   var step = goal
-  while not is_ready_for(lines, step) {
+  while waits_for(lines, step) is some(first) {
     decreases step.level
 
-    step = groundwork(step) else break
+    step = first
   }
 
   step

@@ -1,4 +1,4 @@
-import ./conditions { Kind, go_together }
+import ./conditions { go_together }
 import ./drive { Drive }
 import ./examples { drive_on }
 import ./experience { count_combinations }
