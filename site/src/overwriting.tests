@@ -1,6 +1,8 @@
 // Nothing that's out of date replaces a newer version of a drive without asking.
-import test_tabs { BrowserTab, css, open_tab }
-import ./family { download, drives_in, log_june, usual_log }
+import test_tabs { BrowserTab, css, open_tab, role }
+import ./family {
+  delete, download, drives_in, end_at, log_june, log_on, open, phone_from, usual_log,
+}
 import ./rules/conditions { Condition }
 
 with test_tabs
@@ -37,4 +39,92 @@ test "a form asks before it replaces another tab's correction" {
   tab.click("Save drive")
   tab.click("Replace")
   expect details(other) == [(60, [], "Good mirrors")] and tab.count(css("dialog")) == 0
+}
+
+// Each way to change June 1 while it's logged. None moves its start.
+type Newer =
+  | corrected
+  | moved
+  | merged
+  | deleted
+  | corrected_and_deleted
+  | deleted_and_undone
+  | erased
+
+fn Newer.make(self, tab: BrowserTab) {
+  match self {
+    :corrected => end_at(tab, 1, "12:00")
+    :moved => {
+      tab.click("Settings")
+      tab.type("Home town", "Boston")
+      tab.click("Save settings")
+      tab.click("Move")
+    }
+    :merged => {
+      phone = phone_from(download(tab), "phone")
+      Newer.corrected.make(phone)
+      open(tab, download(phone))
+      tab.click("Merge")
+    }
+    :deleted => delete(tab, june_1)
+    :corrected_and_deleted => for step in [Newer.corrected, :deleted] { step.make(tab) }
+    :deleted_and_undone => {
+      delete(tab, june_1)
+      tab.click("Undo")
+    }
+    :erased => {
+      delete(tab, june_1)
+      tab.click("Erase {june_1}")
+      tab.click(css("dialog button", text: "Erase"))
+    }
+  }
+}
+
+// A yes covers only the version that was asked about.
+test "a form replaces no newer version without a yes, however and whenever that was made" {
+  set_time_limit(10m)
+  (newer, is_during_question) = (each(Newer.all), each(false, true))
+  (tab, other) = two_tabs()
+  tab.click("Edit {june_1}")
+  tab.type("Notes", "Good mirrors")
+  if is_during_question {
+    end_at(other, 1, "10:30")
+    tab.click("Save drive")
+  }
+
+  newer.make(other)
+  stored = log_on(other)
+  if is_during_question { tab.click("Replace") } else { tab.press_in("Notes", "enter") }
+  expect log_on(other) == stored
+  if newer == :erased {
+    expect tab.is_disabled("Save drive") and not tab.is_visible(role(:button, "Replace"))
+    return
+  }
+
+  what = if newer is :deleted | :corrected_and_deleted { "deleted" } else { "changed" }
+  expect tab.is_visible("This drive has been {what} since you opened it. Replace that version?")
+  tab.click("Replace")
+  expect details(other) == [(60, [], "Good mirrors")]
+}
+
+test "an unaltered form changes nothing and asks nothing, whatever has happened to its drive" {
+  set_time_limit(5m)
+  newer = each(Newer.corrected, Newer.deleted, Newer.deleted_and_undone)
+  (tab, other) = two_tabs()
+  tab.click("Edit {june_1}")
+  newer.make(other)
+  stored = log_on(other)
+  tab.click("Save drive")
+  expect tab.count(css("dialog")) == 0 and log_on(other) == stored
+}
+
+test "a form asks nothing if its drive was only saved unaltered, or another was changed" {
+  set_time_limit(120s)
+  (tab, other) = two_tabs(days: 2)
+  tab.click("Edit {june_1}")
+  end_at(other, 1, "11:00")
+  end_at(other, 2, "12:00")
+  tab.type("Notes", "Good mirrors")
+  tab.click("Save drive")
+  expect details(other) == [(60, [], "Good mirrors"), (120, [], "")]
 }
