@@ -140,12 +140,18 @@ pub fn drives_overlapping(drive: Drive) -> List<Drive> {
 }
 
 // Reading `log` for each of many saves would build it again each time.
-fn version_of(subject: Subject) -> Version? {
+pub fn version_of(subject: Subject) -> Version? {
   if @sample_log is some(open) { return open.versions.get(subject) }
   match subject {
     :drive(id) => @saved_drives.all.get(id)?.version(id)
     :settings => @saved.value.version()
   }
+}
+
+// `seen` is what the log had for this drive earlier, if anything.
+pub fn has_changed_since(id: Str, seen: Version?) -> Bool {
+  now = version_of(:drive(id)) else return false
+  not now.is_same_as(seen else return true)
 }
 
 fn save(content: Content) {

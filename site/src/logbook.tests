@@ -135,6 +135,7 @@ test "Undo doesn't replace a version that another tab has saved since" {
   tab.click("Delete Dec 1, 10:00 AM")
   other.type("End", "10:20")
   other.click("Save drive")
+  other.click("Replace")
   tab.click("Undo")
   expect tab.texts(css(".credit")) == ["0:20"]
 }

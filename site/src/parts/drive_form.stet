@@ -35,7 +35,7 @@ pub view DriveDialog() {
 
 view DriveForm(start: Entry) {
   var draft = start
-  var opened_on = logged(start.id)
+  var opened_on = logbook.version_of(:drive(start.id))
   var is_restoring = logbook.deleted.any(it => it.id == start.id)
   var tried_at: Moment? = if @is_restoring { Clock.now() } else { none }
   live preview = line_for(@draft)
@@ -63,9 +63,11 @@ view DriveForm(start: Entry) {
     await router.ask_before_leaving("Leave without saving the drive?")
   }
 
-  fn save() {
+  action save() {
+    skip if running
+
     // Saving a drive unaltered mustn't undo what another tab has done to it since.
-    if @draft == start and logged(start.id) != @opened_on {
+    if @draft == start and logbook.has_changed_since(start.id, @opened_on) {
       @opened = none
       return
     }
@@ -73,12 +75,31 @@ view DriveForm(start: Entry) {
     @tried_at = Clock.now()
     helped = @draft.helped.filter(it => @difficulties.has(it))
     checked = Entry { ..@draft, helped }.finish(Clock.now()) catch _ { return }
+
+    // A yes covers only the version that was asked about, and another may come during the question.
+    var seen = @opened_on
+    while logbook.has_changed_since(start.id, seen) {
+      seen = logbook.version_of(:drive(start.id))
+      if @is_erased or not await ask_to_replace() or logbook.is_unread { return }
+    }
+
     logbook.save_drive(checked)
     storage_alerts.report_when_stored(
       [:logged(checked.drive)],
       "Saved a drive of {words.length(checked.drive.length())}.",
     )
     @opened = none
+  }
+
+  fn ask_to_replace() -> Bool {
+    what = if @is_logged or @is_restoring { "changed" } else { "deleted" }
+    await dialog.confirm(
+      "This drive has been {what} since you opened it. Replace that version?",
+      detail: "Replacing it logs the drive just as this form has it.",
+      accept: "Replace",
+      decline: "Keep editing",
+      is_destructive: true,
+    )
   }
 
   action close() {
@@ -141,8 +162,6 @@ view DriveForm(start: Entry) {
     </form>
   </dialog.Dialog>
 }
-
-fn logged(id: Str) -> Drive? { logbook.drives.first_where(it => it.id == id) }
 
 fn has_same_light(a: Entry, b: Entry) -> Bool {
   (a.date, a.from, a.to) == (b.date, b.from, b.to) and a.place == b.place

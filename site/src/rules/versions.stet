@@ -41,6 +41,11 @@ pub fn Version.is_made_from(self, other: Version) -> Bool {
   @changes.has_all(other.changes) and not other.changes.has_all(@changes)
 }
 
+// Saving something unaltered leaves the same version. Changing it and changing it back doesn't.
+pub fn Version.is_same_as(self, other: Version) -> Bool {
+  @changes == other.changes and @content.is_like(other.content)
+}
+
 // The version that results from saving `content` over `before`. `change` is an id that's new.
 pub fn revise(before: read Version?, content: Content, change: Text) -> Version {
   claim result.content == content
