@@ -128,3 +128,36 @@ test "a form asks nothing if its drive was only saved unaltered, or another was 
   tab.click("Save drive")
   expect details(other) == [(60, [], "Good mirrors"), (120, [], "")]
 }
+
+fn correct_and_delete(tab: BrowserTab) {
+  tab.click("Edit {june_1}")
+  tab.type("End", "12:00")
+  tab.type("Notes", "Ran a stop sign")
+  tab.click("Save drive")
+  delete(tab, june_1)
+}
+
+test "the first deletion's Undo brings back a drive as it was last deleted" {
+  set_time_limit(120s)
+  (tab, _) = two_tabs()
+  delete(tab, june_1)
+  tab.click("Restore {june_1}")
+  correct_and_delete(tab)
+  expect tab.count(role(:button, "Undo")) == 2
+  tab.click(css(".toast:last-child button", text: "Undo"))  // The oldest is last.
+  expect details(tab) == [(120, [], "Ran a stop sign")]
+}
+
+test "Undo keeps a correction that a backup has brought" {
+  set_time_limit(120s)
+  (mom, _) = two_tabs()
+  dad = phone_from(download(mom), "dad")
+  mom.click("Drives")
+  correct_and_delete(mom)
+  hers = download(mom)
+  delete(dad, june_1)
+  dad.click("Settings")
+  open(dad, hers)
+  dad.click("Undo")
+  expect details(dad) == [(120, [], "Ran a stop sign")]
+}
