@@ -5,7 +5,7 @@ import json, sys
 sys.dont_write_bytecode = True
 from chromium import Browser, Tab, run_tests
 from storage import PRELUDE, READS, UNREAD, WRITES
-from storage import backup, download, fill_drive, look_at, refuse, start_log, total
+from storage import backup, download, fill_drive, look_at, press, refuse, start_log, total
 
 ALL_STORED = """(async () => {
   const answer = request => new Promise(done => request.onsuccess = () => done(request.result))
@@ -24,11 +24,6 @@ ALL_STORED = """(async () => {
   }
   return read(found)
 })()"""
-
-
-def press(tab, selector):
-    tab.wait_until(f"document.querySelector({json.dumps(selector)})")
-    tab.run(f"document.querySelector({json.dumps(selector)}).click()")
 
 
 def agree(tab):

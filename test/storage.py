@@ -277,5 +277,31 @@ def test_unread_drives_block_every_backup_even_while_a_change_is_unstored(browse
     assert "couldn't be saved" in tab.text() and "download a backup" not in tab.text(), tab.text()
 
 
+def press(tab, selector):
+    tab.wait_until(f"document.querySelector({json.dumps(selector)})")
+    tab.run(f"document.querySelector({json.dumps(selector)}).click()")
+
+
+def test_undo_does_not_replace_a_correction_that_could_not_be_read(browser):
+    tab, other = Tab(browser, PRELUDE), Tab(browser, PRELUDE)
+    start_log(tab, 3)
+    tab.visit("drives")
+    press(tab, '[aria-label^="Delete Jun 1"]')
+    tab.wait_for("Deleted the drive")
+
+    # An Undo that has the focus stays.
+    tab.run("document.querySelector('.toast button').focus()")
+    refuse(tab, READS)
+    other.visit("drives")
+    other.click("Restore")
+    other.wait_for("Restored the drive")
+    end_june_1_at(other, "12:00")
+    tab.wait_for(UNREAD)
+    tab.click("Undo")
+    tab.wait_until("!document.querySelector('.toast')")
+    refuse(tab, "")
+    assert total(tab) == "4 h", tab.text()
+
+
 if __name__ == "__main__":
     run_tests(globals())

@@ -1,9 +1,14 @@
 // Nothing that's out of date replaces a newer version of a drive without asking.
+import json
 import test_tabs { BrowserTab, css, open_tab, role }
 import ./family {
-  delete, download, drives_in, end_at, log_june, log_on, open, phone_from, usual_log,
+  book_in, delete, download, drives_in, end_at, log_june, log_on, open, phone_from, usual_log,
 }
+import ./logbook { Book }
 import ./rules/conditions { Condition }
+import ./rules/drive { Drive }
+import ./rules/examples
+import ./rules/moments { Stamp }
 
 with test_tabs
 
@@ -160,4 +165,46 @@ test "Undo keeps a correction that a backup has brought" {
   open(dad, hers)
   dad.click("Undo")
   expect details(dad) == [(120, [], "Ran a stop sign")]
+}
+
+// The form would refuse a drive with no supervisor.
+type Detail = end | town | help | notes | no_supervisor
+
+fn Detail.change(self, drive: Drive) -> Drive {
+  match self {
+    :end => Drive { ..drive, end: Stamp { ..drive.end, at: drive.end.at + 60 } }
+    :town => Drive { ..drive, place: examples.new_york }
+    :help => Drive { ..drive, helped: [:side_streets] }
+    :notes => Drive { ..drive, notes: "Ran a stop sign" }
+    :no_supervisor => Drive { ..drive, supervisor: "" }
+  }
+}
+
+// Deletes June 1, and then merges a backup in which it's deleted with this detail changed.
+fn delete_and_change(tab: BrowserTab, detail: Detail) {
+  book = book_in(download(tab))
+  drive = detail.change(book.drives[0])
+  drive_changes = Map.of([drive], it => (it.id, Set<Text>.of(["correct", "delete"])))
+  delete(tab, june_1)
+  tab.click("Settings")
+  open(tab, json.encode(Book { ..book, drives: [], deleted: [drive], drive_changes }))
+  tab.click("Drives")
+}
+
+test "once a deleted drive's details have changed, Undo does just what Restore does" {
+  set_time_limit(5m)
+  detail = each(Detail.all)
+  (first, _) = two_tabs()
+  second = phone_from(download(first), "second")
+  outcomes = [(first, "Undo"), (second, "Restore {june_1}")].map(((tab, button)) => {
+    delete_and_change(tab, detail)
+    tab.click(button)
+    shown = (tab.texts(css("dialog")), tab.is_visible("Restored the drive of {june_1}."))
+    tab.reload()
+    book = book_in(download(tab))
+    (shown, book.drives, book.deleted)
+  })
+
+  expect outcomes[0] == outcomes[1]
+  expect outcomes[0].1.is_empty() == (detail == :no_supervisor)
 }
