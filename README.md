@@ -86,7 +86,7 @@ What the page does when the browser refuses its storage is only tested. Page tes
 - If both sides changed a drive or the settings without having the other's change, and the results differ, that's a disagreement. So is an edit against a deletion, and so are differing settings that were set up separately. The page shows both, and asks which to keep. The choice is a change that's made from both.
 - Two versions of a drive are alike if the form would show the same for each. Two deletions never disagree. If their details differ, the deleted drive has those of the one that was changed more often, and every device breaks a tie in the same way.
 - A backup that would correct, delete, erase or restore a drive, change the settings or raise a disagreement is listed first, with the total credit before and after, and the entries that would then overlap. Those figures take this device's version for a disagreement that has no answer yet. If another tab changes the log meanwhile, the list follows, and the answers are cleared. Any other backup goes straight in, and one with nothing new says so.
-- A deleted drive earns nothing, overlaps nothing, shows neither skill nor help, and isn't printed. Restore puts it through the form's checks, and opens the form if it needs correcting. Undo puts back what was just deleted, unless it's back already or has been erased.
+- A deleted drive earns nothing, overlaps nothing, shows neither skill nor help, and isn't printed. Restore puts it through the form's checks, and opens the form if it needs correcting. Undo puts back what was just deleted, unless it's back already, it has been erased or the saved drives can't be read. If the deleted drive's details have changed since, Undo does just what Restore does, but never opens the form over another.
 - The question about another learner's backup comes first, and is also asked when the learner has been renamed. Then the page names any version of a drive that the form would refuse, unless the log has it or a later one, and offers to go on without it. The log keeps its own. Downloading a backup names such drives too. A deletion is never refused.
 - A backup is refused whole if the forms would refuse its learner, its town's time zone or its hours, or if two of its drives have one id. So is one whose drives are all unknown to the log, and would all be refused.
 - A backup's drive is also refused if its clock is more than an hour from its town's. Browsers disagree for a while after a law changes the clocks, so a drive whose clock is out by an hour or less is accepted, and keeps the date and times that were typed.

@@ -211,10 +211,14 @@ pub fn remove_drive(id: Str) -> Removed? {
 }
 
 // An offer to undo can outlast the sample, whose drives mustn't get into a real log. It can also
-// outlast the deletion, and mustn't then replace a later version.
-pub fn put_back(removed: Removed) {
-  is_deleted = @deleted.any(it => it.id == removed.drive.id)
-  if removed.was_sample == @is_sample and is_deleted { save(:logged(removed.drive)) }
+// outlast the deletion, and mustn't then replace a later version, even one that couldn't be read.
+// If the drive is now deleted with other details, this returns those, which need the form's checks.
+pub fn put_back(removed: Removed) -> Drive? {
+  if removed.was_sample != @is_sample or @is_unread { return none }
+  drive: Drive = try @deleted.first_where(it => it.id == removed.drive.id)
+  if not Content.deleted(drive).is_like(:deleted(removed.drive)) { return drive }
+  save(:logged(removed.drive))
+  none
 }
 
 // Erases those of the drives that are still deleted, and returns what they were.

@@ -182,12 +182,12 @@ fn Detail.change(self, drive: Drive) -> Drive {
 
 // Deletes June 1, and then merges a backup in which it's deleted with this detail changed.
 fn delete_and_change(tab: BrowserTab, detail: Detail) {
-  book = book_in(download(tab))
-  drive = detail.change(book.drives[0])
+  text = download(tab)
+  drive = detail.change(drives_in(text)[0])
   drive_changes = Map.of([drive], it => (it.id, Set<Text>.of(["correct", "delete"])))
   delete(tab, june_1)
   tab.click("Settings")
-  open(tab, json.encode(Book { ..book, drives: [], deleted: [drive], drive_changes }))
+  open(tab, json.encode(Book { ..book_in(text), drives: [], deleted: [drive], drive_changes }))
   tab.click("Drives")
 }
 
@@ -199,7 +199,7 @@ test "once a deleted drive's details have changed, Undo does just what Restore d
   outcomes = [(first, "Undo"), (second, "Restore {june_1}")].map(((tab, button)) => {
     delete_and_change(tab, detail)
     tab.click(button)
-    shown = (tab.texts(css("dialog")), tab.is_visible("Restored the drive of {june_1}."))
+    shown = (tab.texts(css("dialog form")), tab.is_visible("Restored the drive of {june_1}."))
     tab.reload()
     book = book_in(download(tab))
     (shown, book.drives, book.deleted)
@@ -207,4 +207,14 @@ test "once a deleted drive's details have changed, Undo does just what Restore d
 
   expect outcomes[0] == outcomes[1]
   expect outcomes[0].1.is_empty() == (detail == :no_supervisor)
+}
+
+test "an Undo whose drive needs correcting leaves an open form as it is" {
+  set_time_limit(120s)
+  (tab, _) = two_tabs(days: 2)
+  delete_and_change(tab, :no_supervisor)
+  tab.click("Edit Jun 2, 10:00 AM")
+  tab.type("Notes", "Good mirrors")
+  tab.click("Undo")
+  expect tab.value("Notes") == "Good mirrors" and tab.has_text(css(".toasts"), "needs correcting")
 }

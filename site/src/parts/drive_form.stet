@@ -18,6 +18,8 @@ import ./words
 // What the form started with, for as long as it's open.
 var opened: Entry? = none
 
+pub live is_open = @opened is not none
+
 pub fn open(start: Entry) { @opened = start }
 
 pub fn blank_entry(home: Place) -> Entry {

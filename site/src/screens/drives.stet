@@ -172,7 +172,10 @@ action delete(drive: Drive) {
 
   await race(
     () => { await until logbook.is_erased(drive.id) },
-    () => if await toasts.show_with_button(report, "Undo") { logbook.put_back(removed) },
+    () => if await toasts.show_with_button(report, "Undo")
+        and logbook.put_back(removed) is some(changed) {
+      restore(changed)
+    },
   )
 }
 
@@ -246,7 +249,15 @@ view DeletedActions(drive: Drive) {
 
 // A drive that the form refuses is opened in it, to be corrected.
 fn restore(drive: Drive) {
-  checked = recheck(drive, Clock.now()) else return drive_form.open(Entry.of(drive))
+  checked = recheck(drive, Clock.now()) else {
+    // Undo can be pressed over an open form, which mustn't lose what's typed in it.
+    if not drive_form.is_open { return drive_form.open(Entry.of(drive)) }
+    return toasts.show(
+      "The drive of {words.when(drive)} needs correcting. Restore it once this form is closed.",
+      kind: :warning,
+    )
+  }
+
   logbook.save_drive(checked)
   warning = if logbook.drives_overlapping(checked.drive).is_empty() {
     ""
