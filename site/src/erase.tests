@@ -2,8 +2,8 @@
 import json
 import test_tabs { BrowserTab, css, open_tab, role, wait }
 import ./family {
-  book_in, delete, deleted, download, end_at, fill_drive, has_nothing_new, listed, log_june, log_on,
-  look_at, open, open_page, outcome, phone_from, total,
+  agree, book_in, delete, deleted, download, end_at, erase, fill_drive, has_nothing_new, listed,
+  log_june, log_on, look_at, open, open_page, outcome, phone_from, total,
 }
 import ./logbook { Book }
 import ./rules/drive { Drive }
@@ -25,13 +25,6 @@ fn moms_phone() -> BrowserTab {
   tab.type("Notes", "Hopeless today")
   tab.click("Save drive")
   tab
-}
-
-fn agree(tab: BrowserTab) { tab.click(css("dialog button", text: "Erase")) }
-
-fn erase(tab: BrowserTab, drive: Str) {
-  tab.click("Erase {drive}")
-  agree(tab)
 }
 
 fn mentions_june_3(text: Str) -> Bool { text.contains("Hopeless") or text.contains("Grandpa") }

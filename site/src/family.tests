@@ -1,7 +1,7 @@
 // Steps for the page tests. Maya lives in New York, where the sun sets at 4:32 PM on December 21.
 import clock
 import json
-import test_tabs { BrowserTab, css, open_blank_tab, role }
+import test_tabs { BrowserTab, css, open_blank_tab, open_tab, role }
 import time
 import ./logbook { Book }
 import ./rules/drive { Drive }
@@ -40,8 +40,8 @@ pub fn start_log(
 }
 
 // A log in New York, with the usual requirements and no cap.
-pub fn usual_log(browser: Str = "tab") -> BrowserTab {
-  tab = open_page(browser: browser)
+pub fn usual_log() -> BrowserTab {
+  tab = open_page()
   tab.type("Learner's name", "Maya")
   tab.type("Home town", "New York")
   tab.click("Start the log")
@@ -144,6 +144,14 @@ pub fn log_june(
   log_drive(tab, day, from, "11:00", picks: picks, supervisor: supervisor, month: 6, year: 2026)
 }
 
+// Both are on Drives, with an hour on each of June's first days.
+pub fn two_tabs(days: Int = 1) -> (BrowserTab, BrowserTab) {
+  tab = usual_log()
+  for day in 1..=days { log_june(tab, day) }
+  tab.visit("/?screen=drives")
+  (tab, open_tab("/?screen=drives"))
+}
+
 pub fn phone_from(backup: Str, name: Str) -> BrowserTab {
   tab = open_page(browser: name)
   open(tab, backup)
@@ -180,6 +188,13 @@ pub fn deleted(tab: BrowserTab) -> List<Text> {
 pub fn delete(tab: BrowserTab, drive: Str) {
   tab.click("Drives")
   tab.click("Delete {drive}")
+}
+
+pub fn agree(tab: BrowserTab) { tab.click(css("dialog button", text: "Erase")) }
+
+pub fn erase(tab: BrowserTab, drive: Str) {
+  tab.click("Erase {drive}")
+  agree(tab)
 }
 
 pub fn end_at(tab: BrowserTab, day: Int, end: Str, picks: [Str] = []) {

@@ -1,8 +1,8 @@
 // Nothing that's out of date replaces a newer version of a drive without asking.
 import json
-import test_tabs { BrowserTab, css, open_tab, role }
+import test_tabs { BrowserTab, css, role }
 import ./family {
-  book_in, delete, download, drives_in, end_at, log_june, log_on, open, phone_from, usual_log,
+  book_in, delete, download, drives_in, end_at, log_on, open, phone_from, two_tabs, erase,
 }
 import ./logbook { Book }
 import ./rules/conditions { Condition }
@@ -13,14 +13,6 @@ import ./rules/moments { Stamp }
 with test_tabs
 
 const june_1 = "Jun 1, 10:00 AM"
-
-// Both are on Drives, with an hour on each of June's first days.
-fn two_tabs(days: Int = 1) -> (BrowserTab, BrowserTab) {
-  tab = usual_log()
-  for day in 1..=days { log_june(tab, day) }
-  tab.visit("/?screen=drives")
-  (tab, open_tab("/?screen=drives"))
-}
 
 // The minutes, help and note of each drive that's logged.
 fn details(tab: BrowserTab) -> List<(Int, List<Condition>, Text)> {
@@ -79,8 +71,7 @@ fn Newer.make(self, tab: BrowserTab) {
     }
     :erased => {
       delete(tab, june_1)
-      tab.click("Erase {june_1}")
-      tab.click(css("dialog button", text: "Erase"))
+      erase(tab, june_1)
     }
   }
 }
