@@ -44,7 +44,7 @@ These are proved for every log, apart from what's marked as only tested. The pro
    - A merge brings an erased drive back only if the backup's version was made from the erasure, or was chosen over it. It erases a logged drive only if the erasure was made from that version, or was chosen over it.
 
    The rest of merging is only tested: that every save records what it was made from, that a backup file carries each version unaltered, and which versions count as the same. So is that the page shows the list, with the right old and new values, and waits for every answer. One test runs three phones through random changes and backups, against a slow model. Data from before backups carried changes has a limit, under "One log on several phones".
-9. **Erasing changes no logged drive and no setting.** It erases just the drives that it's given and that are deleted, and leaves only their ids (erasing.stet). Erase and Erase all do nothing until a question has been answered yes (app.stet). It's only tested that they erase the drives that were asked about, that the totals, squares, suggestions and sheet then stay the same, and that nothing of the drive is left in the browser's storage or in a backup. **That an erased drive stays gone is proved only for merging,** and another tab's failed save can bring it back (REVIEWS.md).
+9. **Erasing changes no logged drive and no setting.** It erases just the drives that it's given and that are deleted, and leaves only their ids (erasing.stet). Erase and Erase all do nothing until a question has been answered yes (app.stet). It's only tested that they erase the drives that were asked about, that the totals, squares, suggestions and sheet then stay the same, and that nothing of the drive is left in the browser's storage or in a backup. That an erased drive stays gone is proved only for merging, and is tested for forms, Undo and failed saves.
 
 One rule is checked each time that a drive is saved:
 
@@ -76,6 +76,7 @@ What the page does when the browser refuses its storage is only tested. Page tes
 - If a drive has been changed or deleted since its form was opened, saving says so first, and asks whether to replace that version. It asks again if the drive changes during the question. Declining stores nothing, and leaves the form open. Saving an unaltered form changes nothing, and asks nothing.
 - A form with unsaved changes asks before a link or a reload leaves it. A phone may not ask at a reload.
 - The page says that a drive or the settings were saved, or that a backup was merged or has nothing new, only once they're stored. If storing fails, a warning stays on every screen, and the change stays in the open log, where a backup includes it. It's tried again with the next save of its kind, or when a backup is merged. A deletion that isn't stored within a second is said to be only off this page, and can still be undone.
+- A change that failed to store is dropped if another tab stores a change to that drive first. The stored version stands, and the first tab says so until that's dismissed. It never calls that change, or a merge that it was part of, saved. Its other unstored changes still go with its next save, once the stored drives can be read.
 - While the browser refuses to read the saved drives, every screen says so and suggests reloading. There are then no totals, squares, suggestions or sheet, no backup in or out, even while a change is unstored, and no new drive. The sample still works. So do the settings, but a new home town can't offer to move drives that weren't read.
 - A saved drive goes on earning, even if the form would now refuse it. Only an edited backup in an earlier version, or a wrong device clock, can have put one there.
 
@@ -99,7 +100,7 @@ What the page does when the browser refuses its storage is only tested. Page tes
 - Erasing changes no logged drive, total, square, suggestion or line of the sheet. Erasing in the sample touches nothing that's saved.
 - An erased drive has no Restore and no Undo. A form that another tab still has open on it says that it was erased, and won't save it.
 - All that was entered for it goes from the browser's storage, and from later backups. Only its random id and those of its changes stay, so that an older backup can't bring it back. Backups that were downloaded earlier still have it, as does another phone until it merges a newer one.
-- The page says that a drive was erased only once that's stored. If storing fails, the usual warning shows, and a reload before the next successful save brings the deleted drive back. If another tab restores the drive before that save, the later save stands, and erases it.
+- The page says that a drive was erased only once that's stored. If storing fails, the usual warning shows, and a reload before the next successful save brings the deleted drive back. If another tab restores the drive before that save, the restoration stands.
 - An erasure travels in backups. One that would erase a drive that the log has, logged or deleted, is listed first. One of a drive that the log never had is kept, but isn't listed or counted as new.
 - An erasure and a deletion never disagree, and the erasure stands unless the deletion was made from it. An erasure against an edit or a restoration that was made without it is a disagreement. Keeping the drive there is the only way to bring it back, and the phone that erased it lists that first.
 - A page from before erasing can't read an erased drive's record, and skips the erasures in a backup, so reload any tab that was left open.

@@ -316,7 +316,7 @@ def test_a_failed_save_is_not_tried_again_until_the_stored_drive_can_be_read(bro
 
     # Moving the drives that were read is the one save that such a tab can still make.
     refuse(tab, READS)
-    press(tab, 'nav a[href$="settings"]')
+    tab.run("HTMLElement.prototype.click.call(document.querySelector('nav a[href$=settings]'))")
     tab.wait_for("Save settings")
     tab.type("Home town", "Boston")
     tab.click("Save settings")

@@ -43,7 +43,7 @@ test "a change that failed to store doesn't bring back a drive that another tab 
   erase(other, june_3)
   log_june(tab, 9)
   expect not (tab.stored_file(key) else panic("no record")).text().contains("Hopeless")
-  expect tab.is_visible(dropped) and tab.count(css(".toast", text: "Saved a drive of 1 h.")) == 2
+  expect tab.is_visible(dropped) and tab.count(css(".toast", showing: "Saved a drive of 1 h.")) == 2
   for _ in 0..2 {
     for it in [tab, other] {
       backup = download(it)

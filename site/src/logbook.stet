@@ -77,6 +77,22 @@ fn SavedDrive.version(self, id: Str) -> Version {
 live saved = storage.slot("profile", Saved {}, area: :unsent, shows_notice: false)
 live saved_drives = storage.records<SavedDrive>("drives", shows_notice: false)
 
+// The drives whose changes in this tab aren't yet known to be stored.
+var unstored = Set<Text>()
+
+// Once a save has failed, `saved_drives` hides what other tabs store for its drives, and would
+// write over that with its next save. So until the disk has been read, these stand in front of it:
+// the changes that have been made since, and the stored versions that have overruled a failed one.
+var held = Map<Text, Version>()
+var overruled = Set<Text>()
+var is_retry_due = false
+var reads_asked = 0
+live other_tabs = storage.watch("drives/", on.outside_change: @reads_asked += 1)
+
+// This tab's changes that were overruled, until the page has said so.
+pub var dropped = List<Dropped>()
+pub data Dropped { own: Content, stored: Content }
+
 // While the sample is open, it takes the saved log's place, and changes to it aren't saved.
 var sample_log: Log? = none
 
@@ -85,7 +101,7 @@ pub live is_sample = @sample_log is not none
 pub live log: Log = @sample_log else stored_log()
 
 fn stored_log() -> Log {
-  var all = @saved_drives.all.map((id, it) => it.version(id))
+  var all = @saved_drives.all.map((id, it) => it.version(id)) + @held.values()
   if @saved.value.version() is some(settings) { all.push(settings) }
   Log.of(all)
 }
@@ -108,16 +124,28 @@ pub live deleted = @log.deleted()
 pub live lines = tally(@drives, @profile)
 
 // A change that the browser refuses stays in the open log, and goes with the next save of its kind.
-pub live has_failed_to_store = @saved.has_failed or @saved_drives.has_failed
+pub live has_failed_to_store = @saved.has_failed or (@is_holding and not @are_drives_stored)
 pub live is_profile_stored = not @saved.has_failed
-pub live are_drives_stored = @saved_drives.is_saved
+live are_drives_stored = @unstored.is_empty()
+live is_holding = @saved_drives.has_failed or @is_retry_due
 
 // Waits for the disk, however many saves fail first. Returns false if any of these drives has been
-// changed again by then. The sample's have nothing to wait for.
+// changed again by then, or its change was dropped. The sample's have nothing to wait for.
 pub fn wait_until_stored(expected: [Content]) -> Bool {
   if @is_sample { return true }
+  made = expected.filter_map(it => version_of(it.subject()))
   await until @are_drives_stored
-  expected.all(it => version_of(it.subject())?.content == it)
+  are_kept(made) and expected.all(it => version_of(it.subject())?.content == it)
+}
+
+// Likewise for the versions that a merge made, though those may have been changed again.
+pub fn wait_until_merged(made: [Version]) -> Bool {
+  await until @are_drives_stored and @is_profile_stored
+  are_kept(made)
+}
+
+fn are_kept(made: [Version]) -> Bool {
+  made.all(it => version_of(it.content.subject())?.includes(it) else false)
 }
 
 fn tally(drives: [Drive], settings: Profile?) -> List<Line> {
@@ -143,9 +171,14 @@ pub fn drives_overlapping(drive: Drive) -> List<Drive> {
 pub fn version_of(subject: Subject) -> Version? {
   if @sample_log is some(open) { return open.versions.get(subject) }
   match subject {
-    :drive(id) => @saved_drives.all.get(id)?.version(id)
+    :drive(id) => drive_version(id)
     :settings => @saved.value.version()
   }
+}
+
+fn drive_version(id: Str) -> Version? {
+  if @held.get(id) is some(version) { return version }
+  @saved_drives.all.get(id)?.version(id)
 }
 
 // `seen` is what the log had for this drive earlier, if anything.
@@ -164,6 +197,14 @@ fn put(version: Version) {
     return
   }
 
+  :drive(id) = version.content.subject() else return write(version)
+  @unstored.add(id)
+  if not @is_holding { return write(version) }
+  @held[id] = version
+  retry_drives()
+}
+
+fn write(version: Version) {
   changes = version.changes
   match version.content {
     :logged(drive) => @saved_drives.set(drive.id, SavedDrive { drive, changes })
@@ -173,6 +214,60 @@ fn put(version: Version) {
   }
 }
 
+fn retry_drives() {
+  @is_retry_due = true
+  @reads_asked += 1
+}
+
+// Drops each unstored change that another tab has overruled, and only then tries the rest again.
+task catch_up {
+  run while @is_holding
+  restart on @reads_asked
+
+  ids = @unstored.union(@overruled)
+  for id, stored in (await read_stored(ids)) else return {
+    own = drive_version(id) else continue
+    if own.includes(stored) { continue }
+    if @unstored.has(id) and not stored.includes(own) {
+      @dropped.push(Dropped { own: own.content, stored: stored.content })
+    }
+
+    @unstored.swap_remove(id)
+    @overruled.add(id)
+    @held[id] = stored
+  }
+
+  if not @is_retry_due { return }
+  for id in ids { write(drive_version(id) else continue) }
+  @held = Map()
+  @is_retry_due = false
+}
+
+// What's on the disk for these drives, apart from a damaged record. It's none if a read is refused.
+fn read_stored(ids: Set<Text>) -> Map<Text, Version>? {
+  var found = Map<Text, Version>()
+  for (key, file) in try await Storage.files("drives/") {
+    id: Text = key.strip_prefix("drives/") else continue
+    if not ids.has(id) { continue }
+    record = json.try_decode<SavedDrive>(try await Files.read_text(file)) else continue
+    found[id] = record.version(id)
+  }
+
+  found
+}
+
+task notice_stored {
+  run while @saved_drives.is_saved
+    and not @is_retry_due
+    and not (@unstored.is_empty() and @overruled.is_empty())
+
+  @unstored = Set()
+  @overruled = Set()
+  if not @held.is_empty() { @held = Map() }
+}
+
+pub fn take_dropped() -> List<Dropped> { replace(edit @dropped, []) }
+
 pub fn save_profile(changed: Profile) { save(:settings(changed)) }
 
 // Adds the drive, or replaces the one that has its id, even if that was deleted. An erased one
@@ -181,14 +276,15 @@ pub fn save_drive(checked: Checked) {
   if not is_erased(checked.drive.id) { save(:logged(checked.drive)) }
 }
 
-// Nothing waits in between, so the drives are stored all or none.
-fn put_all(changed: Log) {
-  for subject, version in changed.versions {
-    if version_of(subject) != version { put(version) }
-  }
+// Nothing waits in between, so the drives are stored all or none. Returns the versions that are
+// new.
+fn put_all(changed: Log) -> List<Version> {
+  made = changed.versions.values().filter(it => version_of(it.content.subject()) != it)
+  for version in made { put(version) }
+  made
 }
 
-pub fn merge(offer: Offer, answers: Map<Subject, Side>) {
+pub fn merge(offer: Offer, answers: Map<Subject, Side>) -> List<Version> {
   retry_failed_saves()
   put_all(merging.merge(@log, offer.accepted, answers, page.uuid()))
 }
@@ -196,9 +292,7 @@ pub fn merge(offer: Offer, answers: Map<Subject, Side>) {
 // A backup that's opened again has nothing new to save, though its drives may not be stored yet.
 fn retry_failed_saves() {
   if @saved.has_failed { @saved.set(@saved.value) }
-  if @saved_drives.has_failed and @saved_drives.all.keys().first() is some(id) {
-    if version_of(:drive(id)) is some(first) { put(first) }
-  }
+  if @is_holding { retry_drives() }
 }
 
 // A drive that was in the log, and so can go back without being checked again.
@@ -227,7 +321,7 @@ pub fn erase_drives(ids: Set<Text>) -> List<Drive> {
   if @is_unread { return [] }
 
   found = @deleted.filter(it => ids.has(it.id))
-  put_all(erasing.erase(@log, ids, page.uuid()))
+  _ = put_all(erasing.erase(@log, ids, page.uuid()))
   found
 }
 

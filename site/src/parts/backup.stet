@@ -27,7 +27,7 @@ pub view DownloadButton(profile: Profile) {
     refused = logbook.drives.filter(it => recheck(it, Clock.now()) is none)
     if refused.is_empty() { return }
     toasts.show(
-      "This backup can't restore {name_drives(refused)}. Correct that under Drives, and download another.",
+      "This backup can't restore {words.name_drives(refused)}. Correct that under Drives, and download another.",
       kind: :warning,
       duration: 0s,
     )
@@ -68,8 +68,7 @@ action open_backup(file: File) {
   found = merging.differences(logbook.log, offer.accepted)
   if found.any(it => it.effect.needs_look) { return merge_dialog.review(offer) }
   report = describe(found, not offer.left_out_of(logbook.log).is_empty())
-  logbook.merge(offer, Map())
-  storage_alerts.report_merge_when_stored(report)
+  storage_alerts.report_merge_when_stored(logbook.merge(offer, Map()), report)
 }
 
 // What a backup did that went straight in.
@@ -115,13 +114,9 @@ fn may_leave_out(refused: [Drive]) -> Bool {
   if refused.is_empty() { return true }
   await dialog.confirm(
     "Leave out {refused.size.with_noun("drive", "drives")}?",
-    detail: "The form would refuse {name_drives(refused)}. The log keeps any version of its own, and what's left out can be logged by hand.",
+    detail: "The form would refuse {words.name_drives(refused)}. The log keeps any version of its own, and what's left out can be logged by hand.",
     accept: "Add the rest",
   )
-}
-
-fn name_drives(drives: [Drive]) -> Text {
-  locale.list(drives.map(it => "the drive of {words.when(it)}"))
 }
 
 // A family may have a brother's or a sister's backup in the same folder.

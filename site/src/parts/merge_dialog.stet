@@ -34,8 +34,7 @@ view Review(offer: Offer) {
   }
 
   fn merge() {
-    logbook.merge(offer, @answers)
-    storage_alerts.report_merge_when_stored("Merged the backup.")
+    storage_alerts.report_merge_when_stored(logbook.merge(offer, @answers), "Merged the backup.")
     @opened = none
   }
 

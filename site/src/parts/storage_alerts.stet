@@ -1,7 +1,8 @@
 // What the page says about the browser's storage, which may be slow or refuse it.
 import widgets/toasts
-import ../logbook
-import ../rules/versions { Content }
+import ../logbook { Dropped }
+import ../rules/versions { Content, Version }
+import ./words
 
 pub view UnreadAlert() {
   if logbook.is_unread {
@@ -34,9 +35,37 @@ pub action report_when_stored(drives: List<Content>, report: Text) {
   if await logbook.wait_until_stored(drives) { toasts.show(report, kind: :success) }
 }
 
-pub action report_merge_when_stored(report: Text) {
+pub action report_merge_when_stored(made: List<Version>, report: Text) {
   overlap if running
 
-  await until logbook.are_drives_stored and logbook.is_profile_stored
-  toasts.show(report, kind: :success)
+  if await logbook.wait_until_merged(made) { toasts.show(report, kind: :success) }
+}
+
+// This stays until it's dismissed, since whoever made the change is looking at the other tab.
+task report_dropped {
+  run while not logbook.dropped.is_empty()
+
+  dropped = logbook.take_dropped()
+  what = if dropped.size == 1 { "change to it was" } else { "changes to them were" }
+  toasts.show(
+    "Another tab has changed {name_or_count(dropped)}, so this tab's {what} dropped.",
+    kind: :warning,
+    duration: 0s,
+  )
+}
+
+const max_named = 3
+
+// A drive that both tabs erased has no name left.
+fn name_or_count(dropped: [Dropped]) -> Text {
+  drives = dropped.filter_map(it => match (it.own, it.stored) {
+    (:logged(drive) | :deleted(drive), _) | (_, :logged(drive) | :deleted(drive)) => drive
+    else => none
+  })
+
+  if drives.size == dropped.size <= max_named {
+    words.name_drives(drives)
+  } else {
+    dropped.size.with_noun("drive", "drives")
+  }
 }

@@ -19,6 +19,10 @@ pub fn when(drive: Drive) -> Text {
   "{locale.date(drive.start.date(), :month_and_day)}, {locale.time(drive.start.time())}"
 }
 
+pub fn name_drives(drives: [Drive]) -> Text {
+  locale.list(drives.map(it => "the drive of {when(it)}"))
+}
+
 pub fn labels(conditions: [Condition]) -> Text { conditions.map(it => it.label).join(", ") }
 
 pub fn combination(conditions: [Condition]) -> Text {

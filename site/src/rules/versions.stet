@@ -46,6 +46,9 @@ pub fn Version.is_same_as(self, other: Version) -> Bool {
   @changes == other.changes and @content.is_like(other.content)
 }
 
+// Whether this can take the other's place without losing a change.
+pub fn Version.includes(self, other: Version) -> Bool { @is_same_as(other) or @is_made_from(other) }
+
 // The version that results from saving `content` over `before`. `change` is an id that's new.
 pub fn revise(before: read Version?, content: Content, change: Text) -> Version {
   claim result.content == content

@@ -163,8 +163,14 @@ action delete(drive: Drive) {
   removed = logbook.remove_drive(drive.id) else return
 
   // Undo is offered even if the deletion can't be stored, so this doesn't wait long.
-  await race(() => await sleep(1s), () => { await until logbook.are_drives_stored })
-  report = if logbook.are_drives_stored {
+  is_stored = await race(
+    () => await logbook.wait_until_stored([:deleted(drive)]),
+    () => {
+      await sleep(1s)
+      false
+    },
+  )
+  report = if is_stored {
     "Deleted the drive of {words.when(drive)}."
   } else {
     "The drive of {words.when(drive)} is off this page, but may be back after a reload."
