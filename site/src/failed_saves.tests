@@ -3,6 +3,7 @@ import random
 import test_tabs { BrowserTab, css, role, wait }
 import ./family {
   delete, deleted, download, drives_in, end_at, erase, log_june, open, phone_from, total, two_tabs,
+  while_refused,
 }
 
 with test_tabs
@@ -17,15 +18,6 @@ fn edit_june(tab: BrowserTab, day: Int, field: Str, text: Str) {
   tab.click("Edit Jun {day}, 10:00 AM")
   tab.type(role(:field, field), text)
   tab.click("Save drive")
-}
-
-// The browser's tabs all share this, so only one of them should act meanwhile.
-fn while_refused(tab: BrowserTab, steps: fn()) {
-  tab.set_storage_full(true)
-  steps()
-  wait(2s)
-  expect tab.count(css(".unstored")) == 1
-  tab.set_storage_full(false)
 }
 
 test "a change that failed to store doesn't bring back a drive that another tab has erased" {

@@ -1,7 +1,7 @@
 // Steps for the page tests. Maya lives in New York, where the sun sets at 4:32 PM on December 21.
 import clock
 import json
-import test_tabs { BrowserTab, css, open_blank_tab, open_tab, role }
+import test_tabs { BrowserTab, css, open_blank_tab, open_tab, role, wait }
 import time
 import ./logbook { Book }
 import ./rules/drive { Drive }
@@ -150,6 +150,15 @@ pub fn two_tabs(days: Int = 1) -> (BrowserTab, BrowserTab) {
   for day in 1..=days { log_june(tab, day) }
   tab.visit("/?screen=drives")
   (tab, open_tab("/?screen=drives"))
+}
+
+// Storage is full for all of the browser's tabs, so only this one should act meanwhile.
+pub fn while_refused(tab: BrowserTab, steps: fn()) {
+  tab.set_storage_full(true)
+  steps()
+  wait(2s)
+  expect tab.count(css(".unstored")) == 1
+  tab.set_storage_full(false)
 }
 
 pub fn phone_from(backup: Str, name: Str) -> BrowserTab {

@@ -1,5 +1,5 @@
-import test_tabs { css, open_tab, role }
-import ../family { log_drive, open_page, start_log }
+import test_tabs { BrowserTab, css, open_tab, role }
+import ../family { download, log_drive, open, open_page, start_log, total, two_tabs, while_refused }
 import ../rules/entry { Problem }
 
 with test_tabs
@@ -109,6 +109,31 @@ test "two tabs that change different settings at the same time keep them all" {
   third = open_tab("/?screen=settings")
   for tab in [first, second, third] {
     expect changes.map(((field, _)) => (field, tab.value(field))) == changes
+  }
+}
+
+fn save(tab: BrowserTab, fields: [(Text, Text)]) {
+  for (field, value) in fields { tab.type(field, value) }
+  tab.click("Save settings")
+}
+
+test "a save that failed doesn't later wipe out what another tab has saved" {
+  set_time_limit(5m)
+  is_backup_opened = each(false, true)
+  (tab, other) = two_tabs()
+  backup = download(tab)
+  other.click("Settings")
+  while_refused(tab, () => save(tab, [("Total hours", "70")]))
+  save(other, [("Permit number", "P1"), ("Daily cap, in minutes", "30")])
+  if is_backup_opened { open(tab, backup) } else { save(tab, []) }
+  for _ in 0..2 {
+    for it in [tab, other] {
+      expect total(it) == "30 min" and not it.is_visible(css(".unstored"))
+      it.click("Settings")
+      expect ["Total hours", "Permit number", "Daily cap, in minutes"].map(field => it.value(field))
+        == ["70", "P1", "30"]
+      it.reload()
+    }
   }
 }
 
