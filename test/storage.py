@@ -351,5 +351,26 @@ def test_a_thousand_failed_corrections_give_way_to_another_tabs(browser):
     assert towns(other).count("Chicago, IL") == 1001
 
 
+def test_settings_follow_another_tab_while_writes_are_still_refused(browser):
+    tab, other = Tab(browser, PRELUDE), Tab(browser, PRELUDE)
+    start_log(tab, 3)
+    for it in [tab, other]:
+        it.visit("settings")
+    refuse(tab, "setItem")
+    tab.type("Total hours", "70")
+    tab.click("Save settings")
+    tab.wait_for("couldn't be saved")
+    other.type("Daily cap, in minutes", "30")
+    other.click("Save settings")
+    tab.wait_until("[...document.querySelectorAll('input')].some(it => it.value == '30')")
+    assert json.loads(download(other))["profile"]["required"]["total_hours"] == 50
+
+    refuse(tab, "")
+    tab.click("Save settings")
+    tab.wait_for("Settings saved.")
+    required = json.loads(download(other))["profile"]["required"]
+    assert (required["total_hours"], required["daily_cap"]) == (70, 30), required
+
+
 if __name__ == "__main__":
     run_tests(globals())

@@ -1,5 +1,7 @@
 import test_tabs { BrowserTab, css, open_tab, role }
-import ../family { download, log_drive, open, open_page, start_log, total, two_tabs, while_refused }
+import ../family {
+  download, has_nothing_new, log_drive, open, open_page, start_log, total, two_tabs, while_refused,
+}
 import ../rules/entry { Problem }
 
 with test_tabs
@@ -107,9 +109,7 @@ test "two tabs that change different settings at the same time keep them all" {
   second.click("Save settings")
   first.click("Save settings")
   third = open_tab("/?screen=settings")
-  for tab in [first, second, third] {
-    expect changes.map(((field, _)) => (field, tab.value(field))) == changes
-  }
+  for tab in [first, second, third] { expect values(tab) == changes }
 }
 
 fn save(tab: BrowserTab, fields: [(Text, Text)]) {
@@ -135,6 +135,64 @@ test "a save that failed doesn't later wipe out what another tab has saved" {
       it.reload()
     }
   }
+}
+
+fn values(tab: BrowserTab) -> List<(Text, Text)> {
+  changes.map(((field, _)) => (field, tab.value(field)))
+}
+
+test "after a failed save, each field follows other tabs unless it was changed in this one" {
+  set_time_limit(5m)
+  (half, is_backup_opened) = (each(0, 1), each(false, true))
+  (first, second) = two_tabs(days: 0)
+  oldest = download(first)
+  second.click("Settings")
+  own = changes.chunks(2).map(pair => pair[half])
+  theirs = changes.filter(it => not own.has(it))
+  while_refused(first, () => save(first, own))
+  rescued = download(first)
+  save(second, theirs[..2])
+  while_refused(first, () => save(first, []))
+  save(
+    second,
+    theirs[2..] + [if half == 0 { ("Daylight hours", "1") } else { ("Total hours", "99") }],
+  )
+  expect values(first) == changes
+
+  seconds = download(second)
+  if is_backup_opened { open(first, oldest) } else { save(first, []) }
+  second.reload()
+  expect values(first) == changes and values(second) == changes
+
+  // The result is made from both tabs' changes, so no backup from along the way disagrees with it.
+  expect has_nothing_new(first, rescued) and has_nothing_new(first, seconds)
+}
+
+test "a tab that missed another's save still alters only its own fields" {
+  set_time_limit(120s)
+  tab = start_log()
+  tab.click("Settings")
+  stored = tab.stored(:unsent, "profile") else panic("no settings")
+  tab.store(:unsent, "profile", stored.replace(`"permit":""`, `"permit":"P1"`), is_heard: false)
+  save(tab, [("Total hours", "70")])
+  tab.reload()
+  expect tab.value("Permit number") == "P1" and tab.value("Total hours") == "70"
+}
+
+test "a log that couldn't be started takes in the settings that another tab starts it with" {
+  set_time_limit(120s)
+  (tab, other) = (open_page(), open_tab("/"))
+  for (it, field, value) in [(tab, "Total hours", "70"), (other, "Permit number", "P1")] {
+    it.type("Learner's name", "Maya")
+    it.type("Home town", "New York")
+    it.type(field, value)
+  }
+
+  while_refused(tab, () => tab.click("Start the log"))
+  other.click("Start the log")
+  for it in [tab, other] { it.click("Settings") }
+  save(tab, [])
+  expect other.value("Permit number") == "P1" and other.value("Total hours") == "70"
 }
 
 test "a link doesn't throw away settings that haven't been saved" {
