@@ -77,6 +77,23 @@ fn SavedDrive.version(self, id: Str) -> Version {
 live saved = storage.slot("profile", Saved {}, area: :unsent, shows_notice: false)
 live saved_drives = storage.records<SavedDrive>("drives", shows_notice: false)
 
+// A slot stops following other tabs once a save has failed, so `saved` is only read, and this one
+// does the writing.
+live settings_writer = storage.slot("profile", Saved {}, area: :unsent, shows_notice: false)
+
+// Settings that haven't been stored, with those that were stored when they were made.
+data UnstoredSettings { own: Saved, before: Profile? }
+var unstored_settings: UnstoredSettings? = none
+
+live shown_settings: Saved = @unstored_settings?.over(@saved.value) else @saved.value
+
+// The result is made from both, so that no backup of either disagrees with it.
+fn UnstoredSettings.over(self, stored: Saved) -> Saved {
+  (some(here), some(now)) = (@own.profile, stored.profile) else return @own
+  if stored.changes.has_all(@own.changes) and stored.changes != @own.changes { return stored }
+  Saved { profile: here.follow(@before, now), changes: @own.changes.union(stored.changes) }
+}
+
 // The drives whose changes in this tab aren't yet known to be stored.
 var unstored = Set<Text>()
 
@@ -102,7 +119,7 @@ pub live log: Log = @sample_log else stored_log()
 
 fn stored_log() -> Log {
   var all = @saved_drives.all.map((id, it) => it.version(id)) + @held.values()
-  if @saved.value.version() is some(settings) { all.push(settings) }
+  if @shown_settings.version() is some(version) { all.push(version) }
   Log.of(all)
 }
 
@@ -110,7 +127,7 @@ fn stored_log() -> Log {
 pub live profile: Profile? = if @sample_log is some(open) {
   open.profile()
 } else {
-  @saved.value.profile
+  @shown_settings.profile
 }
 
 pub live is_loading = @saved_drives.is_loading
@@ -124,8 +141,8 @@ pub live deleted = @log.deleted()
 pub live lines = tally(@drives, @profile)
 
 // A change that the browser refuses stays in the open log, and goes with the next save of its kind.
-pub live has_failed_to_store = @saved.has_failed or (@is_holding and not @are_drives_stored)
-pub live is_profile_stored = not @saved.has_failed
+pub live has_failed_to_store = not @is_profile_stored or (@is_holding and not @are_drives_stored)
+pub live is_profile_stored = @unstored_settings is none
 live are_drives_stored = @unstored.is_empty()
 live is_holding = @saved_drives.has_failed or @is_retry_due
 
@@ -172,7 +189,7 @@ pub fn version_of(subject: Subject) -> Version? {
   if @sample_log is some(open) { return open.versions.get(subject) }
   match subject {
     :drive(id) => drive_version(id)
-    :settings => @saved.value.version()
+    :settings => @shown_settings.version()
   }
 }
 
@@ -210,8 +227,24 @@ fn write(version: Version) {
     :logged(drive) => @saved_drives.set(drive.id, SavedDrive { drive, changes })
     :deleted(drive) => @saved_drives.set(drive.id, SavedDrive { drive, is_deleted: true, changes })
     :erased(id) => @saved_drives.set(id, SavedDrive { drive: none, is_deleted: true, changes })
-    :settings(changed) => @saved.set(Saved { profile: changed, changes })
+    :settings(changed) => {
+      @unstored_settings = UnstoredSettings {
+        own: Saved { profile: changed, changes },
+        before: @saved.value.profile,
+      }
+
+      store_settings()
+    }
   }
+}
+
+fn store_settings() {
+  // A tab that was frozen may not have heard of another's save.
+  @saved.read_again()
+  @settings_writer.set(@shown_settings)
+  if @settings_writer.has_failed { return }
+  @saved.read_again()
+  @unstored_settings = none
 }
 
 fn retry_drives() {
@@ -285,14 +318,12 @@ fn put_all(changed: Log) -> List<Version> {
 }
 
 pub fn merge(offer: Offer, answers: Map<Subject, Side>) -> List<Version> {
-  retry_failed_saves()
-  put_all(merging.merge(@log, offer.accepted, answers, page.uuid()))
-}
+  made = put_all(merging.merge(@log, offer.accepted, answers, page.uuid()))
 
-// A backup that's opened again has nothing new to save, though its drives may not be stored yet.
-fn retry_failed_saves() {
-  if @saved.has_failed { @saved.set(@saved.value) }
+  // A backup that's opened again has nothing new to save, though it may not be stored yet.
+  if not @is_profile_stored { store_settings() }
   if @is_holding { retry_drives() }
+  made
 }
 
 // A drive that was in the log, and so can go back without being checked again.

@@ -1,7 +1,7 @@
 import router
 import time { Date }
 import unicode
-import ../rules/profile { Profile }
+import ../rules/profile { Profile, newest }
 import ../rules/progress { Cap, Hours, Requirements }
 import ../rules/sun { NightRule, Place }
 import ./place_picker { PlacePicker }
@@ -50,10 +50,6 @@ fn Draft.follow(self, was: Draft, now: Draft) -> Draft {
     night_rule: newest(@night_rule, was.night_rule, now.night_rule),
     finish_by: newest(@finish_by, was.finish_by, now.finish_by),
   }
-}
-
-fn newest<T: Equal + Copy + Owned>(here: T, was: T, now: T) -> T {
-  if here == was { now } else { here }
 }
 
 // The learner and her requirements, for a new log or for the settings.

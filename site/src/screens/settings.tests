@@ -1,7 +1,5 @@
 import test_tabs { BrowserTab, css, open_tab, role }
-import ../family {
-  download, has_nothing_new, log_drive, open, open_page, start_log, total, two_tabs, while_refused,
-}
+import ../family { download, log_drive, open, open_page, start_log, total, two_tabs, while_refused }
 import ../rules/entry { Problem }
 
 with test_tabs
@@ -141,6 +139,13 @@ fn values(tab: BrowserTab) -> List<(Text, Text)> {
   changes.map(((field, _)) => (field, tab.value(field)))
 }
 
+// A backup from before the learner was renamed raises that question first.
+fn has_nothing_new(tab: BrowserTab, backup: Str) -> Bool {
+  open(tab, backup)
+  if tab.is_visible("Add them") { tab.click("Add them") }
+  tab.is_visible("That backup has nothing new.")
+}
+
 test "after a failed save, each field follows other tabs unless it was changed in this one" {
   set_time_limit(5m)
   (half, is_backup_opened) = (each(0, 1), each(false, true))
@@ -160,12 +165,15 @@ test "after a failed save, each field follows other tabs unless it was changed i
   expect values(first) == changes
 
   seconds = download(second)
-  if is_backup_opened { open(first, oldest) } else { save(first, []) }
+  if is_backup_opened { expect has_nothing_new(first, oldest) } else { save(first, []) }
   second.reload()
   expect values(first) == changes and values(second) == changes
 
   // The result is made from both tabs' changes, so no backup from along the way disagrees with it.
-  expect has_nothing_new(first, rescued) and has_nothing_new(first, seconds)
+  for backup in [rescued, seconds] {
+    first.reload()
+    expect has_nothing_new(first, backup)
+  }
 }
 
 test "a tab that missed another's save still alters only its own fields" {
