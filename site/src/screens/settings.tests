@@ -212,6 +212,17 @@ test "a link doesn't throw away settings that haven't been saved" {
   expect tab.value("Daily cap, in minutes") == "60"
 }
 
+test "the form lines up with the Backups panel" {
+  set_time_limit(120s)
+  tab = start_log()
+  tab.click("Settings")
+  for width in [360, 800, 1600] {
+    tab.resize(width, 900)
+    (form, backups) = (tab.bounding_box(css("form")), tab.bounding_box(css("section.panel")))
+    expect (form.x, form.width) == (backups.x, backups.width)
+  }
+}
+
 test "Settings says that the town is never sent to a server" {
   tab = start_log()
   tab.click("Settings")
