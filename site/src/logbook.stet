@@ -95,14 +95,18 @@ fn UnstoredSettings.over(self, stored: Saved) -> Saved {
 }
 
 // The drives whose changes in this tab aren't yet known to be stored.
-var unstored = Set<Text>()
+var unstored_ids = Set<Text>()
 
-// Once a save has failed, `saved_drives` hides what other tabs store for its drives, and would
-// write over that with its next save. So until the disk has been read, these stand in front of it:
-// the changes that have been made since, and the stored versions that have overruled a failed one.
+// `saved_drives` keeps a change that has failed, shows it in place of whatever another tab then
+// stores, and writes it with its next save. So after a failure, `catch_up` does all the writing.
+// Until it has, `held` stands in front of `saved_drives`, with this tab's later changes and with
+// the stored versions of `overruled_ids`, whose failed changes were dropped.
 var held = Map<Text, Version>()
-var overruled = Set<Text>()
+var overruled_ids = Set<Text>()
 var is_retry_due = false
+live is_holding = @saved_drives.has_failed or @is_retry_due
+
+// Counting one more has `catch_up` read the disk afresh.
 var reads_asked = 0
 live other_tabs = storage.watch("drives/", on.outside_change: @reads_asked += 1)
 
@@ -143,8 +147,7 @@ pub live lines = tally(@drives, @profile)
 // A change that the browser refuses stays in the open log, and goes with the next save of its kind.
 pub live has_failed_to_store = not @is_profile_stored or (@is_holding and not @are_drives_stored)
 pub live is_profile_stored = @unstored_settings is none
-live are_drives_stored = @unstored.is_empty()
-live is_holding = @saved_drives.has_failed or @is_retry_due
+live are_drives_stored = @unstored_ids.is_empty()
 
 // Waits for the disk, however many saves fail first. Returns false if any of these drives has been
 // changed again by then, or its change was dropped. The sample's have nothing to wait for.
@@ -215,7 +218,7 @@ fn put(version: Version) {
   }
 
   :drive(id) = version.content.subject() else return write(version)
-  @unstored.add(id)
+  @unstored_ids.add(id)
   if not @is_holding { return write(version) }
   @held[id] = version
   retry_drives()
@@ -257,16 +260,16 @@ task catch_up {
   run while @is_holding
   restart on @reads_asked
 
-  ids = @unstored.union(@overruled)
+  ids = @unstored_ids.union(@overruled_ids)
   for id, stored in (await read_stored(ids)) else return {
     own = drive_version(id) else continue
     if own.includes(stored) { continue }
-    if @unstored.has(id) and not stored.includes(own) {
+    if @unstored_ids.has(id) and not stored.includes(own) {
       @dropped.push(Dropped { own: own.content, stored: stored.content })
     }
 
-    @unstored.swap_remove(id)
-    @overruled.add(id)
+    @unstored_ids.swap_remove(id)
+    @overruled_ids.add(id)
     @held[id] = stored
   }
 
@@ -289,13 +292,14 @@ fn read_stored(ids: Set<Text>) -> Map<Text, Version>? {
   found
 }
 
-task notice_stored {
+// Once all is on the disk, `saved_drives` follows other tabs again.
+task stop_tracking {
   run while @saved_drives.is_saved
     and not @is_retry_due
-    and not (@unstored.is_empty() and @overruled.is_empty())
+    and not (@unstored_ids.is_empty() and @overruled_ids.is_empty())
 
-  @unstored = Set()
-  @overruled = Set()
+  @unstored_ids = Set()
+  @overruled_ids = Set()
   if not @held.is_empty() { @held = Map() }
 }
 
