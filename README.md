@@ -52,7 +52,9 @@ One rule is checked each time that a drive is saved:
 
 The proofs stop at the rules' functions. That each screen passes them the right log, requirements and date, and shows their answers, is only tested. So are reading typed times across time zones and clock changes, saving what was entered, and the rest of backups. Credit is also compared with a slow model that walks through every minute, and a test adds up the printed sheet by date.
 
-What the page does when the browser refuses its storage is only tested. Page tests fill the storage, and test/storage.py makes Chromium's IndexedDB calls throw, for reads and for writes. It also merges 1,000 corrections, and 1,000 disagreements. test/erasing.py erases 1,000 drives, and searches all that the page has stored for an erased drive's details. Whether the browser's own files keep old bytes is beyond the page. A disk that's really full or damaged is untested.
+That no open form, Undo or failed save replaces a newer stored version of a drive without asking is only tested, as is that saving the settings alters only the fields that were changed in that tab. One test runs two tabs through random changes and failed saves, against a slow model.
+
+What the page does when the browser refuses its storage is only tested. Page tests fill the storage, and test/storage.py makes Chromium's IndexedDB calls throw, for reads and for writes. It also merges 1,000 corrections and 1,000 disagreements, and has another tab overrule 1,000 failed changes. test/erasing.py erases 1,000 drives, and searches all that the page has stored for an erased drive's details. Whether the browser's own files keep old bytes is beyond the page. A disk that's really full or damaged is untested.
 
 ## Smaller rules
 
@@ -104,6 +106,21 @@ What the page does when the browser refuses its storage is only tested. Page tes
 - An erasure travels in backups. One that would erase a drive that the log has, logged or deleted, is listed first. One of a drive that the log never had is kept, but isn't listed or counted as new.
 - An erasure and a deletion never disagree, and the erasure stands unless the deletion was made from it. An erasure against an edit or a restoration that was made without it is a disagreement. Keeping the drive there is the only way to bring it back, and the phone that erased it lists that first.
 - A page from before erasing can't read an erased drive's record, and skips the erasures in a backup, so reload any tab that was left open.
+
+## Other limits
+
+- A browser keeps only one learner's log for each site, even with copies of the page in two folders. Use another browser or profile for a second learner.
+- A merge can't be undone, so drives from a sibling's backup have to be deleted one by one.
+- A backup that only adds drives goes straight in, and doesn't say so if they overlap yours and the total falls.
+- If two phones both deleted a drive, a merge can drop one's correction to it without listing that.
+- If both parents logged a drive, and each erases the other's copy, the next merge erases both. Tidy a double on just one phone.
+- Under a cap, logging an earlier drive can take that day's night credit away, with no warning.
+- Moving drives to a new home town skips the deleted ones, and neither the list nor the sheet shows a drive's town.
+- A town that's typed just before saving is taken unseen, so "London" is saved as London, UK.
+- What needed help is suggested first, even the highway after one bad try by a beginner.
+- A damaged stored drive is mentioned only on Progress. The sheet and new backups leave it out, though an older backup restores it.
+- Damaged stored settings look like a lost log. Starting the log again brings the drives back, under the requirements that are then entered.
+- The browser has no lock on its storage, so if two tabs save the same drive, or the settings, within moments of each other, the later save can still replace the earlier.
 
 ## The code
 
