@@ -78,7 +78,7 @@ What the page does when the browser refuses its storage is only tested. Page tes
 - If a drive has been changed or deleted since its form was opened, saving says so first, and asks whether to replace that version. It asks again if the drive changes during the question. Declining stores nothing, and leaves the form open. Saving an unaltered form changes nothing, and asks nothing.
 - A form with unsaved changes asks before a link or a reload leaves it. A phone may not ask at a reload.
 - The page says that a drive or the settings were saved, or that a backup was merged or has nothing new, only once they're stored. If storing fails, a warning stays on every screen, and the change stays in the open log, where a backup includes it. It's tried again with the next save of its kind, or when a backup is merged. A deletion that isn't stored within a second is said to be only off this page, and can still be undone.
-- A change that failed to store is dropped if another tab stores a change to that drive first. The stored version stands, and the first tab says so until that's dismissed. It never calls that change, or a merge that it was part of, saved. Its other unstored changes still go with its next save, once the stored drives can be read.
+- A change that failed to store is dropped if another tab first stores a version of that drive that it wasn't made from. The stored version stands, and the first tab says so until that's dismissed. It never calls that change, or a merge that it was part of, saved. Its other unstored changes still go with its next save, once the stored drives can be read.
 - While the browser refuses to read the saved drives, every screen says so and suggests reloading. There are then no totals, squares, suggestions or sheet, no backup in or out, even while a change is unstored, and no new drive. The sample still works. So do the settings, but a new home town can't offer to move drives that weren't read.
 - A saved drive goes on earning, even if the form would now refuse it. Only an edited backup in an earlier version, or a wrong device clock, can have put one there.
 
