@@ -54,7 +54,7 @@ The proofs stop at the rules' functions. That each screen passes them the right 
 
 That no open form, Undo or failed save replaces a newer stored version of a drive without asking is only tested, as is that saving the settings alters only the fields that were changed in that tab. One test runs two tabs through random changes and failed saves, against a slow model.
 
-What the page does when the browser refuses its storage is only tested. Page tests fill the storage, and test/storage.py makes Chromium's IndexedDB calls throw, for reads and for writes. It also merges 1,000 corrections and 1,000 disagreements, and has another tab overrule 1,000 failed changes. test/erasing.py erases 1,000 drives, and searches all that the page has stored for an erased drive's details. Whether the browser's own files keep old bytes is beyond the page. A disk that's really full or damaged is untested.
+What the page does when the browser refuses its storage is only tested. Page tests fill the storage, and test/storage.py makes Chromium's IndexedDB calls throw, for reads and for writes. It also merges 1,000 corrections, and 1,000 disagreements. test/tabs.py refuses just one of two tabs, and has the other overrule 1,000 failed changes. test/erasing.py erases 1,000 drives, and searches all that the page has stored for an erased drive's details. Whether the browser's own files keep old bytes is beyond the page. A disk that's really full or damaged is untested.
 
 ## Smaller rules
 
