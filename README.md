@@ -74,8 +74,8 @@ What the page does when the browser refuses its storage is only tested. Page tes
 - A plan for daylight says to be back by sunset, or that it's dark while the sun is down. Where the night rule has a margin, a plan for darkness also says when night hours begin, if that's still to come today. In the small hours, it says when they begin again.
 - The latest drive with a condition decides whether she handles it, so help that's needed again makes it unfamiliar again.
 - Some conditions wait for others, as the highway does for merging, unless she has met them already. The table is `groundwork` in suggestions.stet. What she managed in a parking lot counts toward a busy road, darkness or bad weather only once she has managed another road too. Until then, the page points her to side streets.
-- Settings that one tab saves appear in the others, apart from any field that has been changed there, even after a failed save. Saving alters only the fields that were changed in that tab, and a later save or merge keeps the rest.
-- If a drive has been changed or deleted since its form was opened, saving says so first, and asks whether to replace that version. It asks again if the drive changes during the question. Declining stores nothing, and leaves the form open. Saving an unaltered form changes nothing, and asks nothing.
+- Settings that one tab saves appear in the others, apart from any field that has been changed there, even after a failed save. Saving alters only the fields that were changed in that tab, and a later save or merge keeps the rest. If two tabs changed the same setting, the tab whose save failed wins at its next save.
+- If a drive has been changed or deleted since its form was opened, or deleted and put back, saving says so first, and asks whether to replace that version. It asks again if the drive changes during the question. Declining stores nothing, and leaves the form open. Saving an unaltered form changes nothing, and asks nothing.
 - A form with unsaved changes asks before a link or a reload leaves it. A phone may not ask at a reload.
 - The page says that a drive or the settings were saved, or that a backup was merged or has nothing new, only once they're stored. If storing fails, a warning stays on every screen, and the change stays in the open log, where a backup includes it. It's tried again with the next save of its kind, or when a backup is merged. A deletion that isn't stored within a second is said to be only off this page, and can still be undone.
 - A change that failed to store is dropped if another tab first stores a version of that drive that it wasn't made from. The stored version stands, and the first tab says so until that's dismissed. It never calls that change, or a merge that it was part of, saved. Its other unstored changes still go with its next save, once the stored drives can be read.
