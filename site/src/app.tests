@@ -1,5 +1,5 @@
 import test_tabs { css, role, wait }
-import ./family { busy_week, log_drive, open_page, start_log }
+import ./family { busy_week, fill_first_form, log_drive, open_page, start_log }
 
 with test_tabs
 
@@ -27,8 +27,7 @@ test "the mileposts stand apart on a small phone, as do the parts of Settings" {
   }
 
   tab.click("Start your own log")
-  tab.type("Learner's name", "Maya")
-  tab.type("Home town", "New York")
+  fill_first_form(tab)
   tab.click("Start the log")
   tab.click("Settings")
   parts = tab.bounding_boxes(css("h1, .panel"))
@@ -57,8 +56,7 @@ test "every form asks before a reload loses what's typed, and only then" {
     tab.click("Drives")
     tab.click(opener)
   } else if is_saved {
-    tab.type("Learner's name", "Maya")
-    tab.type("Home town", "New York")
+    fill_first_form(tab)
   }
 
   if is_typed { tab.type(field, " X1 ") }

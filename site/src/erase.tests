@@ -2,8 +2,8 @@
 import json
 import test_tabs { BrowserTab, css, open_tab, role, wait }
 import ./family {
-  agree, book_in, delete, deleted, download, end_at, erase, fill_drive, has_nothing_new, listed,
-  log_june, log_on, look_at, open, open_page, outcome, phone_from, total,
+  agree, book_in, delete, deleted, download, edit_june, erase, fill_drive, has_nothing_new, listed,
+  log_june, log_on, look_at, open, open_page, outcome, phone_from, total, usual_log,
 }
 import ./logbook { Book }
 import ./rules/drive { Drive }
@@ -15,12 +15,8 @@ const june_2 = "Jun 2, 10:00 AM"
 const june_3 = "Jun 3, 10:00 AM"
 
 // An hour on each of June's first three days. Mom regrets the last one's note.
-fn moms_phone() -> BrowserTab {
-  tab = open_page(browser: "mom")
-  tab.type("Learner's name", "Maya")
-  tab.type("Home town", "New York")
-  tab.click("Start the log")
-  for day in 1..=2 { log_june(tab, day) }
+fn log_with_a_regret() -> BrowserTab {
+  tab = usual_log(days: 2, browser: "mom")
   fill_drive(tab, 3, "10:00", "11:00", supervisor: "Grandpa", month: 6, year: 2026)
   tab.type("Notes", "Hopeless today")
   tab.click("Save drive")
@@ -31,7 +27,7 @@ fn mentions_june_3(text: Str) -> Bool { text.contains("Hopeless") or text.contai
 
 test "a drive is erased only after a yes, and leaves nothing in storage or in a backup" {
   set_time_limit(120s)
-  tab = moms_phone()
+  tab = log_with_a_regret()
   delete(tab, june_3)
   before = download(tab)
   key = "drives/{book_in(before).deleted[0].id}"
@@ -63,7 +59,7 @@ test "a drive is erased only after a yes, and leaves nothing in storage or in a 
 
 test "erasing a drive takes away its Undo, and no other's" {
   set_time_limit(120s)
-  tab = moms_phone()
+  tab = log_with_a_regret()
   for drive in [june_2, june_3] { delete(tab, drive) }
   expect tab.count(role(:button, "Undo")) == 2
   erase(tab, june_3)
@@ -92,7 +88,7 @@ fn other_screens(tab: BrowserTab) -> List<Text> {
 
 test "Erase all covers every page of the list, and changes no other screen" {
   set_time_limit(120s)
-  tab = moms_phone()
+  tab = log_with_a_regret()
   text = download(tab)
   june_1 = family.drives_in(text)[0]
   april = List.filled_by(30, i => days_before(june_1, 32 + i))
@@ -116,7 +112,7 @@ test "Erase all covers every page of the list, and changes no other screen" {
 
 test "only drives that were asked about, and are still deleted, are erased" {
   set_time_limit(120s)
-  tab = moms_phone()
+  tab = log_with_a_regret()
   for drive in [june_2, june_3] { delete(tab, drive) }
   tab.click("Erase all")
   other = open_tab("/?screen=drives", browser: "mom")
@@ -132,7 +128,7 @@ test "only drives that were asked about, and are still deleted, are erased" {
 
 test "a drive that's put back while the question is open isn't erased" {
   set_time_limit(120s)
-  tab = moms_phone()
+  tab = log_with_a_regret()
   delete(tab, june_3)
   tab.click("Erase {june_3}")
   tab.click("Undo")
@@ -149,7 +145,7 @@ test "a drive that's put back while the question is open isn't erased" {
 
 test "a form that another tab has open doesn't bring an erased drive back" {
   set_time_limit(120s)
-  tab = moms_phone()
+  tab = log_with_a_regret()
   other = open_tab("/?screen=drives", browser: "mom")
   if each("edit", "restore") == "edit" {
     other.click("Edit {june_3}")
@@ -173,7 +169,7 @@ test "a form that another tab has open doesn't bring an erased drive back" {
 
 test "a drive isn't called erased until that's stored" {
   set_time_limit(120s)
-  tab = moms_phone()
+  tab = log_with_a_regret()
   delete(tab, june_3)
   tab.set_storage_full(true)
   erase(tab, june_3)
@@ -191,7 +187,7 @@ test "erasing in the sample touches nothing that's saved" {
   set_time_limit(120s)
   sample = open_page(browser: "mom")
   sample.click("Look around a sample log")
-  tab = moms_phone()
+  tab = log_with_a_regret()
   delete(tab, june_3)
   before = log_on(tab)
 
@@ -209,7 +205,7 @@ test "erasing in the sample touches nothing that's saved" {
 
 test "Restore and Erase are both in sight on a small phone, and stand apart" {
   set_time_limit(120s)
-  tab = moms_phone()
+  tab = log_with_a_regret()
   for drive in [june_2, june_3] { delete(tab, drive) }
   for width in [320, 800, 1280] {
     tab.resize(width, 700)
@@ -228,7 +224,7 @@ fn erase_june_3(tab: BrowserTab) {
 
 test "no older backup brings an erased drive back, even on a phone that never had it" {
   set_time_limit(120s)
-  mom = moms_phone()
+  mom = log_with_a_regret()
   while_logged = download(mom)
   delete(mom, june_3)
   while_deleted = download(mom)
@@ -248,7 +244,7 @@ test "an erasure reaches Dad's phone once he has seen it, even if he deleted the
     (false, "1 deletion, erased for good", "3 h"),
     (true, "1 deleted drive, erased for good", "2 h"),
   )
-  mom = moms_phone()
+  mom = log_with_a_regret()
   dad = phone_from(download(mom), "dad")
   erase_june_3(mom)
   if has_deleted { delete(dad, june_3) }
@@ -270,10 +266,10 @@ test "an erasure reaches Dad's phone once he has seen it, even if he deleted the
 test "an erasure against an edit is a disagreement, whichever phone meets it" {
   set_time_limit(120s)
   is_mom_first = each(true, false)
-  mom = moms_phone()
+  mom = log_with_a_regret()
   dad = phone_from(download(mom), "dad")
   erase_june_3(mom)
-  end_at(dad, 3, "10:30")
+  edit_june(dad, 3, "End", "10:30")
   (first, second) = if is_mom_first { (mom, dad) } else { (dad, mom) }
   look_at(first, download(second))
   expect listed(first) == ["1 disagreement"] and first.is_disabled("Merge")
@@ -293,10 +289,10 @@ test "an erasure against an edit is a disagreement, whichever phone meets it" {
 
 test "Mom is shown a drive that Dad kept and then deleted, before it's back in her list" {
   set_time_limit(120s)
-  mom = moms_phone()
+  mom = log_with_a_regret()
   dad = phone_from(download(mom), "dad")
   erase_june_3(mom)
-  end_at(dad, 3, "10:30")
+  edit_june(dad, 3, "End", "10:30")
   look_at(dad, download(mom))
   dad.click(css(".version", showing: "This device"))
   dad.click("Merge")

@@ -2,8 +2,8 @@
 import random
 import test_tabs { BrowserTab, css, role, wait }
 import ./family {
-  delete, deleted, download, drives_in, end_at, erase, log_june, open, phone_from, total, two_tabs,
-  while_refused,
+  delete, deleted, download, drives_in, edit_june, erase, log_june, open, phone_from, total,
+  two_tabs, while_refused,
 }
 
 with test_tabs
@@ -12,13 +12,6 @@ const june_3 = "Jun 3, 10:00 AM"
 
 const dropped =
   "Another tab has changed the drive of Jun 3, 10:00 AM, so this tab's change to it was dropped."
-
-fn edit_june(tab: BrowserTab, day: Int, field: Str, text: Str) {
-  tab.click("Drives")
-  tab.click("Edit Jun {day}, 10:00 AM")
-  tab.type(role(:field, field), text)
-  tab.click("Save drive")
-}
 
 test "a change that failed to store doesn't bring back a drive that another tab has erased" {
   set_time_limit(5m)
@@ -175,12 +168,12 @@ test "a dropped change is never called done, even if another tab made the same o
 }
 
 fn redo(tab: BrowserTab, change: Str) {
-  if change == "erasure" { erase(tab, june_3) } else { end_at(tab, 3, "12:00") }
+  if change == "erasure" { erase(tab, june_3) } else { edit_june(tab, 3, "End", "12:00") }
 }
 
 fn merge_correction(tab: BrowserTab) {
   phone = phone_from(download(tab), "phone")
-  end_at(phone, 3, "12:00")
+  edit_june(phone, 3, "End", "12:00")
   open(tab, download(phone))
   tab.click("Merge")
 }

@@ -23,27 +23,30 @@ pub fn open_page(browser: Str = "tab", at: Str = usual_time, zone: Str = "UTC") 
   tab
 }
 
+// Fills in the form for a new log. `fields` are any others to type in, by their labels.
+pub fn fill_first_form(
+  tab: BrowserTab,
+  learner: Str = "Maya",
+  town: Str = "New York",
+  fields: [(Str, Str)] = [],
+) {
+  tab.type("Learner's name", learner)
+  tab.type("Home town", town)
+  for (field, text) in fields { tab.type(field, text) }
+}
+
+// Unless `fields` says otherwise, the log needs few hours, so that a test can finish them.
 pub fn start_log(
   cap: Str = "",
+  fields: [(Str, Str)] = [("Total hours", "10"), ("Night hours", "2")],
   town: Str = "New York",
   zone: Str = "UTC",
   at: Str = usual_time,
+  browser: Str = "tab",
 ) -> BrowserTab {
-  tab = open_page(at: at, zone: zone)
-  tab.type("Learner's name", "Maya")
-  tab.type("Home town", town)
-  tab.type("Total hours", "10")
-  tab.type("Night hours", "2")
-  tab.type("Daily cap, in minutes", cap)
-  tab.click("Start the log")
-  tab
-}
-
-// A log in New York, with the usual requirements and no cap.
-pub fn usual_log() -> BrowserTab {
-  tab = open_page()
-  tab.type("Learner's name", "Maya")
-  tab.type("Home town", "New York")
+  tab = open_page(browser: browser, at: at, zone: zone)
+  fill_first_form(tab, town: town, fields: fields)
+  if not cap.is_empty() { tab.type("Daily cap, in minutes", cap) }
   tab.click("Start the log")
   tab
 }
@@ -144,10 +147,16 @@ pub fn log_june(
   log_drive(tab, day, from, "11:00", picks: picks, supervisor: supervisor, month: 6, year: 2026)
 }
 
-// Both are on Drives, with an hour on each of June's first days.
-pub fn two_tabs(days: Int = 1) -> (BrowserTab, BrowserTab) {
-  tab = usual_log()
+// A log with the usual requirements, and an hour on each of June's first days.
+pub fn usual_log(days: Int = 0, cap: Str = "", browser: Str = "tab") -> BrowserTab {
+  tab = start_log(cap: cap, fields: [], browser: browser)
   for day in 1..=days { log_june(tab, day) }
+  tab
+}
+
+// Two tabs of that log, both on Drives.
+pub fn two_tabs(days: Int = 1) -> (BrowserTab, BrowserTab) {
+  tab = usual_log(days: days)
   tab.visit("/?screen=drives")
   (tab, open_tab("/?screen=drives"))
 }
@@ -206,10 +215,10 @@ pub fn erase(tab: BrowserTab, drive: Str) {
   agree(tab)
 }
 
-pub fn end_at(tab: BrowserTab, day: Int, end: Str, picks: [Str] = []) {
+pub fn edit_june(tab: BrowserTab, day: Int, field: Str, text: Str, picks: [Str] = []) {
   tab.click("Drives")
   tab.click("Edit Jun {day}, 10:00 AM")
-  tab.type("End", end)
+  tab.type(role(:field, field), text)
   for pick in picks { tab.click(pick) }
   tab.click("Save drive")
 }

@@ -2,7 +2,7 @@
 import json
 import test_tabs { BrowserTab, css, role }
 import ./family {
-  book_in, delete, download, drives_in, end_at, log_on, open, phone_from, two_tabs, erase,
+  book_in, delete, download, drives_in, edit_june, erase, log_on, open, phone_from, two_tabs,
 }
 import ./logbook { Book }
 import ./rules/conditions { Condition }
@@ -50,7 +50,7 @@ type Newer =
 
 fn Newer.make(self, tab: BrowserTab) {
   match self {
-    :corrected => end_at(tab, 1, "12:00")
+    :corrected => edit_june(tab, 1, "End", "12:00")
     :moved => {
       tab.click("Settings")
       tab.type("Home town", "Boston")
@@ -84,7 +84,7 @@ test "a form replaces no newer version without a yes, however and whenever that 
   tab.click("Edit {june_1}")
   tab.type("Notes", "Good mirrors")
   if is_during_question {
-    end_at(other, 1, "10:30")
+    edit_june(other, 1, "End", "10:30")
     tab.click("Save drive")
   }
 
@@ -118,8 +118,8 @@ test "a form asks nothing if its drive was only saved unaltered, or another was 
   set_time_limit(120s)
   (tab, other) = two_tabs(days: 2)
   tab.click("Edit {june_1}")
-  end_at(other, 1, "11:00")
-  end_at(other, 2, "12:00")
+  edit_june(other, 1, "End", "11:00")
+  edit_june(other, 2, "End", "12:00")
   tab.type("Notes", "Good mirrors")
   tab.click("Save drive")
   expect details(other) == [(60, [], "Good mirrors"), (120, [], "")]

@@ -1,23 +1,14 @@
 import test_tabs { BrowserTab, css, open_tab, role, wait }
 import ../family {
-  delete, deleted, download, end_at, has_nothing_new, listed, log_june, log_on, look_at, open,
-  open_page, outcome, phone_from, total,
+  delete, deleted, download, edit_june, has_nothing_new, listed, log_june, log_on, look_at, open,
+  open_page, outcome, phone_from, start_log, total, usual_log,
 }
 
 with test_tabs
 
-// Mom's log, with an hour on each of June's first three days.
-fn moms_phone() -> BrowserTab {
-  tab = open_page(browser: "mom")
-  tab.type("Learner's name", "Maya")
-  tab.type("Home town", "New York")
-  tab.click("Start the log")
-  for day in 1..=3 { log_june(tab, day) }
-  tab
-}
-
+// Both phones have an hour on each of June's first three days.
 fn parents() -> (BrowserTab, BrowserTab) {
-  mom = moms_phone()
+  mom = usual_log(days: 3, browser: "mom")
   dad = phone_from(download(mom), "dad")
   (mom, dad)
 }
@@ -69,11 +60,11 @@ test "a double that Mom deletes stays deleted, and goes from Dad's phone once he
 test "Dad answers each disagreement once, and Mom isn't asked again" {
   set_time_limit(120s)
   (mom, dad) = parents()
-  end_at(mom, 1, "10:30")
-  end_at(dad, 1, "11:30")
+  edit_june(mom, 1, "End", "10:30")
+  edit_june(dad, 1, "End", "11:30")
   delete(mom, "Jun 2, 10:00 AM")
-  end_at(dad, 2, "10:20")
-  for tab in [mom, dad] { end_at(tab, 3, "10:50") }
+  edit_june(dad, 2, "End", "10:20")
+  for tab in [mom, dad] { edit_june(tab, 3, "End", "10:50") }
 
   hers = download(mom)
   look_at(dad, hers)
@@ -132,15 +123,15 @@ test "when each deletes the other's double, both are gone until one is restored"
 // The tabs share one clock, so test/storage.py has the phone that's a day slow.
 test "a correction of a correction passes through a third phone, with no disagreement" {
   set_time_limit(120s)
-  mom = moms_phone()
+  mom = usual_log(days: 3, browser: "mom")
   first = download(mom)
   (dad, maya) = (phone_from(first, "dad"), phone_from(first, "maya"))
-  end_at(mom, 3, "10:30", picks: ["Help with side streets"])
+  edit_june(mom, 3, "End", "10:30", picks: ["Help with side streets"])
   look_at(dad, download(mom))
   expect dad.texts(css(".change dl > div"))
     == ["Time 10:00 AM – 11:00 AM → 10:00 AM – 10:30 AM", "Help with none → Side streets"]
   dad.click("Merge")
-  end_at(dad, 3, "10:45")
+  edit_june(dad, 3, "End", "10:45")
   merge_from(maya, download(dad), ["1 correction"])
   merge_from(mom, download(maya), ["1 correction"])
   for tab in [mom, dad, maya] {
@@ -227,9 +218,9 @@ test "older copies that differ are a disagreement, unless the log's has been cha
   backup = older_backup([older_drive(1), older_drive(2, minutes: 30), older_drive(3)])
   match each("untouched", "saved unaltered", "edited", "deleted") {
     "untouched" => {}
-    "saved unaltered" => end_at(tab, 2, "11:00")
+    "saved unaltered" => edit_june(tab, 2, "End", "11:00")
     "edited" => {
-      end_at(tab, 2, "10:45")
+      edit_june(tab, 2, "End", "10:45")
       expect has_nothing_new(tab, backup) and total(tab) == "2 h 45 min"
       return
     }
@@ -250,11 +241,7 @@ test "older copies that differ are a disagreement, unless the log's has been cha
 test "settings that were set up separately disagree if they differ, even with older ones" {
   set_time_limit(120s)
   (permit, expected) = each(("", List<Text>()), ("X1", ["1 disagreement"]))
-  tab = open_page()
-  tab.type("Learner's name", "Maya")
-  tab.type("Permit number", permit)
-  tab.type("Home town", "New York")
-  tab.click("Start the log")
+  tab = start_log(fields: [("Permit number", permit)])
   look_at(tab, older_backup([]))
   expect listed(tab) == expected
   expect tab.is_visible("That backup has nothing new.") == expected.is_empty()
@@ -291,7 +278,7 @@ test "the list has what needs no look too, and counts the entries that would ove
   (mom, dad) = parents()
   for day in [4, 5] { log_june(mom, day) }
   delete(mom, "Jun 5, 10:00 AM")
-  end_at(mom, 1, "10:30")
+  edit_june(mom, 1, "End", "10:30")
   log_june(dad, 4, from: "10:30", supervisor: "Dad")
   look_at(dad, download(mom))
   expect listed(dad) == ["1 correction", "1 new drive", "1 for the list of deleted drives"]
@@ -316,7 +303,7 @@ test "a refused version is named after the question about the learner, and the l
   set_time_limit(120s)
   (mom, dad) = parents()
   delete(mom, "Jun 3, 10:00 AM")
-  for day in [1, 2] { end_at(mom, day, "10:30") }
+  for day in [1, 2] { edit_june(mom, day, "End", "10:30") }
 
   // No drive has a supervisor now, which doesn't stop the deletion.
   look_at(dad, download(mom).replace(`"Mom"`, `""`).replace("Maya", "Leo"))
@@ -337,13 +324,13 @@ test "a refused version is named after the question about the learner, and the l
 test "an answer doesn't choose against a change that another tab makes meanwhile" {
   set_time_limit(120s)
   (mom, dad) = parents()
-  end_at(mom, 1, "10:30")
-  end_at(dad, 1, "10:40")
+  edit_june(mom, 1, "End", "10:30")
+  edit_june(dad, 1, "End", "10:40")
   hers = download(mom)
   look_at(dad, hers)
   keep(dad, 1, :backup)
   other = open_tab("/", browser: "dad")
-  end_at(other, 1, "10:50")
+  edit_june(other, 1, "End", "10:50")
   expect dad.is_disabled("Merge") and dad.count(css(".merge :checked")) == 0
   expect dad.texts(css(".merge mark")) == ["10:00 AM – 10:50 AM", "10:00 AM – 10:30 AM"]
 
@@ -395,7 +382,7 @@ test "on a small phone, the list fits and the totals and buttons stay in sight" 
 test "two deletions ask nothing, and leave both with the details that were corrected" {
   set_time_limit(120s)
   (mom, dad) = parents()
-  end_at(mom, 2, "10:30")
+  edit_june(mom, 2, "End", "10:30")
   for tab in [mom, dad] { delete(tab, "Jun 2, 10:00 AM") }
   look_at(dad, download(mom))
   expect dad.is_visible("Merged the backup.")

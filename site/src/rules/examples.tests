@@ -5,6 +5,7 @@ import time { Date, TimeOfDay }
 import tzdata
 import ./conditions { Condition }
 import ./drive { Drive }
+import ./ledger { Line, tally }
 import ./moments { Stamp }
 import ./sun { Place }
 
@@ -37,6 +38,9 @@ pub fn drive_on(
     helped,
   }
 }
+
+// With night from sunset to sunrise, and no cap.
+pub fn lines_of(drives: [Drive]) -> List<Line> { tally(drives, :sunset, 1440) }
 
 // Stands in for a browser's knowledge of the time zones.
 pub data WorldClocks {}

@@ -1,8 +1,5 @@
-import ./drive { Drive }
-import ./examples { drive_on }
+import ./examples { drive_on, lines_of }
 import ./ledger { tally }
-
-fn lines_of(drives: [Drive]) -> List<Line> { tally(drives, :sunset, 1440) }
 
 test "two conditions that were met on different drives haven't been met together" {
   lines = lines_of([

@@ -1,12 +1,10 @@
 import ./conditions { go_together }
 import ./drive { Drive }
-import ./examples { drive_on }
+import ./examples { drive_on, lines_of }
 import ./experience { count_combinations }
 import ./ledger { tally }
 import ./moments { time_of }
 import ./sun { NightRule }
-
-fn lines_of(drives: [Drive]) -> List<Line> { tally(drives, :sunset, 1440) }
 
 fn aims(drives: [Drive], weather: Condition) -> List<List<Condition>> {
   suggestions(lines_of(drives), weather).map(it => it.aim)

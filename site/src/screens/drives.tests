@@ -1,6 +1,6 @@
 import json
 import test_tabs { BrowserTab, css, open_tab, role }
-import ../family { busy_week, fill_drive, log_drive, start_log }
+import ../family { busy_week, download, fill_drive, log_drive, start_log }
 import ../rules/entry { Problem }
 import ../rules/examples { drive_on }
 
@@ -86,12 +86,6 @@ test "adding a note doesn't erase help with a dusk that no longer counts as nigh
   expect tab.texts(css(".helped")) == ["Darkness , with help"]
 }
 
-fn stored_drives(tab: BrowserTab) -> Text {
-  tab.click("Settings")
-  tab.click("Download a backup")
-  (tab.downloads().last() else panic("no download")).text()
-}
-
 test "saving a drive unchanged keeps all of it, whatever has been done to the settings" {
   set_time_limit(120s)
   (field, value) =
@@ -105,12 +99,12 @@ test "saving a drive unchanged keeps all of it, whatever has been done to the se
   tab.click("Save settings")
   if field == "Home town" { tab.click("Move") }
 
-  before = stored_drives(tab)
+  before = download(tab)
   tab.click("Drives")
   tab.click("Edit Dec 21, 4:00 PM")
   expect tab.texts(css(".help [aria-pressed=true]")).size == helped.size
   tab.click("Save drive")
-  expect stored_drives(tab) == before
+  expect download(tab) == before
 }
 
 test "a deleted drive is listed, and counts for nothing anywhere until it's restored" {

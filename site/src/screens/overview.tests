@@ -65,15 +65,8 @@ fn aim_for(
   hours: Str = "50",
   at: Str = "2027-01-08T17:00:00Z",
 ) -> BrowserTab {
-  tab = open_page(at: at)
-  tab.type("Learner's name", "Maya")
-  tab.type("Home town", "New York")
-  tab.type("Total hours", hours)
-  tab.type("Night hours", "10")
-  tab.type("Daily cap, in minutes", cap)
-  tab.type("Finish by", finish_by)
-  tab.click("Start the log")
-  tab
+  fields = [("Total hours", hours), ("Night hours", "10"), ("Finish by", finish_by)]
+  start_log(cap: cap, fields: fields, at: at)
 }
 
 test "a date that the cap rules out gets the earliest finish, and no pace" {

@@ -1,5 +1,8 @@
 import test_tabs { BrowserTab, css, open_tab, role }
-import ../family { download, log_drive, open, open_page, start_log, total, two_tabs, while_refused }
+import ../family {
+  download, fill_first_form, log_drive, log_on, open, open_page, start_log, total, two_tabs,
+  while_refused,
+}
 import ../rules/entry { Problem }
 
 with test_tabs
@@ -140,10 +143,9 @@ fn values(tab: BrowserTab) -> List<(Text, Text)> {
 }
 
 // A backup from before the learner was renamed raises that question first.
-fn has_nothing_new(tab: BrowserTab, backup: Str) -> Bool {
+fn open_despite_the_name(tab: BrowserTab, backup: Str) {
   open(tab, backup)
   if tab.is_visible("Add them") { tab.click("Add them") }
-  tab.is_visible("That backup has nothing new.")
 }
 
 test "after a failed save, each field follows other tabs unless it was changed in this one" {
@@ -165,14 +167,22 @@ test "after a failed save, each field follows other tabs unless it was changed i
   expect values(first) == changes
 
   seconds = download(second)
-  if is_backup_opened { expect has_nothing_new(first, oldest) } else { save(first, []) }
+  if is_backup_opened {
+    open_despite_the_name(first, oldest)
+    expect first.is_visible("That backup has nothing new.")
+  } else {
+    save(first, [])
+  }
+
   second.reload()
   expect values(first) == changes and values(second) == changes
 
   // The result is made from both tabs' changes, so no backup from along the way disagrees with it.
+  stored = log_on(first)
   for backup in [rescued, seconds] {
     first.reload()
-    expect has_nothing_new(first, backup)
+    open_despite_the_name(first, backup)
+    expect first.is_visible("That backup has nothing new.") and log_on(first) == stored
   }
 }
 
@@ -190,12 +200,8 @@ test "a tab that missed another's save still alters only its own fields" {
 test "a log that couldn't be started takes in the settings that another tab starts it with" {
   set_time_limit(120s)
   (tab, other) = (open_page(), open_tab("/"))
-  for (it, field, value) in [(tab, "Total hours", "70"), (other, "Permit number", "P1")] {
-    it.type("Learner's name", "Maya")
-    it.type("Home town", "New York")
-    it.type(field, value)
-  }
-
+  fill_first_form(tab, fields: [("Total hours", "70")])
+  fill_first_form(other, fields: [("Permit number", "P1")])
   while_refused(tab, () => tab.click("Start the log"))
   other.click("Start the log")
   for it in [tab, other] { it.click("Settings") }

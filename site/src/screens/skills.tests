@@ -1,5 +1,5 @@
 import test_tabs { BrowserTab, css, role }
-import ../family { busy_week, fill_drive, log_drive, set_night_rule, start_log }
+import ../family { busy_week, fill_drive, log_drive, set_night_rule, start_log, total }
 import ../rules/sun { NightRule }
 
 with test_tabs
@@ -103,11 +103,6 @@ fn marks(tab: BrowserTab, squares: [Str]) -> List<Standing> {
 
     panic("no such square")
   })
-}
-
-fn total(tab: BrowserTab) -> Text {
-  tab.click("Progress")
-  tab.texts(css(".earned"))[0]
 }
 
 fn log_highway(tab: BrowserTab, day: Int) {

@@ -1,5 +1,5 @@
 import test_tabs { css }
-import ../family { log_drive, open_page }
+import ../family { fill_first_form, log_drive, open_page }
 
 with test_tabs
 
@@ -13,8 +13,7 @@ test "nothing that's done in the sample reaches the real log" {
   tab.click("Delete Dec 22, 2:00 PM")
 
   tab.click("Start your own log")
-  tab.type("Learner's name", "Zoe")
-  tab.type("Home town", "Boston")
+  fill_first_form(tab, learner: "Zoe", town: "Boston")
   tab.click("Start the log")
   tab.click("Undo")
   tab.click("Progress")
