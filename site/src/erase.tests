@@ -7,6 +7,7 @@ import ./family {
 }
 import ./logbook { Book }
 import ./rules/drive { Drive }
+import ./rules/examples { days_later }
 import ./rules/moments { Stamp }
 
 with test_tabs
@@ -67,15 +68,6 @@ test "erasing a drive takes away its Undo, and no other's" {
   expect not tab.is_visible("Undo") and total(tab) == "2 h" and deleted(tab).is_empty()
 }
 
-fn days_before(drive: Drive, days: Int) -> Drive {
-  Drive {
-    ..drive,
-    id: "{days} days before",
-    start: Stamp { ..drive.start, at: drive.start.at - days * 1440 },
-    end: Stamp { ..drive.end, at: drive.end.at - days * 1440 },
-  }
-}
-
 fn other_screens(tab: BrowserTab) -> List<Text> {
   var seen = List<Text>()
   for screen in ["Progress", "Skills", "Print"] {
@@ -91,7 +83,7 @@ test "Erase all covers every page of the list, and changes no other screen" {
   tab = log_with_a_regret()
   text = download(tab)
   june_1 = family.drives_in(text)[0]
-  april = List.filled_by(30, i => days_before(june_1, 32 + i))
+  april = List.filled_by(30, i => days_later(june_1, -32 - i))
   open(tab, json.encode(Book { ..book_in(text), deleted: april }))
   before = other_screens(tab)
   expect deleted(tab).size == 25

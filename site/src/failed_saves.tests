@@ -2,8 +2,8 @@
 import random
 import test_tabs { BrowserTab, css, role, wait }
 import ./family {
-  delete, deleted, download, drives_in, edit_june, erase, log_june, open, phone_from, total,
-  two_tabs, while_refused,
+  delete, deleted, download, drives_in, edit_june, erase, log_june, move_to, open, phone_from,
+  total, two_tabs, while_refused,
 }
 
 with test_tabs
@@ -57,6 +57,30 @@ test "an erasure that failed to store doesn't destroy a drive that another tab h
       expect total(it) == "4 h"
       it.reload()
     }
+  }
+}
+
+test "the drives whose changes were dropped are named if they're few, and otherwise counted" {
+  set_time_limit(5m)
+  days = each(2, 4)
+  (tab, other) = two_tabs(days: days)
+  while_refused(tab, () => for day in 1..=days { edit_june(tab, day, "Supervisor", "Dad") })
+  move_to(other, "Boston")
+
+  // They're named in the order of their random ids.
+  named = match drives_in(download(other)) {
+    [a, b] if a.id < b.id => "the drive of Jun 1, 10:00 AM and the drive of Jun 2, 10:00 AM"
+    [_, _] => "the drive of Jun 2, 10:00 AM and the drive of Jun 1, 10:00 AM"
+    else => "4 drives"
+  }
+
+  expect tab.is_visible(
+    "Another tab has changed {named}, so this tab's changes to them were dropped."
+  )
+  expect tab.count(css(".unstored")) == 0
+  for it in [tab, other] {
+    expect drives_in(download(it)).map(drive => "{drive.place.name} with {drive.supervisor}")
+      == List<Text>.filled(days, "Boston, MA with Mom")
   }
 }
 

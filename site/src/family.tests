@@ -222,3 +222,10 @@ pub fn edit_june(tab: BrowserTab, day: Int, field: Str, text: Str, picks: [Str] 
   for pick in picks { tab.click(pick) }
   tab.click("Save drive")
 }
+
+pub fn move_to(tab: BrowserTab, town: Str) {
+  tab.click("Settings")
+  tab.type("Home town", town)
+  tab.click("Save settings")
+  tab.click("Move")
+}

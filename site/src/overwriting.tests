@@ -2,7 +2,8 @@
 import json
 import test_tabs { BrowserTab, css, role }
 import ./family {
-  book_in, delete, download, drives_in, edit_june, erase, log_on, open, phone_from, two_tabs,
+  book_in, delete, download, drives_in, edit_june, erase, log_on, move_to, open, phone_from,
+  two_tabs,
 }
 import ./logbook { Book }
 import ./rules/conditions { Condition }
@@ -51,12 +52,7 @@ type Newer =
 fn Newer.make(self, tab: BrowserTab) {
   match self {
     :corrected => edit_june(tab, 1, "End", "12:00")
-    :moved => {
-      tab.click("Settings")
-      tab.type("Home town", "Boston")
-      tab.click("Save settings")
-      tab.click("Move")
-    }
+    :moved => move_to(tab, "Boston")
     :merged => {
       phone = phone_from(download(tab), "phone")
       Newer.corrected.make(phone)

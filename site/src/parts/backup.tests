@@ -1,8 +1,10 @@
 import test_tabs { BrowserTab, css, role }
 import ../family {
-  busy_week, download, drives_in, fill_drive, log_drive, open, open_page, start_log,
+  book_in, busy_week, delete, download, drives_in, fill_drive, log_drive, log_june, look_at, open,
+  open_page, phone_from, start_log, total, usual_log,
 }
 import ../rules/drive { Drive }
+import ../rules/examples { days_later }
 import ../rules/moments { Stamp }
 
 with test_tabs
@@ -250,4 +252,38 @@ test "drives through midnight, a change of the clocks or another town come back 
   open(phone, text)
   expect phone.is_visible("Added 5 drives from the backup.")
   expect drives_in(download(phone)) == drives_in(text)
+}
+
+test "a backup says what it added, and when the part that it keeps has nothing new" {
+  set_time_limit(120s)
+  mom = usual_log(days: 1, browser: "mom")
+  dad = phone_from(download(mom), "dad")
+  for day in 2..=4 { log_june(mom, day) }
+  delete(mom, "Jun 4, 10:00 AM")
+  hers = download(mom)
+  look_at(dad, hers)
+  expect dad.is_visible("Added 2 drives and 1 deleted drive from the backup.")
+  expect total(dad) == "3 h"
+
+  june_9 = Drive { ..days_later(drives_in(hers)[0], 8), supervisor: "" }
+  look_at(dad, json.encode(Book { ..book_in(hers), drives: drives_in(hers) + [june_9] }))
+  expect dad.is_visible("Leave out 1 drive?") and dad.has_text(role(:dialog), "Jun 9, 10:00 AM")
+  dad.click("Add the rest")
+  expect dad.is_visible("The rest of that backup has nothing new.") and total(dad) == "3 h"
+}
+
+test "a backup restores a drive whose stored record is damaged" {
+  set_time_limit(120s)
+  warning = "1 saved drive couldn't be read. Opening a backup in Settings restores what it has."
+  tab = usual_log(days: 2)
+  text = download(tab)
+  key = "drives/{drives_in(text)[0].id}"
+  tab.store_file(key, (tab.stored_file(key) else panic("no record")).body[..40])
+  tab.reload()
+  expect total(tab) == "1 h" and tab.texts(css(".alert")) == [warning]
+
+  look_at(tab, text)
+  expect tab.is_visible("Added 1 drive from the backup.")
+  tab.reload()
+  expect total(tab) == "2 h" and tab.count(css(".alert")) == 0
 }

@@ -1,5 +1,5 @@
 import test_tabs { BrowserTab, css, role }
-import ../family { fill_drive, log_drive, set_night_rule, start_log }
+import ../family { delete, fill_drive, log_drive, log_june, set_night_rule, start_log, usual_log }
 
 with test_tabs
 
@@ -84,6 +84,23 @@ test "help with the darkness is offered for even a minute after sunset, whatever
   expect tab.texts(css(".help button")) == ["Side streets"]
   tab.type("End", "16:33")
   expect tab.texts(css(".help button")) == ["Side streets", "Darkness"]
+}
+
+fn first_supervisor(tab: BrowserTab) -> Text {
+  tab.click(role(:button, "Log a drive"))
+  name = tab.value(role(:field, "Supervisor"))
+  tab.click("Cancel")
+  name
+}
+
+test "a new form starts with the supervisor of the latest drive that isn't deleted" {
+  set_time_limit(120s)
+  tab = usual_log()
+  log_june(tab, 2, supervisor: "Dad")
+  log_june(tab, 1)
+  expect first_supervisor(tab) == "Dad"
+  delete(tab, "Jun 2, 10:00 AM")
+  expect first_supervisor(tab) == "Mom"
 }
 
 test "a half-filled form asks before it's thrown away" {

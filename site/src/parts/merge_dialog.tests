@@ -1,7 +1,7 @@
 import test_tabs { BrowserTab, css, open_tab, role, wait }
 import ../family {
-  delete, deleted, download, edit_june, has_nothing_new, listed, log_june, log_on, look_at, open,
-  open_page, outcome, phone_from, start_log, total, usual_log,
+  delete, deleted, download, edit_june, has_nothing_new, listed, log_june, log_on, look_at, move_to,
+  open, open_page, outcome, phone_from, start_log, total, usual_log,
 }
 
 with test_tabs
@@ -245,13 +245,6 @@ test "settings that were set up separately disagree if they differ, even with ol
   look_at(tab, older_backup([]))
   expect listed(tab) == expected
   expect tab.is_visible("That backup has nothing new.") == expected.is_empty()
-}
-
-fn move_to(tab: BrowserTab, town: Str) {
-  tab.click("Settings")
-  tab.type("Home town", town)
-  tab.click("Save settings")
-  tab.click("Move")
 }
 
 test "one answer can settle every disagreement, either way, and moves no other drive" {

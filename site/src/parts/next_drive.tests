@@ -185,6 +185,16 @@ test "merging in a parking lot doesn't ready her for the highway" {
   expect new_for_square(tab, "Highway + daylight") == ["Side streets"]
 }
 
+test "merging in a parking lot counts for as long as she handles another road" {
+  set_time_limit(120s)
+  tab = usual_log()
+  log_june(tab, 1, picks: ["Parking lot", "Merging"])
+  log_june(tab, 2)
+  expect new_for_square(tab, "Highway + daylight") == ["Highway"]
+  log_june(tab, 3, picks: ["Side streets", "Help with side streets"])
+  expect new_for_square(tab, "Highway + daylight") == ["Side streets"]
+}
+
 test "rain in a parking lot doesn't ready her for fog or snow" {
   set_time_limit(120s)
   tab = usual_log()

@@ -39,6 +39,16 @@ pub fn drive_on(
   }
 }
 
+// Another drive, at the same time of day.
+pub fn days_later(drive: Drive, days: Int) -> Drive {
+  Drive {
+    ..drive,
+    id: "{days} days later",
+    start: Stamp { ..drive.start, at: drive.start.at + days * 1440 },
+    end: Stamp { ..drive.end, at: drive.end.at + days * 1440 },
+  }
+}
+
 // With night from sunset to sunrise, and no cap.
 pub fn lines_of(drives: [Drive]) -> List<Line> { tally(drives, :sunset, 1440) }
 

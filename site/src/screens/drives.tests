@@ -1,6 +1,6 @@
 import json
 import test_tabs { BrowserTab, css, open_tab, role }
-import ../family { busy_week, download, fill_drive, log_drive, start_log }
+import ../family { busy_week, download, fill_drive, log_drive, log_june, start_log, usual_log }
 import ../rules/entry { Problem }
 import ../rules/examples { drive_on }
 
@@ -19,6 +19,24 @@ test "each drive is listed with its day, night and credit, newest first" {
   expect tab.count(css(".helped")) == 1 and tab.has_text(css(".helped"), "Merging")
   tab.type("Search", "rain")
   expect credits(tab) == ["0:40"]
+}
+
+test "each status in the filter leaves just its own drives" {
+  set_time_limit(120s)
+  tab = usual_log(days: 1, cap: "60")
+  log_drive(tab, 2, "10:00", "11:30", month: 6, year: 2026)
+  for from in ["10:00", "10:05"] { log_june(tab, 3, from: from) }
+  tab.click("Drives")
+  tab.click("Filter by Status")
+  for (status, expected) in [
+    ("Counts in full", "Jun 1, 2026"),
+    ("Over the cap", "Jun 2, 2026"),
+    ("Overlaps", "Jun 3, 2026 and Jun 3, 2026"),
+  ] {
+    tab.click(role(:checkbox, status))
+    expect tab.texts(css(".when strong")).join(" and ") == expected
+    tab.click(role(:checkbox, status))
+  }
 }
 
 test "deleting one of two overlapping entries frees the other, and Undo puts it back" {

@@ -1,11 +1,29 @@
 import random
 import test_tabs { BrowserTab, css }
-import ../family { backup_of, busy_week, log_drive, open, open_page, start_log }
+import ../family {
+  backup_of, busy_week, fill_drive, log_drive, open, open_page, start_log, usual_log,
+}
 import ../rules/examples { december, drive_on }
 import ../rules/moments { time_of }
 import ../rules/progress { Cap }
 
 with test_tabs
+
+// This is README.md's example.
+test "a drive through sunset and over the cap has the same figures in the form, Progress and the sheet" {
+  set_time_limit(120s)
+  tab = usual_log(cap: "60")
+  fill_drive(tab, 21, "16:00", "17:15", year: 2026)
+  expect tab.texts(css(".preview p")) == [
+    "1 h 15 min = 32 min of daylight + 43 min of night",
+    "15 min is over the daily cap, and won't count.",
+  ]
+  tab.click("Save drive")
+  expect tab.texts(css(".earned"))[..3] == ["1 h", "32 min", "28 min"]
+  expect tab.texts(css(".distance")) == ["49 h to go"]
+  tab.click("Print")
+  expect tab.texts(css(".totals .number")) == ["1:15", "0:32", "0:28"]
+}
 
 test "the sheet has every drive in order, with its credit and the totals" {
   tab = busy_week()

@@ -19,3 +19,20 @@ test "nothing that's done in the sample reaches the real log" {
   tab.click("Progress")
   expect tab.texts(css(".earned"))[0] == "0 min"
 }
+
+test "the sample is marked as one, has no backups, and keeps its settings to itself" {
+  set_time_limit(120s)
+  tab = open_page()
+  tab.click("Look around a sample log")
+  tab.click("Print")
+  expect tab.texts(css(".paper h2")) == ["Supervised driving log (sample)"]
+  tab.click("Settings")
+  expect tab.texts(css("main h2")) == ["The learner", "What the license needs"]
+  tab.type("Total hours", "70")
+  tab.click("Save settings")
+  tab.click("Progress")
+  expect tab.texts(css(".left"))[0] == "44 h 55 min left of 70 h"
+
+  tab.click("Start your own log")
+  expect tab.value("Learner's name") == "" and tab.value("Total hours") == "50"
+}
