@@ -99,6 +99,11 @@ class Tab:
         place = self.buttons().index(label)
         self.run(f"document.querySelectorAll('button:enabled')[{place}].click()")
 
+    def press(self, selector):
+        """Clicks what a CSS selector finds, once it's there."""
+        self.wait_until(f"document.querySelector({json.dumps(selector)})")
+        self.run(f"document.querySelector({json.dumps(selector)}).click()")
+
     def type(self, label, text):
         self.run(f"""{{
             const field = [...(document.querySelector(':modal') ?? document).querySelectorAll('label')]

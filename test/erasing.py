@@ -4,8 +4,8 @@ import json, sys
 
 sys.dont_write_bytecode = True
 from chromium import Browser, Tab, run_tests
-from storage import PRELUDE, READS, UNREAD, WRITES
-from storage import backup, download, fill_drive, look_at, press, refuse, start_log, total
+from milepost import PRELUDE, READS, UNREAD, WRITES
+from milepost import backup, download, fill_drive, look_at, refuse, start_log, total
 
 ALL_STORED = """(async () => {
   const answer = request => new Promise(done => request.onsuccess = () => done(request.result))
@@ -27,7 +27,7 @@ ALL_STORED = """(async () => {
 
 
 def agree(tab):
-    press(tab, "dialog button.danger")
+    tab.press("dialog button.danger")
 
 
 def delete_a_regretted_drive(tab):
@@ -37,7 +37,7 @@ def delete_a_regretted_drive(tab):
     for label, text in [("Supervisor", "Grandpa"), ("Notes", "Hopeless today"), ("Near", "Boston")]:
         tab.type(label, text)
     tab.click("Save drive")
-    press(tab, '[aria-label^="Delete Jun 3"]')
+    tab.press('[aria-label^="Delete Jun 3"]')
     tab.wait_for("Deleted the drive")
 
 
@@ -84,13 +84,13 @@ def test_a_drive_is_not_erased_when_its_restoration_could_not_be_read(browser):
 def test_erase_all_spares_what_another_tab_restores_or_deletes_meanwhile(browser):
     tab, other = Tab(browser, PRELUDE), Tab(browser, PRELUDE)
     delete_a_regretted_drive(tab)
-    press(tab, '[aria-label^="Delete Jun 1"]')
+    tab.press('[aria-label^="Delete Jun 1"]')
     tab.wait_for("Deleted the drive of Jun 1")
     tab.click("Erase all")
     other.visit("drives")
-    press(other, '[aria-label^="Restore Jun 1"]')
+    other.press('[aria-label^="Restore Jun 1"]')
     tab.wait_until("!document.body.innerText.includes('Erase all')")
-    press(other, '[aria-label^="Delete May 31"]')
+    other.press('[aria-label^="Delete May 31"]')
     tab.wait_for("Erase all")
     agree(tab)
     tab.wait_for("Erased the drive of Jun 3")

@@ -4,74 +4,11 @@ import json, re, sys
 
 sys.dont_write_bytecode = True
 from chromium import Browser, Tab, run_tests
+from milepost import OPENING, PRELUDE, READS, UNREAD, WRITES
+from milepost import backup, download, end_june_1_at, fill_drive, look_at, move_all, moved_to_boston
+from milepost import refuse, start_log, total, towns
 
-# The browser refuses whichever calls are named in the tab's session.
-PRELUDE = """
-for (const [owner, names] of [
-  [IDBFactory, ['open']],
-  [IDBObjectStore, ['get', 'getAll', 'getAllKeys', 'openCursor', 'put', 'add', 'delete']],
-  [Storage, ['setItem']],
-]) {
-  for (const name of names) {
-    const real = owner.prototype[name]
-    owner.prototype[name] = function (...given) {
-      if (sessionStorage.refused?.split(' ').includes(name)) throw new DOMException('No.', 'UnknownError')
-      return real.apply(this, given)
-    }
-  }
-}
-
-// The latest download is kept, and not saved.
-const link = URL.createObjectURL
-URL.createObjectURL = file => link(window.downloaded = file)
-HTMLAnchorElement.prototype.click = () => {}
-"""
 A_DAY_SLOW = "{ const now = Date.now; Date.now = () => now() - 86_400_000 }"
-OPENING = "open"
-READS = "get getAll getAllKeys openCursor"
-WRITES = "put add delete"
-UNREAD = "The saved drives couldn't be read"
-
-
-def refuse(tab, calls):
-    tab.run(f"sessionStorage.refused = '{calls}'")
-
-
-def backup(count):
-    """Drives of an hour, one a day, back from June 1, 2026."""
-    town = {"name": "New York, NY", "latitude": 40.71, "longitude": -74.01, "zone": "America/New_York"}
-    starts = [(20605 - day) * 1440 + 14 * 60 for day in range(count)]
-    drives = [
-        {
-            "id": str(at),
-            "start": {"at": at, "offset": -240},
-            "end": {"at": at + 60, "offset": -240},
-            "place": town,
-            "met": ["side_streets", "dry", "light_traffic"],
-            "supervisor": "Mom",
-        }
-        for at in starts
-    ]
-    return json.dumps({"profile": {"learner": "Maya", "home": town, "required": {}}, "drives": drives})
-
-
-def start_log(tab, count):
-    tab.visit()
-    tab.choose_file(backup(count))
-    tab.wait_for(f"Added {count:,} drives")
-
-
-def total(tab):
-    tab.visit()
-    return tab.run("document.querySelector('.earned').innerText")
-
-
-def fill_drive(tab, date):
-    tab.click("Log a drive")
-    tab.wait_for("Save drive")
-    for label, text in [("Date", date), ("Start", "10:00"), ("End", "11:00"), ("Supervisor", "Dad")]:
-        tab.type(label, text)
-    tab.click("Highway")
 
 
 def expect_only_the_warning(tab):
@@ -150,50 +87,10 @@ def test_refused_writes_are_not_called_saved_or_deleted(browser):
     fill_drive(tab, "2026-06-02")
     tab.click("Save drive")
     tab.wait_for("couldn't be saved")
-    tab.run("document.querySelector('[aria-label^=\"Delete Jun 1\"]').click()")
+    tab.press('[aria-label^="Delete Jun 1"]')
     tab.wait_for("may be back after a reload")
     assert "Saved a drive" not in tab.text() and "Deleted the drive" not in tab.text(), tab.text()
     assert total(tab) == "3 h", tab.text()
-
-
-def download(tab):
-    tab.visit("settings")
-    tab.click("Download a backup")
-    tab.wait_until("window.downloaded")
-    return tab.run("downloaded.text()")
-
-
-def towns(tab):
-    """The home town, and then each drive's."""
-    book = json.loads(download(tab))
-    return [book["profile"]["home"]["name"]] + [it["place"]["name"] for it in book["drives"]]
-
-
-def move_all(tab, town):
-    tab.visit("settings")
-    tab.type("Home town", town)
-    tab.click("Save settings")
-    tab.wait_for("Move 1,000 drives")
-    tab.click("Move")
-
-    # This is reported only once all before it is stored.
-    tab.choose_file(backup(0))
-    tab.wait_for("nothing new")
-
-
-def look_at(tab, text):
-    tab.visit("settings")
-    tab.choose_file(text)
-    tab.wait_for("Merge this backup?")
-    return tab.run("[...document.querySelectorAll('dialog h3')].map(it => it.innerText)")
-
-
-def moved_to_boston():
-    with Browser() as browser:
-        mom = Tab(browser, PRELUDE)
-        start_log(mom, 1000)
-        move_all(mom, "Boston")
-        return download(mom)
 
 
 def test_a_thousand_corrections_are_stored_by_the_time_that_the_page_says_so(browser):
@@ -232,15 +129,6 @@ def test_one_answer_settles_a_thousand_disagreements(browser):
     assert towns(dad) == ["Boston, MA"] * 1001
 
 
-def end_june_1_at(tab, time):
-    tab.visit("drives")
-    tab.run("document.querySelector('[aria-label^=\"Edit Jun 1\"]').click()")
-    tab.wait_for("Save drive")
-    tab.type("End", time)
-    tab.click("Save drive")
-    tab.wait_for("Saved a drive")
-
-
 def test_a_correction_from_a_slow_clock_still_replaces_what_it_was_made_from(browser):
     mom = Tab(browser, PRELUDE)
     start_log(mom, 3)
@@ -277,10 +165,4 @@ def test_unread_drives_block_every_backup_even_while_a_change_is_unstored(browse
     assert "couldn't be saved" in tab.text() and "download a backup" not in tab.text(), tab.text()
 
 
-def press(tab, selector):
-    tab.wait_until(f"document.querySelector({json.dumps(selector)})")
-    tab.run(f"document.querySelector({json.dumps(selector)}).click()")
-
-
-if __name__ == "__main__":
-    run_tests(globals())
+run_tests(globals())

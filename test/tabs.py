@@ -4,16 +4,16 @@ import json, sys
 
 sys.dont_write_bytecode = True
 from chromium import Tab, run_tests
-from storage import PRELUDE, READS, UNREAD, WRITES
-from storage import download, end_june_1_at, fill_drive, look_at, move_all, moved_to_boston
-from storage import press, refuse, start_log, total, towns
+from milepost import PRELUDE, READS, UNREAD, WRITES
+from milepost import download, end_june_1_at, fill_drive, look_at, move_all, moved_to_boston
+from milepost import refuse, start_log, total, towns
 
 
 def test_undo_does_not_replace_a_correction_that_could_not_be_read(browser):
     tab, other = Tab(browser, PRELUDE), Tab(browser, PRELUDE)
     start_log(tab, 3)
     tab.visit("drives")
-    press(tab, '[aria-label^="Delete Jun 1"]')
+    tab.press('[aria-label^="Delete Jun 1"]')
     tab.wait_for("Deleted the drive")
 
     # An Undo that has the focus stays.
@@ -35,7 +35,7 @@ def test_a_failed_save_is_not_tried_again_until_the_stored_drive_can_be_read(bro
     start_log(tab, 3)
     tab.visit("drives")
     refuse(tab, WRITES)
-    press(tab, '[aria-label^="Delete Jun 1"]')
+    tab.press('[aria-label^="Delete Jun 1"]')
     tab.wait_for("couldn't be saved")
     refuse(tab, f"{WRITES} {READS}")
     end_june_1_at(other, "12:00")
