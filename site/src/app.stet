@@ -65,7 +65,7 @@ view Frame(profile: Profile) {
         <button
           class="primary"
           disabled={logbook.is_unread}
-          on.click={drive_form.open(drive_form.blank_entry(profile.home))}
+          on.click={drive_form.open(drive_form.blank_draft(profile.home))}
         >
           <Icon name={icons.plus}/>
           "Log a drive"

@@ -4,7 +4,7 @@ import page
 import storage
 import time { Date }
 import ./rules/drive { Drive }
-import ./rules/entry { Checked }
+import ./rules/drive_draft { Checked }
 import ./rules/erasing
 import ./rules/ledger { Line }
 import ./rules/merging { Side }

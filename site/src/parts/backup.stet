@@ -10,7 +10,7 @@ import widgets/toasts
 import ../logbook { Book }
 import ../rules/clocks
 import ../rules/drive { Drive }
-import ../rules/entry { recheck }
+import ../rules/drive_draft { recheck }
 import ../rules/merging { Difference }
 import ../rules/offer { Offer }
 import ../rules/profile { Profile }
@@ -78,7 +78,7 @@ fn describe(found: [Difference], has_left_out: Bool) -> Text {
   }
 
   drives = found.count(it => it.effect == :addition)
-  deleted = found.count(it => it.effect == :deleted_entry and it.own is none)
+  deleted = found.count(it => it.effect == :deleted_list_only and it.own is none)
   var added = List<Text>()
   if drives > 0 { added.push(drives.with_noun("drive", "drives")) }
   if deleted > 0 {

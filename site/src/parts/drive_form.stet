@@ -6,7 +6,7 @@ import widgets/dialog
 import ../logbook
 import ../rules/conditions { Condition, Kind }
 import ../rules/drive { Drive }
-import ../rules/entry { Entry, Problem }
+import ../rules/drive_draft { DriveDraft, Problem }
 import ../rules/ledger { Line }
 import ../rules/sun { Place }
 import ./condition_icon { ConditionIcon }
@@ -16,14 +16,14 @@ import ./storage_alerts { UnreadAlert }
 import ./words
 
 // What the form started with, for as long as it's open.
-var opened: Entry? = none
+var opened: DriveDraft? = none
 
 pub live is_open = @opened is not none
 
-pub fn open(start: Entry) { @opened = start }
+pub fn open(start: DriveDraft) { @opened = start }
 
-pub fn blank_entry(home: Place) -> Entry {
-  Entry {
+pub fn blank_draft(home: Place) -> DriveDraft {
+  DriveDraft {
     id: page.uuid(),
     place: home,
     date: locale.local_date(Clock.now(), zone: home.zone),
@@ -35,7 +35,7 @@ pub view DriveDialog() {
   if @opened is some(start) { <DriveForm key={start.id} start={start}/> }
 }
 
-view DriveForm(start: Entry) {
+view DriveForm(start: DriveDraft) {
   var draft = start
   var opened_on = logbook.version_of(:drive(start.id))
   var is_restoring = logbook.deleted.any(it => it.id == start.id)
@@ -76,7 +76,7 @@ view DriveForm(start: Entry) {
 
     @tried_at = Clock.now()
     helped = @draft.helped.filter(it => @difficulties.has(it))
-    checked = Entry { ..@draft, helped }.finish(Clock.now()) catch _ { return }
+    checked = DriveDraft { ..@draft, helped }.finish(Clock.now()) catch _ { return }
 
     // A yes covers only the version that was asked about, and another may come during the question.
     var seen = @opened_on
@@ -165,20 +165,20 @@ view DriveForm(start: Entry) {
   </dialog.Dialog>
 }
 
-fn has_same_light(a: Entry, b: Entry) -> Bool {
+fn has_same_light(a: DriveDraft, b: DriveDraft) -> Bool {
   (a.date, a.from, a.to) == (b.date, b.from, b.to) and a.place == b.place
 }
 
-fn line_for(draft: Entry) -> Line? {
+fn line_for(draft: DriveDraft) -> Line? {
   logbook.line_if_saved(draft.sketch() catch _ { return none })
 }
 
-fn hint_for(draft: Entry) -> Text {
+fn hint_for(draft: DriveDraft) -> Text {
   _ = draft.sketch() catch problem { return problem.message }
   ""
 }
 
-fn problem_with(draft: Entry, now: Moment) -> Problem? {
+fn problem_with(draft: DriveDraft, now: Moment) -> Problem? {
   _ = draft.finish(now) catch problem { return problem }
   none
 }

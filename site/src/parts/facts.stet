@@ -2,7 +2,7 @@
 import locale
 import ../rules/conditions { Condition }
 import ../rules/drive { Drive }
-import ../rules/entry { Entry }
+import ../rules/drive_draft { DriveDraft }
 import ../rules/merging { Side }
 import ../rules/profile { Profile }
 import ../rules/sun { Place }
@@ -24,7 +24,7 @@ pub fn compare(here: Content, backup: Content) -> List<Fact> {
 }
 
 fn drive_facts(here: Drive, backup: Drive) -> List<Fact> {
-  (a, b) = (Entry.shown(here), Entry.shown(backup))
+  (a, b) = (DriveDraft.shown(here), DriveDraft.shown(backup))
   [
     fact("Date", here.start.date(), backup.start.date(), it => locale.date(it)),
     fact("Time", words.times(here), words.times(backup), or_none),

@@ -107,12 +107,13 @@ fn heading(effect: Effect, count: Int) -> Text {
     :new_settings | :first_settings => "New settings"
     :correction => count.with_noun("correction", "corrections")
     :deletion => count.with_noun("deletion", "deletions")
-    :erased_drive => "{count.with_noun("deletion", "deletions")}, erased for good"
-    :erased_entry => "{count.with_noun("deleted drive", "deleted drives")}, erased for good"
+    :logged_erased => "{count.with_noun("deletion", "deletions")}, erased for good"
+    :deleted_erased => "{count.with_noun("deleted drive", "deleted drives")}, erased for good"
     :restoration => count.with_noun("restoration", "restorations")
-    :returned_entry => "{count.with_noun("erased drive", "erased drives")}, back among the deleted"
+    :back_among_deleted =>
+      "{count.with_noun("erased drive", "erased drives")}, back among the deleted"
     :addition => count.with_noun("new drive", "new drives")
-    :deleted_entry => "{count.with_commas()} for the list of deleted drives"
+    :deleted_list_only => "{count.with_commas()} for the list of deleted drives"
   }
 }
 

@@ -3,7 +3,7 @@ import locale
 import ../logbook
 import ../rules/clocks
 import ../rules/conditions { Condition }
-import ../rules/entry { Entry }
+import ../rules/drive_draft { DriveDraft }
 import ../rules/experience { handles, pair_standing, standing }
 import ../rules/ledger { credit_on }
 import ../rules/moments { Stamp, minutes_per_day, time_of }
@@ -91,8 +91,8 @@ fn describe_light(daylight: [Span], is_at_night: Bool, minute_now: Int) -> Text 
 
 // Opens the form with the plan filled in.
 pub fn log_plan(plan: Plan, profile: Profile) {
-  drive_form.open(Entry {
-    ..drive_form.blank_entry(profile.home),
+  drive_form.open(DriveDraft {
+    ..drive_form.blank_draft(profile.home),
     met: Condition.all.filter(it => it.kind != :light and plan.conditions.has(it)),
   })
 }

@@ -111,25 +111,25 @@ pub fn merge(log: Log, backup: Log, answers: Map<Subject, Side>, change: Text) -
 }
 
 // What a backup's version would do that anyone could see, in the order that they're listed.
-pub table Effect | needs_look: Bool {
-  disagreement   | true
-  new_settings   | true
-  correction     | true
-  deletion       | true
-  erased_drive   | true  // A drive that's logged here would be deleted, and erased too.
-  erased_entry   | true  // One that's already deleted here would be erased.
-  restoration    | true
-  returned_entry | true  // One that was erased here would be back among the deleted.
-  first_settings | false
-  addition       | false
-  deleted_entry  | false  // Only the list of deleted drives changes.
+pub table Effect     | needs_look: Bool {
+  disagreement       | true
+  new_settings       | true
+  correction         | true
+  deletion           | true
+  logged_erased      | true  // A drive that's logged here would be deleted, and erased too.
+  deleted_erased     | true  // One that's already deleted here would be erased.
+  restoration        | true
+  back_among_deleted | true  // One that was erased here would be back among the deleted.
+  first_settings     | false
+  addition           | false
+  deleted_list_only  | false  // Only the list of deleted drives changes.
 }
 
 pub fn effect_of(own: read Version?, theirs: Version) -> Effect? {
   mine = own else {
     return match theirs.content {
       :logged(_) => :addition
-      :deleted(_) => :deleted_entry
+      :deleted(_) => :deleted_list_only
       :erased(_) => none
       :settings(_) => :first_settings
     }
@@ -140,11 +140,11 @@ pub fn effect_of(own: read Version?, theirs: Version) -> Effect? {
   match (mine.content, settled.content) {
     (:logged(_), :logged(_)) => :correction
     (:logged(_), :deleted(_)) => :deletion
-    (:logged(_), :erased(_)) => :erased_drive
-    (:deleted(_), :erased(_)) => :erased_entry
+    (:logged(_), :erased(_)) => :logged_erased
+    (:deleted(_), :erased(_)) => :deleted_erased
     (:deleted(_) | :erased(_), :logged(_)) => :restoration
-    (:erased(_), :deleted(_)) => :returned_entry
-    (:deleted(_), :deleted(_)) => :deleted_entry
+    (:erased(_), :deleted(_)) => :back_among_deleted
+    (:deleted(_), :deleted(_)) => :deleted_list_only
     else => :new_settings
   }
 }

@@ -1,6 +1,6 @@
 // Puts a backup's drives through the form's checks.
 import ./drive { Drive }
-import ./entry { is_complete, recheck }
+import ./drive_draft { is_complete, recheck }
 import ./merging { effect_of }
 import ./versions { Log, Version }
 

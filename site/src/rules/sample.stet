@@ -3,7 +3,7 @@ import time { Date }
 import ./clocks
 import ./conditions { Condition }
 import ./drive { Drive }
-import ./entry { Entry }
+import ./drive_draft { DriveDraft }
 import ./moments { time_of }
 import ./sun { Place }
 
@@ -77,7 +77,7 @@ fn Lesson.drive(self, id: Str, date: Date) -> Drive {
   }
 
   supervisor = if date.weekday() % 2 == 0 { "Sam Rivera" } else { "Ana Rivera" }
-  var entry = Entry {
+  var draft = DriveDraft {
     id,
     place: home,
     date,
@@ -87,7 +87,7 @@ fn Lesson.drive(self, id: Str, date: Date) -> Drive {
     notes: @notes,
   }
 
-  for condition in @met { entry.toggle(condition) }
-  for condition in @helped { entry.toggle_help(condition) }
-  entry.sketch() catch _ { panic("a sample drive isn't valid") }
+  for condition in @met { draft.toggle(condition) }
+  for condition in @helped { draft.toggle_help(condition) }
+  draft.sketch() catch _ { panic("a sample drive isn't valid") }
 }

@@ -1,7 +1,7 @@
 // A drive or the settings, with the changes that made it what it is. That's how two devices tell
 // which version was made from which, without trusting a clock.
 import ./drive { Drive }
-import ./entry { Entry }
+import ./drive_draft { DriveDraft }
 import ./profile { Profile }
 
 // An erased drive leaves its random id behind, or any older backup would add it again.
@@ -22,7 +22,8 @@ pub fn Content.subject(self) -> Subject {
 // would show the same for each.
 pub fn Content.is_like(self, other: Content) -> Bool {
   match (self, other) {
-    (:logged(a), :logged(b)) | (:deleted(a), :deleted(b)) => Entry.shown(a) == Entry.shown(b)
+    (:logged(a), :logged(b)) | (:deleted(a), :deleted(b)) =>
+      DriveDraft.shown(a) == DriveDraft.shown(b)
     (:erased(_), :erased(_)) => true
     (:settings(a), :settings(b)) => a == b
     else => false

@@ -12,7 +12,7 @@ import ../parts/storage_alerts
 import ../parts/words
 import ../rules/conditions { Condition }
 import ../rules/drive { Drive }
-import ../rules/entry { Entry, recheck }
+import ../rules/drive_draft { DriveDraft, recheck }
 import ../rules/ledger { Line }
 import ../rules/versions { Content }
 
@@ -148,7 +148,7 @@ view Actions(drive: Drive) {
   <button
     class="ghost icon"
     aria-label="Edit {words.when(drive)}"
-    on.click={drive_form.open(Entry.of(drive))}
+    on.click={drive_form.open(DriveDraft.of(drive))}
   >
     <Icon name={icons.pencil}/>
   </button>
@@ -257,7 +257,7 @@ view DeletedActions(drive: Drive) {
 fn restore(drive: Drive) {
   checked = recheck(drive, Clock.now()) else {
     // Undo can be pressed over an open form, which mustn't lose what's typed in it.
-    if not drive_form.is_open { return drive_form.open(Entry.of(drive)) }
+    if not drive_form.is_open { return drive_form.open(DriveDraft.of(drive)) }
     return toasts.show(
       "The drive of {words.when(drive)} needs correcting. Restore it once this form is closed.",
       kind: :warning,

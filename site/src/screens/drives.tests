@@ -1,7 +1,7 @@
 import json
 import test_tabs { BrowserTab, css, open_tab, role }
 import ../family { busy_week, download, fill_drive, log_drive, log_june, start_log, usual_log }
-import ../rules/entry { Problem }
+import ../rules/drive_draft { Problem }
 import ../rules/examples { drive_on }
 
 with test_tabs

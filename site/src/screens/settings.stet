@@ -5,7 +5,7 @@ import ../parts/backup
 import ../parts/profile_form { ProfileForm }
 import ../parts/storage_alerts { UnreadAlert }
 import ../parts/words
-import ../rules/entry { Entry }
+import ../rules/drive_draft { DriveDraft }
 import ../rules/profile { Profile }
 import ../rules/sun { Place }
 
@@ -55,7 +55,7 @@ action offer_to_move_drives(from: Place, to: Place) {
   }
 
   for drive in logbook.drives.filter(it => it.place == from) {
-    moved = Entry { ..Entry.of(drive), place: to }.finish(Clock.now()) catch problem {
+    moved = DriveDraft { ..DriveDraft.of(drive), place: to }.finish(Clock.now()) catch problem {
       toasts.show(
         "The drive of {words.when(drive)} wasn't moved. {problem.message}",
         kind: :warning,

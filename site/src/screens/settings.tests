@@ -3,7 +3,7 @@ import ../family {
   download, fill_first_form, log_drive, log_on, open, open_page, start_log, total, two_tabs,
   while_refused,
 }
-import ../rules/entry { Problem }
+import ../rules/drive_draft { Problem }
 
 with test_tabs
 

@@ -7,7 +7,7 @@ import ./drive { Drive, max_length }
 import ./moments { Stamp }
 import ./sun { Place }
 
-pub data Entry {
+pub data DriveDraft {
   id: Text,
   place: Place?,
   date: Date?,
@@ -31,8 +31,8 @@ pub table Problem | message: Str {
   no_supervisor   | "Enter who supervised the drive."
 }
 
-pub fn Entry.of(drive: Drive) -> Entry {
-  Entry {
+pub fn DriveDraft.of(drive: Drive) -> DriveDraft {
+  DriveDraft {
     id: drive.id,
     place: drive.place,
     date: drive.start.date(),
@@ -46,9 +46,9 @@ pub fn Entry.of(drive: Drive) -> Entry {
 }
 
 // All that the form shows of a drive, which doesn't include the order of its conditions.
-pub fn Entry.shown(drive: Drive) -> Entry {
-  Entry {
-    ..Entry.of(drive),
+pub fn DriveDraft.shown(drive: Drive) -> DriveDraft {
+  DriveDraft {
+    ..DriveDraft.of(drive),
     met: Condition.all.filter(it => drive.met.has(it)),
     helped: Condition.all.filter(it => drive.helped.has(it)),
     supervisor: unicode.trim(drive.supervisor),
@@ -57,20 +57,20 @@ pub fn Entry.shown(drive: Drive) -> Entry {
 }
 
 // A drive can have several roads and maneuvers, but has one kind of weather and of traffic.
-pub fn Entry.toggle(edit self, condition: Condition) {
+pub fn DriveDraft.toggle(edit self, condition: Condition) {
   if condition.kind is :weather | :traffic { @met.retain(it => it.kind != condition.kind) }
   flip(edit @met, condition)
   @helped = @helped.filter(it => it == :darkness or @met.has(it))
 }
 
-pub fn Entry.toggle_help(edit self, condition: Condition) { flip(edit @helped, condition) }
+pub fn DriveDraft.toggle_help(edit self, condition: Condition) { flip(edit @helped, condition) }
 
 fn flip(edit conditions: List<Condition>, condition: Condition) {
   conditions = Condition.all.filter(it => conditions.has(it) != (it == condition))
 }
 
 // The drive as far as it's been filled in, which needs only the times and the place.
-pub fn Entry.sketch(self) -> Drive fails Problem {
+pub fn DriveDraft.sketch(self) -> Drive fails Problem {
   (some(date), some(from), some(to)) = (@date, @from, @to) else fail Problem.no_times
   place = @place else fail Problem.no_place
   (start, end) = read_times(date, from, to, place.zone)
@@ -103,7 +103,7 @@ pub spec fn is_complete(drive: Drive) -> Bool {
     and not drive.supervisor.is_empty()
 }
 
-pub fn Entry.finish(self, now: Moment) -> Checked fails Problem {
+pub fn DriveDraft.finish(self, now: Moment) -> Checked fails Problem {
   claim if succeeds { result.drive.end.moment() <= now }
 
   drive = @sketch()
@@ -144,7 +144,8 @@ fn read_times(date: Date, from: TimeOfDay, to: TimeOfDay, zone: Str) -> (Stamp, 
   spans.min_by(((start, end)) => end.at - start.at) else fail Problem.no_such_time
 }
 
-// Puts a drive from a file through the form, as though someone had typed in its times.
+// Puts a drive through the form again, as though someone had typed in its times. That's for any
+// drive that is on its way into the log without being typed: from a backup, by Restore or by Undo.
 pub fn recheck(drive: Drive, now: Moment) -> Checked? {
   claim if result is some(checked) { checked.drive.end.moment() <= now }
 
@@ -152,5 +153,5 @@ pub fn recheck(drive: Drive, now: Moment) -> Checked? {
     return none
   }
 
-  Entry.of(drive).finish(now) catch _ { return none }
+  DriveDraft.of(drive).finish(now) catch _ { return none }
 }

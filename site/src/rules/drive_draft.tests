@@ -10,12 +10,12 @@ with Intl = WorldClocks {}
 type Press = chip(Condition) | help(Condition)
 
 // The form has no chip for the light, and offers help only with the difficulties that were met.
-fn press(edit entry: Entry, button: Press) {
+fn press(edit draft: DriveDraft, button: Press) {
   match button {
-    :chip(condition) => if condition.kind != :light { entry.toggle(condition) }
+    :chip(condition) => if condition.kind != :light { draft.toggle(condition) }
     :help(condition) => if condition.is_difficulty()
-        and (condition == :darkness or entry.met.has(condition)) {
-      entry.toggle_help(condition)
+        and (condition == :darkness or draft.met.has(condition)) {
+      draft.toggle_help(condition)
     }
   }
 }
@@ -27,7 +27,7 @@ test "whatever is pressed, a drive with a road is saved, and passes again from a
   notes: Text,
 ) {
   minutes = Int(length) % max_length + 1
-  var entry = Entry {
+  var draft = DriveDraft {
     id: "drive",
     place: Place { ..new_york, zone: "UTC" },
     date: Date { year: 2026, month: 12, day: 31 },
@@ -37,21 +37,21 @@ test "whatever is pressed, a drive with a road is saved, and passes again from a
     notes,
   }
 
-  for button in presses { press(edit entry, button) }
+  for button in presses { press(edit draft, button) }
 
-  if entry.met.any(it => it.kind == :road) {
-    drive = entry.finish(Clock.now()).drive
-    expect drive.length() == minutes and drive.met == entry.met and drive.helped == entry.helped
+  if draft.met.any(it => it.kind == :road) {
+    drive = draft.finish(Clock.now()).drive
+    expect drive.length() == minutes and drive.met == draft.met and drive.helped == draft.helped
     expect drive.supervisor == "Mom" and drive.notes == unicode.trim(notes)
     expect recheck(drive, drive.end.moment())?.drive == drive
     expect recheck(drive, drive.end.moment() - 1ms) is none
   } else {
-    expect entry.finish(Clock.now()) fails Problem.no_road
+    expect draft.finish(Clock.now()) fails Problem.no_road
   }
 }
 
-fn typed(zone: Str, date: Date, from: TimeOfDay, to: TimeOfDay) -> Entry {
-  Entry {
+fn typed(zone: Str, date: Date, from: TimeOfDay, to: TimeOfDay) -> DriveDraft {
+  DriveDraft {
     id: "drive",
     place: Place { ..new_york, zone },
     date,
