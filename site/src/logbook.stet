@@ -8,7 +8,7 @@ import ./rules/drive_draft { Checked }
 import ./rules/erasing
 import ./rules/ledger { Line }
 import ./rules/merging { Side }
-import ./rules/offer { Offer }
+import ./rules/checked_backup { CheckedBackup }
 import ./rules/profile { Profile }
 import ./rules/progress { Requirements }
 import ./rules/sample
@@ -178,8 +178,8 @@ pub fn line_if_saved(drive: Drive) -> Line? {
   tally(others + [drive], @profile).first_where(line => line.drive.id == drive.id)
 }
 
-pub fn lines_if_merged(offer: Offer, answers: Map<Subject, Side>) -> List<Line> {
-  merged = merging.merge(@log, offer.accepted, answers, "preview")
+pub fn lines_if_merged(backup: CheckedBackup, answers: Map<Subject, Side>) -> List<Line> {
+  merged = merging.merge(@log, backup.accepted, answers, "preview")
   tally(merged.drives(), merged.profile())
 }
 
@@ -321,8 +321,8 @@ fn put_all(changed: Log) -> List<Version> {
   made
 }
 
-pub fn merge(offer: Offer, answers: Map<Subject, Side>) -> List<Version> {
-  made = put_all(merging.merge(@log, offer.accepted, answers, page.uuid()))
+pub fn merge(backup: CheckedBackup, answers: Map<Subject, Side>) -> List<Version> {
+  made = put_all(merging.merge(@log, backup.accepted, answers, page.uuid()))
 
   // A backup that's opened again has nothing new to save, though it may not be stored yet.
   if not @is_profile_stored { store_settings() }

@@ -12,7 +12,7 @@ import ../rules/clocks
 import ../rules/drive { Drive }
 import ../rules/drive_draft { recheck }
 import ../rules/merging { Difference }
-import ../rules/offer { Offer }
+import ../rules/checked_backup { CheckedBackup }
 import ../rules/profile { Profile }
 import ../today
 import ./merge_dialog
@@ -51,7 +51,7 @@ action open_backup(file: File) {
   queue if running
 
   text = (await Files.read_text(file)) else ""
-  Backup { learner, offer } = read_book(text, Clock.now()) else {
+  (learner, checked) = read_book(text, Clock.now()) else {
     toasts.show(
       "That file isn't a Milepost backup, or it's damaged. Nothing was changed.",
       kind: :error,
@@ -60,15 +60,15 @@ action open_backup(file: File) {
   }
 
   if not await is_for_this_learner(learner) { return }
-  if not await may_leave_out(offer.left_out_of(logbook.log)) { return }
+  if not await may_leave_out(checked.left_out_of(logbook.log)) { return }
 
   // A read may have been refused during those waits, and then what's new isn't known.
   if logbook.is_unread { return }
 
-  found = merging.differences(logbook.log, offer.accepted)
-  if found.any(it => it.effect.needs_look) { return merge_dialog.review(offer) }
-  report = describe(found, not offer.left_out_of(logbook.log).is_empty())
-  storage_alerts.report_merge_when_stored(logbook.merge(offer, Map()), report)
+  found = merging.differences(logbook.log, checked.accepted)
+  if found.any(it => it.effect.needs_look) { return merge_dialog.review(checked) }
+  report = describe(found, not checked.left_out_of(logbook.log).is_empty())
+  storage_alerts.report_merge_when_stored(logbook.merge(checked, Map()), report)
 }
 
 // What a backup did that went straight in.
@@ -92,11 +92,9 @@ fn describe(found: [Difference], has_left_out: Bool) -> Text {
   }
 }
 
-data Backup { learner: Text, offer: Offer }
-
-// A file gets nothing into the log that the forms would refuse. It may be the only copy, so one bad
-// drive doesn't cost the others.
-fn read_book(text: Str, now: Moment) -> Backup? {
+// Returns the learner's name too. A file gets nothing into the log that the forms would refuse. It
+// may be the only copy, so one bad drive doesn't cost the others.
+fn read_book(text: Str, now: Moment) -> (Text, CheckedBackup)? {
   book = try json.try_decode<Book>(text)
   profile = book.profile
   if unicode.trim(profile.learner).is_empty() or profile.required.total_hours == 0 { return none }
@@ -105,9 +103,9 @@ fn read_book(text: Str, now: Moment) -> Backup? {
   ids = (book.drives + book.deleted).map(it => it.id) + book.erased
   if Set.of(ids).size < ids.size { return none }
 
-  offer = Offer.of(book.versions(), now)
-  if offer.is_useless_to(logbook.log) { return none }
-  Backup { learner: profile.learner, offer }
+  checked = CheckedBackup.of(book.versions(), now)
+  if checked.is_useless_to(logbook.log) { return none }
+  (profile.learner, checked)
 }
 
 fn may_leave_out(refused: [Drive]) -> Bool {

@@ -5,26 +5,26 @@ import widgets/dialog
 import ../logbook
 import ../rules/ledger { Line }
 import ../rules/merging { Difference, Effect, Side }
-import ../rules/offer { Offer }
+import ../rules/checked_backup { CheckedBackup }
 import ../rules/versions { Content, Subject }
 import ./facts
 import ./storage_alerts { UnreadAlert }
 import ./words
 
-var opened: Offer? = none
+var opened: CheckedBackup? = none
 
-pub fn review(offer: Offer) { @opened = offer }
+pub fn review(backup: CheckedBackup) { @opened = backup }
 
 pub view MergeDialog() {
-  if @opened is some(offer) { <Review offer={offer}/> }
+  if @opened is some(backup) { <Review backup={backup}/> }
 }
 
-view Review(offer: Offer) {
+view Review(backup: CheckedBackup) {
   var answers = Map<Subject, Side>()
-  live found = merging.differences(logbook.log, offer.accepted).sorted_by(start_of)
+  live found = merging.differences(logbook.log, backup.accepted).sorted_by(start_of)
   live disputed = @found.filter(it => it.effect == :disagreement).map(it => it.subject)
   live unanswered = @disputed.count(it => not @answers.has(it))
-  live after = logbook.lines_if_merged(offer, @answers)
+  live after = logbook.lines_if_merged(backup, @answers)
 
   // An answer is only good for the versions that were shown, and another tab may change those.
   task forget_answers {
@@ -34,7 +34,7 @@ view Review(offer: Offer) {
   }
 
   fn merge() {
-    storage_alerts.report_merge_when_stored(logbook.merge(offer, @answers), "Merged the backup.")
+    storage_alerts.report_merge_when_stored(logbook.merge(backup, @answers), "Merged the backup.")
     @opened = none
   }
 

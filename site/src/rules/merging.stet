@@ -76,7 +76,7 @@ fn merge_one(own: read Version?, theirs: Version, answer: Side?, change: Text) -
   Version { content: if side == :here { mine.content } else { theirs.content }, changes }
 }
 
-spec fn standing(
+spec fn merged_version(
   log: Log,
   backup: Log,
   answers: Map<Subject, Side>,
@@ -90,7 +90,7 @@ spec fn standing(
 // `change` is a new id, for the choices that `answers` makes.
 pub fn merge(log: Log, backup: Log, answers: Map<Subject, Side>, change: Text) -> Log {
   claim every subject: Subject {
-    identical(result.versions.get(subject), standing(log, backup, answers, change, subject))
+    identical(result.versions.get(subject), merged_version(log, backup, answers, change, subject))
   }
 
   var merged = log
@@ -99,7 +99,7 @@ pub fn merge(log: Log, backup: Log, answers: Map<Subject, Side>, change: Text) -
       if _rest.has(it) {
         identical(merged.versions.get(it), log.versions.get(it))
       } else {
-        identical(merged.versions.get(it), standing(log, backup, answers, change, it))
+        identical(merged.versions.get(it), merged_version(log, backup, answers, change, it))
       }
     }
 

@@ -131,9 +131,9 @@ fn fresh_maneuver(lines: [Line], road: Condition, chosen: [Condition]) -> Condit
   around = chosen.filter(it => it.kind != :maneuver)
   Kind.maneuver.conditions()
     .filter(it => fits(road, it) and not chosen.has(it))
-    .first_where(it => handles(lines, it) and fills_a_gap(lines, it, around))
+    .first_where(it => handles(lines, it) and needs_practice_in(lines, it, around))
 }
 
-fn fills_a_gap(lines: [Line], maneuver: Condition, around: [Condition]) -> Bool {
+fn needs_practice_in(lines: [Line], maneuver: Condition, around: [Condition]) -> Bool {
   around.any(it => pair_standing(lines, maneuver, it) != :managed)
 }

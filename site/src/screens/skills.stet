@@ -14,14 +14,14 @@ import ../rules/profile { Profile }
 // Between them, the grids have each combination once.
 table Grid   | label: Str {
   maneuvers  | "Maneuvers"
-  places     | "By road"
+  by_road    | "By road"
   roads      | "Roads"
   conditions | "Conditions"
 }
 
 fn Grid.rows(self) -> List<Condition> {
   Condition.all.filter(it => match self {
-    :maneuvers | :places => it.kind == :maneuver
+    :maneuvers | :by_road => it.kind == :maneuver
     :roads => it.kind == :road
     :conditions => it.kind is :weather | :traffic
   })
@@ -30,7 +30,7 @@ fn Grid.rows(self) -> List<Condition> {
 fn Grid.columns(self) -> List<Condition> {
   Condition.all.filter(it => match self {
     :maneuvers | :roads => it.kind is :light | :weather | :traffic
-    :places => it.kind == :road
+    :by_road => it.kind == :road
     :conditions => it.kind is :light | :traffic
   })
 }
