@@ -10,6 +10,7 @@ import ./rules/ledger { Line }
 import ./rules/merging { Side }
 import ./rules/checked_backup { CheckedBackup }
 import ./rules/profile { Profile }
+import ./rules/profile_draft { ProfileDraft }
 import ./rules/progress { Requirements }
 import ./rules/sample
 import ./rules/versions { Content, Log, Subject, Version, revise }
@@ -89,9 +90,12 @@ live shown_settings: Saved = @unstored_settings?.over(@saved.value) else @saved.
 
 // The result is made from both, so that no backup of either disagrees with it.
 fn UnstoredSettings.over(self, stored: Saved) -> Saved {
-  (some(here), some(now)) = (@own.profile, stored.profile) else return @own
+  if stored.profile is none { return @own }
   if stored.changes.has_all(@own.changes) and stored.changes != @own.changes { return stored }
-  Saved { profile: here.follow(@before, now), changes: @own.changes.union(stored.changes) }
+
+  both =
+    ProfileDraft.of(@own.profile).follow(ProfileDraft.of(@before), ProfileDraft.of(stored.profile))
+  Saved { profile: both.profile(), changes: @own.changes.union(stored.changes) }
 }
 
 // The drives whose changes in this tab aren't yet known to be stored.

@@ -1,68 +1,22 @@
 import router
-import time { Date }
 import unicode
-import ../rules/profile { Profile, newest }
+import ../rules/profile { Profile }
+import ../rules/profile_draft { ProfileDraft }
 import ../rules/progress { Cap, Hours, Requirements }
 import ../rules/sun { NightRule, Place }
 import ./place_picker { PlacePicker }
 
-// A profile while it's being filled in.
-data Draft {
-  learner: Text,
-  permit: Text,
-  home: Place?,
-  total_hours: Hours?,
-  day_hours: Hours?,
-  night_hours: Hours?,
-  bad_weather_hours: Hours?,
-  daily_cap: Cap?,
-  night_rule: NightRule,
-  finish_by: Date?,
-}
-
-fn Draft.of(saved: Profile?) -> Draft {
-  required = saved?.required else Requirements {}
-  Draft {
-    learner: saved?.learner else "",
-    permit: saved?.permit else "",
-    home: saved?.home,
-    total_hours: required.total_hours,
-    day_hours: required.day_hours,
-    night_hours: required.night_hours,
-    bad_weather_hours: required.bad_weather_hours,
-    daily_cap: required.daily_cap,
-    night_rule: required.night_rule,
-    finish_by: required.finish_by,
-  }
-}
-
-// Takes in what another tab has saved, in each field that hasn't been changed here.
-fn Draft.follow(self, was: Draft, now: Draft) -> Draft {
-  Draft {
-    learner: newest(@learner, was.learner, now.learner),
-    permit: newest(@permit, was.permit, now.permit),
-    home: newest(@home, was.home, now.home),
-    total_hours: newest(@total_hours, was.total_hours, now.total_hours),
-    day_hours: newest(@day_hours, was.day_hours, now.day_hours),
-    night_hours: newest(@night_hours, was.night_hours, now.night_hours),
-    bad_weather_hours: newest(@bad_weather_hours, was.bad_weather_hours, now.bad_weather_hours),
-    daily_cap: newest(@daily_cap, was.daily_cap, now.daily_cap),
-    night_rule: newest(@night_rule, was.night_rule, now.night_rule),
-    finish_by: newest(@finish_by, was.finish_by, now.finish_by),
-  }
-}
-
 // The learner and her requirements, for a new log or for the settings.
 pub view ProfileForm(saved: Profile?, submit_label: Str, on.save: Profile) {
-  var draft = Draft.of(saved)
-  var unchanged = Draft.of(saved)
+  var draft = ProfileDraft.of(saved)
+  var unchanged = ProfileDraft.of(saved)
   var has_tried = false
 
   task follow_other_tabs {
     restart on saved
 
-    @draft = @draft.follow(@unchanged, Draft.of(saved))
-    @unchanged = Draft.of(saved)
+    @draft = @draft.follow(@unchanged, ProfileDraft.of(saved))
+    @unchanged = ProfileDraft.of(saved)
   }
 
   task guard_changes {
@@ -85,24 +39,14 @@ pub view ProfileForm(saved: Profile?, submit_label: Str, on.save: Profile) {
     @has_tried = true
     if @problem is not none { return }
 
-    required = Requirements {
-      total_hours: @draft.total_hours else 0,
-      day_hours: @draft.day_hours else 0,
-      night_hours: @draft.night_hours else 0,
-      bad_weather_hours: @draft.bad_weather_hours else 0,
-      daily_cap: @draft.daily_cap,
-      night_rule: @draft.night_rule,
-      finish_by: @draft.finish_by,
-    }
-
+    typed = @draft.profile() else return
     profile = Profile {
-      learner: unicode.trim(@draft.learner),
-      permit: unicode.trim(@draft.permit),
-      home: @draft.home else return,
-      required,
+      ..typed,
+      learner: unicode.trim(typed.learner),
+      permit: unicode.trim(typed.permit),
     }
 
-    @draft = Draft.of(profile)
+    @draft = ProfileDraft.of(profile)
     on.save(profile)
   }
 
