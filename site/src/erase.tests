@@ -5,7 +5,7 @@ import ./family {
   agree, book_in, delete, deleted, download, edit_june, erase, fill_drive, has_nothing_new, listed,
   log_june, log_on, look_at, open, open_page, outcome, phone_from, total, usual_log,
 }
-import ./logbook { Book }
+import ./rules/book { Book }
 import ./rules/drive { Drive }
 import ./rules/examples { days_later }
 import ./rules/moments { Stamp }

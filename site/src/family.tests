@@ -3,7 +3,7 @@ import clock
 import json
 import test_tabs { BrowserTab, css, open_blank_tab, open_tab, role, wait }
 import time
-import ./logbook { Book }
+import ./rules/book { Book }
 import ./rules/drive { Drive }
 import ./rules/examples { new_york }
 import ./rules/profile { Profile }

@@ -13,44 +13,7 @@ import ./rules/profile { Profile }
 import ./rules/profile_draft { ProfileDraft }
 import ./rules/progress { Requirements }
 import ./rules/sample
-import ./rules/versions { Content, Log, Subject, Version, revise }
-
-// Settings from before changes were recorded count as one setup that has never been changed.
-const older_setup: Set<Text> = Set.of(["older"])
-
-// A backup. Older ones have just `profile` and `drives`.
-pub data Book {
-  profile: Profile,
-  profile_changes: Set<Text> = older_setup,
-  drive_changes: Map<Text, Set<Text>> = Map(),  // By id, for each drive that has any.
-  deleted: List<Drive> = [],
-  erased: List<Text> = [],  // Only their ids.
-  drives: List<Drive>,
-}
-
-pub Book is Json { is_saved = true }
-
-pub fn Book.of(log: Log) -> Book? {
-  var book = Book { profile: try log.profile(), deleted: log.deleted(), drives: log.drives() }
-  for subject, version in log.versions {
-    if version.content is :erased(id) { book.erased.push(id) }
-    match subject {
-      :settings => book.profile_changes = version.changes
-      :drive(id) => if not version.changes.is_empty() { book.drive_changes[id] = version.changes }
-    }
-  }
-
-  book
-}
-
-pub fn Book.versions(self) -> List<Version> {
-  [Version { content: :settings(@profile), changes: @profile_changes }]
-    + @drives.map(it => Version { content: :logged(it), changes: @changes_to(it.id) })
-    + @deleted.map(it => Version { content: :deleted(it), changes: @changes_to(it.id) })
-    + @erased.map(id => Version { content: :erased(id), changes: @changes_to(id) })
-}
-
-fn Book.changes_to(self, id: Str) -> Set<Text> { @drive_changes.get(id) else Set() }
+import ./rules/versions { Content, Log, Subject, Version, older_setup, revise }
 
 data Saved { profile: Profile? = none, changes: Set<Text> = older_setup }
 Saved is Json
@@ -366,17 +329,6 @@ pub fn erase_drives(ids: Set<Text>) -> List<Drive> {
 
 pub fn is_erased(id: Str) -> Bool { version_of(:drive(id))?.content == :erased(id) }
 
-pub fn open_sample(today: Date) {
-  required = Requirements {
-    day_hours: 35,
-    bad_weather_hours: 5,
-    daily_cap: 120,
-    finish_by: today.plus_days(111),
-  }
-
-  settings = Content.settings(Profile { learner: "Maya Rivera", home: sample.home, required })
-  contents = sample.drives(today).map(it => Content.logged(it)) + [settings]
-  @sample_log = Log.of(contents.map(content => Version { content }))
-}
+pub fn open_sample(today: Date) { @sample_log = sample.log(today) }
 
 pub fn close_sample() { @sample_log = none }

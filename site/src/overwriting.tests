@@ -5,7 +5,7 @@ import ./family {
   book_in, delete, download, drives_in, edit_june, erase, log_on, move_to, open, phone_from,
   two_tabs,
 }
-import ./logbook { Book }
+import ./rules/book { Book }
 import ./rules/conditions { Condition }
 import ./rules/drive { Drive }
 import ./rules/examples

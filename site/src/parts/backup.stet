@@ -7,7 +7,8 @@ import unicode
 import uploads
 import widgets/dialog
 import widgets/toasts
-import ../logbook { Book }
+import ../logbook
+import ../rules/book { Book }
 import ../rules/clocks
 import ../rules/drive { Drive }
 import ../rules/drive_draft { recheck }

@@ -5,7 +5,10 @@ import ./conditions { Condition }
 import ./drive { Drive }
 import ./drive_draft { DriveDraft }
 import ./moments { time_of }
+import ./profile { Profile }
+import ./progress { Requirements }
 import ./sun { Place }
+import ./versions { Content, Log, Version }
 
 pub const home = Place {
   name: "Columbus, OH",
@@ -62,8 +65,21 @@ const lessons: List<Lesson> = [
   lesson(:hour(14), 60, [:side_streets, :parallel_parking], [:parallel_parking]),
 ]
 
+pub fn log(today: Date) -> Log {
+  required = Requirements {
+    day_hours: 35,
+    bad_weather_hours: 5,
+    daily_cap: 120,
+    finish_by: today.plus_days(111),
+  }
+
+  settings = Content.settings(Profile { learner: "Maya Rivera", home, required })
+  contents = drives(today).map(it => Content.logged(it)) + [settings]
+  Log.of(contents.map(content => Version { content }))
+}
+
 // The last drive was yesterday.
-pub fn drives(today: Date) -> List<Drive> {
+fn drives(today: Date) -> List<Drive> {
   List.filled_by(lessons.size, i => {
     days_ago = 1 + (lessons.size - 1 - i) * days_between_lessons
     lessons[i].drive("sample-{i}", today.plus_days(-days_ago) else today)

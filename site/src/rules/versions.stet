@@ -34,6 +34,9 @@ pub fn Content.is_like(self, other: Content) -> Bool {
 // it came from. A drive that has never been changed has none.
 pub data Version { content: Content, changes: Set<Text> = Set() }
 
+// Settings from before changes were recorded count as one setup that has never been changed.
+pub const older_setup: Set<Text> = Set.of(["older"])
+
 pub fn Version.is_made_from(self, other: Version) -> Bool {
   claim result
     == ((every it in other.changes { @changes.has(it) })
