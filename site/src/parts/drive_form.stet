@@ -196,7 +196,7 @@ view Preview(line: Line?, hint: Str) {
       <LightBar legs={shown.legs}/>
       for other in logbook.drives_overlapping(shown.drive) {
         <p class="danger">
-          "This overlaps the drive of {words.when(other)}. Both earn nothing until one is fixed."
+          "This overlaps {words.name_drive(other)}. Both earn nothing until one is fixed."
         </p>
       }
       if shown.minutes_over_cap() > 0 {

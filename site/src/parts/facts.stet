@@ -16,11 +16,9 @@ pub fn Fact.on_side(self, side: Side) -> Text {
 }
 
 pub fn compare(here: Content, backup: Content) -> List<Fact> {
-  match (here, backup) {
-    (:settings(a), :settings(b)) => settings_facts(a, b)
-    (:logged(a) | :deleted(a), :logged(b) | :deleted(b)) => drive_facts(a, b)
-    else => panic("a drive was compared with the settings")
-  }
+  if (here, backup) is (:settings(a), :settings(b)) { return settings_facts(a, b) }
+  if here.drive() is some(a) and backup.drive() is some(b) { return drive_facts(a, b) }
+  panic("a drive was compared with the settings")
 }
 
 fn drive_facts(here: Drive, backup: Drive) -> List<Fact> {

@@ -98,7 +98,7 @@ fn to_show(own: Content, theirs: Content) -> (Content, Content) {
 
 fn start_of(item: Difference) -> Int {
   (_, after) = to_show(item.own else item.theirs, item.theirs)
-  if after is :logged(drive) | :deleted(drive) { drive.start.at } else { -1 }
+  after.drive()?.start.at else -1
 }
 
 fn heading(effect: Effect, count: Int) -> Text {
@@ -118,7 +118,7 @@ fn heading(effect: Effect, count: Int) -> Text {
 }
 
 fn title(content: Content) -> Text {
-  (:logged(drive) | :deleted(drive)) = content else return "Settings"
+  drive = content.drive() else return "Settings"
   "{locale.date(drive.start.date())}, {words.times(drive)}"
 }
 
@@ -126,7 +126,7 @@ view Change(item: Difference) {
   (before, after) = to_show(item.own else item.theirs, item.theirs)
 
   <div class="change">
-    if before is :logged(drive) | :deleted(drive) {
+    if before.drive() is some(drive) {
       <h4>{title(before)}</h4>
       if item.effect != :correction {
         <p class="muted">"{drive.supervisor} · {drive.place.name} · {words.labels(drive.met)}"</p>

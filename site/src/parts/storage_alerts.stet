@@ -48,7 +48,7 @@ task report_dropped {
   dropped = logbook.take_dropped()
   what = if dropped.size == 1 { "change to it was" } else { "changes to them were" }
   toasts.show(
-    "Another tab has changed {name_or_count(dropped)}, so this tab's {what} dropped.",
+    "Another tab has changed {describe_dropped(dropped)}, so this tab's {what} dropped.",
     kind: :warning,
     duration: 0s,
   )
@@ -57,12 +57,8 @@ task report_dropped {
 const max_named = 3
 
 // A drive that both tabs erased has no name left.
-fn name_or_count(dropped: [Dropped]) -> Text {
-  drives = dropped.filter_map(it => match (it.own, it.stored) {
-    (:logged(drive) | :deleted(drive), _) | (_, :logged(drive) | :deleted(drive)) => drive
-    else => none
-  })
-
+fn describe_dropped(dropped: [Dropped]) -> Text {
+  drives = dropped.filter_map(it => copy (it.own.drive() else it.stored.drive()))
   if drives.size == dropped.size <= max_named {
     words.name_drives(drives)
   } else {

@@ -19,9 +19,11 @@ pub fn when(drive: Drive) -> Text {
   "{locale.date(drive.start.date(), :month_and_day)}, {locale.time(drive.start.time())}"
 }
 
-pub fn name_drives(drives: [Drive]) -> Text {
-  locale.list(drives.map(it => "the drive of {when(it)}"))
-}
+pub fn name_drive(drive: Drive) -> Text { "the drive of {when(drive)}" }
+
+pub fn name_drives(drives: [Drive]) -> Text { locale.list(drives.map(name_drive)) }
+
+pub fn sentence_about(drive: Drive, rest: Str) -> Text { "The drive of {when(drive)} {rest}" }
 
 pub fn labels(conditions: [Condition]) -> Text { conditions.map(it => it.label).join(", ") }
 

@@ -18,6 +18,12 @@ pub fn Content.subject(self) -> Subject {
   }
 }
 
+// It's none for the settings, and for a drive that has been erased.
+pub fn Content.drive(self) -> read Drive? {
+  (:logged(drive) | :deleted(drive)) = self else return none
+  drive
+}
+
 // Browsers can work out different moments from the same typing, so drives are alike if the form
 // would show the same for each.
 pub fn Content.is_like(self, other: Content) -> Bool {

@@ -171,9 +171,9 @@ action delete(drive: Drive) {
     },
   )
   report = if is_stored {
-    "Deleted the drive of {words.when(drive)}."
+    "Deleted {words.name_drive(drive)}."
   } else {
-    "The drive of {words.when(drive)} is off this page, but may be back after a reload."
+    words.sentence_about(drive, "is off this page, but may be back after a reload.")
   }
 
   await race(
@@ -259,7 +259,7 @@ fn restore(drive: Drive) {
     // Undo can be pressed over an open form, which mustn't lose what's typed in it.
     if not drive_form.is_open { return drive_form.open(DriveDraft.of(drive)) }
     return toasts.show(
-      "The drive of {words.when(drive)} needs correcting. Restore it once this form is closed.",
+      words.sentence_about(drive, "needs correcting. Restore it once this form is closed."),
       kind: :warning,
     )
   }
@@ -273,7 +273,7 @@ fn restore(drive: Drive) {
 
   storage_alerts.report_when_stored(
     [:logged(checked.drive)],
-    "Restored the drive of {words.when(drive)}.{warning}",
+    "Restored {words.name_drive(drive)}.{warning}",
   )
 }
 
@@ -281,7 +281,7 @@ action ask_to_erase(listed: List<Drive>) {
   skip if running
 
   if not await dialog.confirm(
-    "Erase {name_or_count(listed, "deleted drives")} for good?",
+    "Erase {name_one_or_count(listed, "deleted drives")} for good?",
     detail: "This can't be undone. It doesn't change the backups that you've already downloaded.",
     accept: "Erase",
     decline: "Cancel",
@@ -297,11 +297,11 @@ action ask_to_erase(listed: List<Drive>) {
 
   storage_alerts.report_when_stored(
     erased.map(it => Content.erased(it.id)),
-    "Erased {name_or_count(erased, "drives")}.",
+    "Erased {name_one_or_count(erased, "drives")}.",
   )
 }
 
-fn name_or_count(drives: [Drive], plural: Str) -> Text {
+fn name_one_or_count(drives: [Drive], plural: Str) -> Text {
   [only] = drives else return "{drives.size.with_commas()} {plural}"
-  "the drive of {words.when(only)}"
+  words.name_drive(only)
 }

@@ -56,10 +56,7 @@ action offer_to_move_drives(from: Place, to: Place) {
 
   for drive in logbook.drives.filter(it => it.place == from) {
     moved = DriveDraft { ..DriveDraft.of(drive), place: to }.finish(Clock.now()) catch problem {
-      toasts.show(
-        "The drive of {words.when(drive)} wasn't moved. {problem.message}",
-        kind: :warning,
-      )
+      toasts.show(words.sentence_about(drive, "wasn't moved. {problem.message}"), kind: :warning)
       continue
     }
 
