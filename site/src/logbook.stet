@@ -297,24 +297,32 @@ pub fn merge(backup: CheckedBackup, answers: Map<Subject, Side>) -> List<Version
   made
 }
 
-// A drive that was in the log, and so can go back without being checked again.
-pub type Removed { drive: Drive, was_sample: Bool }
+// What Undo needs. Its drive was in the log, and so can go back without being checked again.
+pub type Deletion { drive: Drive, was_sample: Bool }
 
-pub fn remove_drive(id: Str) -> Removed? {
+pub fn delete_drive(id: Str) -> Deletion? {
   drive: Drive = try @drives.first_where(it => it.id == id)
   save(:deleted(drive))
-  Removed { drive, was_sample: @is_sample }
+  Deletion { drive, was_sample: @is_sample }
 }
 
-// An offer to undo can outlast the sample, whose drives mustn't get into a real log. It can also
-// outlast the deletion, and mustn't then replace a later version, even one that couldn't be read.
-// If the drive is now deleted with other details, this returns those, which need the form's checks.
-pub fn put_back(removed: Removed) -> Drive? {
-  if removed.was_sample != @is_sample or @is_unread { return none }
-  drive: Drive = try @deleted.first_where(it => it.id == removed.drive.id)
-  if not Content.deleted(drive).is_like(:deleted(removed.drive)) { return drive }
-  save(:logged(removed.drive))
-  none
+pub type UndoOutcome =
+  | put_back
+  | too_late  // Nothing was changed.
+  // It's now deleted with these other details, which need the form's checks.
+  | needs_restoring(Drive)
+
+pub fn undo(deletion: Deletion) -> UndoOutcome {
+  // Undo can outlast the sample, whose drives mustn't get into a real log.
+  if deletion.was_sample != @is_sample { return :too_late }
+
+  // Nor may it replace a later version, even one that couldn't be read.
+  if @is_unread { return :too_late }
+  now: Drive = @deleted.first_where(it => it.id == deletion.drive.id) else return :too_late
+  if not Content.deleted(now).is_like(:deleted(deletion.drive)) { return :needs_restoring(now) }
+
+  save(:logged(deletion.drive))
+  :put_back
 }
 
 // Erases those of the drives that are still deleted, and returns what they were.
