@@ -14,13 +14,7 @@ import ./rules/profile_draft { ProfileDraft }
 import ./rules/progress { Requirements }
 import ./rules/sample
 import ./rules/versions { Content, Log, Subject, Version, older_setup, revise }
-
-data Saved { profile: Profile? = none, changes: Set<Text> = older_setup }
-Saved is Json
-
-fn Saved.version(self) -> Version? {
-  Version { content: :settings(try @profile), changes: @changes }
-}
+import ./store/settings_store
 
 // `drive` is none once it has been erased.
 data SavedDrive { drive: Drive?, is_deleted: Bool = false, changes: Set<Text> = Set() }
@@ -37,29 +31,7 @@ fn SavedDrive.version(self, id: Str) -> Version {
   Version { content: if @is_deleted { :deleted(drive) } else { :logged(drive) }, changes: @changes }
 }
 
-// Stet's own notice doesn't come back once it's dismissed, so the page draws `has_failed_to_store`.
-live saved = storage.slot("profile", Saved {}, area: :unsent, shows_notice: false)
 live saved_drives = storage.records<SavedDrive>("drives", shows_notice: false)
-
-// A slot stops following other tabs once a save has failed, so `saved` is only read, and this one
-// does the writing.
-live settings_writer = storage.slot("profile", Saved {}, area: :unsent, shows_notice: false)
-
-// Settings that haven't been stored, with those that were stored when they were made.
-data UnstoredSettings { own: Saved, before: Profile? }
-var unstored_settings: UnstoredSettings? = none
-
-live shown_settings: Saved = @unstored_settings?.over(@saved.value) else @saved.value
-
-// The result is made from both, so that no backup of either disagrees with it.
-fn UnstoredSettings.over(self, stored: Saved) -> Saved {
-  if stored.profile is none { return @own }
-  if stored.changes.has_all(@own.changes) and stored.changes != @own.changes { return stored }
-
-  both =
-    ProfileDraft.of(@own.profile).follow(ProfileDraft.of(@before), ProfileDraft.of(stored.profile))
-  Saved { profile: both.profile(), changes: @own.changes.union(stored.changes) }
-}
 
 // The drives whose changes in this tab aren't yet known to be stored.
 var unstored_ids = Set<Text>()
@@ -90,7 +62,7 @@ pub live log: Log = @sample_log else stored_log()
 
 fn stored_log() -> Log {
   var all = @saved_drives.all.map((id, it) => it.version(id)) + @held.values()
-  if @shown_settings.version() is some(version) { all.push(version) }
+  if settings_store.version() is some(version) { all.push(version) }
   Log.of(all)
 }
 
@@ -98,7 +70,7 @@ fn stored_log() -> Log {
 pub live profile: Profile? = if @sample_log is some(open) {
   open.profile()
 } else {
-  @shown_settings.profile
+  settings_store.profile
 }
 
 pub live is_loading = @saved_drives.is_loading
@@ -113,7 +85,7 @@ pub live lines = tally(@drives, @profile)
 
 // A change that the browser refuses stays in the open log, and goes with the next save of its kind.
 pub live has_failed_to_store = not @is_profile_stored or (@is_holding and not @are_drives_stored)
-pub live is_profile_stored = @unstored_settings is none
+pub live is_profile_stored = settings_store.is_stored
 live are_drives_stored = @unstored_ids.is_empty()
 
 // Waits for the disk, however many saves fail first. Returns false if any of these drives has been
@@ -159,7 +131,7 @@ pub fn version_of(subject: Subject) -> Version? {
   if @sample_log is some(open) { return open.versions.get(subject) }
   match subject {
     :drive(id) => drive_version(id)
-    :settings => @shown_settings.version()
+    :settings => settings_store.version()
   }
 }
 
@@ -197,24 +169,8 @@ fn write(version: Version) {
     :logged(drive) => @saved_drives.set(drive.id, SavedDrive { drive, changes })
     :deleted(drive) => @saved_drives.set(drive.id, SavedDrive { drive, is_deleted: true, changes })
     :erased(id) => @saved_drives.set(id, SavedDrive { drive: none, is_deleted: true, changes })
-    :settings(changed) => {
-      @unstored_settings = UnstoredSettings {
-        own: Saved { profile: changed, changes },
-        before: @saved.value.profile,
-      }
-
-      store_settings()
-    }
+    :settings(changed) => settings_store.save(changed, changes)
   }
-}
-
-fn store_settings() {
-  // A tab that was frozen may not have heard of another's save.
-  @saved.read_again()
-  @settings_writer.set(@shown_settings)
-  if @settings_writer.has_failed { return }
-  @saved.read_again()
-  @unstored_settings = none
 }
 
 fn retry_drives() {
@@ -292,7 +248,7 @@ pub fn merge(backup: CheckedBackup, answers: Map<Subject, Side>) -> List<Version
   made = put_all(merging.merge(@log, backup.accepted, answers, page.uuid()))
 
   // A backup that's opened again has nothing new to save, though it may not be stored yet.
-  if not @is_profile_stored { store_settings() }
+  settings_store.retry()
   if @is_holding { retry_drives() }
   made
 }
