@@ -1,3 +1,4 @@
+import json
 import test_tabs { BrowserTab, css, open_tab, wait }
 import ./family { backup_of, book_in, download, drives_in, log_drive, open, open_page, start_log }
 import ./rules/book { Book }

@@ -1,7 +1,8 @@
 // What the page says about the browser's storage, which may be slow or refuse it.
 import widgets/toasts
-import ../logbook { Dropped }
+import ../logbook
 import ../rules/versions { Content, Version }
+import ../store/drive_store { Dropped }
 import ./words
 
 pub view UnreadAlert() {
@@ -43,9 +44,9 @@ pub action report_merge_when_stored(made: List<Version>, report: Text) {
 
 // This stays until it's dismissed, since whoever made the change is looking at the other tab.
 task report_dropped {
-  run while not logbook.dropped.is_empty()
+  run while not drive_store.dropped.is_empty()
 
-  dropped = logbook.take_dropped()
+  dropped = drive_store.take_dropped()
   what = if dropped.size == 1 { "change to it was" } else { "changes to them were" }
   toasts.show(
     "Another tab has changed {describe_dropped(dropped)}, so this tab's {what} dropped.",
