@@ -4,6 +4,7 @@ import json
 import test_tabs { BrowserTab, css, open_blank_tab, open_tab, role, wait }
 import time
 import ./rules/book { Book }
+import ./rules/conditions { Condition }
 import ./rules/drive { Drive }
 import ./rules/examples { new_york }
 import ./rules/profile { Profile }
@@ -229,3 +230,10 @@ pub fn move_to(tab: BrowserTab, town: Str) {
   tab.click("Save settings")
   tab.click("Move")
 }
+
+// The minutes, help and note of each drive that's logged.
+pub fn details(tab: BrowserTab) -> List<(Int, List<Condition>, Text)> {
+  drives_in(download(tab)).map(it => (it.length(), it.helped, it.notes))
+}
+
+pub fn credits(tab: BrowserTab) -> List<Text> { tab.texts(css(".credit")) }

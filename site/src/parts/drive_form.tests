@@ -1,5 +1,8 @@
-import test_tabs { BrowserTab, css, role }
-import ../family { delete, fill_drive, log_drive, log_june, set_night_rule, start_log, usual_log }
+import test_tabs { BrowserTab, css, open_tab, role }
+import ../family {
+  credits, delete, details, download, edit_june, erase, fill_drive, log_drive, log_june, log_on,
+  move_to, phone_from, set_night_rule, start_log, two_tabs, usual_log,
+}
 
 with test_tabs
 
@@ -130,4 +133,119 @@ test "a half-typed or far-off year is refused" {
     tab.type("Date", date)
     expect refusal(tab) == Problem.no_such_time.message
   }
+}
+
+const june_1 = "Jun 1, 10:00 AM"
+
+test "a form asks before it replaces another tab's correction" {
+  set_time_limit(120s)
+  (tab, other) = two_tabs()
+  for it in [tab, other] { it.click("Edit {june_1}") }
+  other.type("End", "12:00")
+  other.click("Help with side streets")
+  other.click("Save drive")
+  tab.type("Notes", "Good mirrors")
+  tab.click("Save drive")
+  expect details(other) == [(120, [:side_streets], "")]
+  expect tab.is_visible("This drive has been changed since you opened it. Replace that version?")
+
+  tab.click("Keep editing")
+  expect tab.value("Notes") == "Good mirrors" and details(other) == [(120, [:side_streets], "")]
+  tab.click("Save drive")
+  tab.click("Replace")
+  expect details(other) == [(60, [], "Good mirrors")] and tab.count(css("dialog")) == 0
+}
+
+// Each way to change June 1 while it's logged. None moves its start.
+type Newer =
+  | corrected
+  | moved
+  | merged
+  | deleted
+  | corrected_and_deleted
+  | deleted_and_undone
+  | erased
+
+fn Newer.make(self, tab: BrowserTab) {
+  match self {
+    :corrected => edit_june(tab, 1, "End", "12:00")
+    :moved => move_to(tab, "Boston")
+    :merged => {
+      phone = phone_from(download(tab), "phone")
+      Newer.corrected.make(phone)
+      family.open(tab, download(phone))
+      tab.click("Merge")
+    }
+    :deleted => delete(tab, june_1)
+    :corrected_and_deleted => for step in [Newer.corrected, :deleted] { step.make(tab) }
+    :deleted_and_undone => {
+      delete(tab, june_1)
+      tab.click("Undo")
+    }
+    :erased => {
+      delete(tab, june_1)
+      erase(tab, june_1)
+    }
+  }
+}
+
+// A yes covers only the version that was asked about.
+test "a form replaces no newer version without a yes, however and whenever that was made" {
+  set_time_limit(10m)
+  (newer, is_during_question) = (each(Newer.all), each(false, true))
+  (tab, other) = two_tabs()
+  tab.click("Edit {june_1}")
+  tab.type("Notes", "Good mirrors")
+  if is_during_question {
+    edit_june(other, 1, "End", "10:30")
+    tab.click("Save drive")
+  }
+
+  newer.make(other)
+  stored = log_on(other)
+  if is_during_question { tab.click("Replace") } else { tab.press_in("Notes", "enter") }
+  expect log_on(other) == stored
+  if newer == :erased {
+    expect tab.is_disabled("Save drive") and not tab.is_visible(role(:button, "Replace"))
+    return
+  }
+
+  what = if newer is :deleted | :corrected_and_deleted { "deleted" } else { "changed" }
+  expect tab.is_visible("This drive has been {what} since you opened it. Replace that version?")
+  tab.click("Replace")
+  expect details(other) == [(60, [], "Good mirrors")]
+}
+
+test "an unaltered form changes nothing and asks nothing, whatever has happened to its drive" {
+  set_time_limit(5m)
+  newer = each(Newer.corrected, Newer.deleted, Newer.deleted_and_undone)
+  (tab, other) = two_tabs()
+  tab.click("Edit {june_1}")
+  newer.make(other)
+  stored = log_on(other)
+  tab.click("Save drive")
+  expect tab.count(css("dialog")) == 0 and log_on(other) == stored
+}
+
+test "a form asks nothing if its drive was only saved unaltered, or another was changed" {
+  set_time_limit(120s)
+  (tab, other) = two_tabs(days: 2)
+  tab.click("Edit {june_1}")
+  edit_june(other, 1, "End", "11:00")
+  edit_june(other, 2, "End", "12:00")
+  tab.type("Notes", "Good mirrors")
+  tab.click("Save drive")
+  expect details(other) == [(60, [], "Good mirrors"), (120, [], "")]
+}
+
+test "saving a drive unaltered doesn't undo another tab's correction" {
+  tab = start_log()
+  log_drive(tab, 21, "10:00", "10:30")
+  other = open_tab("/?screen=drives")
+  tab.click("Drives")
+  for each_tab in [tab, other] { each_tab.click("Edit Dec 21, 10:00 AM") }
+  other.type("End", "10:20")
+  other.click("Save drive")
+  tab.click("Save drive")
+  expect credits(tab) == ["0:20"] and tab.count(role(:dialog)) == 0
 }

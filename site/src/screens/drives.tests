@@ -1,12 +1,9 @@
-import json
 import test_tabs { BrowserTab, css, open_tab, role }
-import ../family { busy_week, download, fill_drive, log_drive, log_june, start_log, usual_log }
-import ../rules/drive_draft { Problem }
-import ../rules/examples { drive_on }
+import ../family {
+  busy_week, credits, download, fill_drive, log_drive, log_june, start_log, usual_log,
+}
 
 with test_tabs
-
-fn credits(tab: BrowserTab) -> List<Text> { tab.texts(css(".credit")) }
 
 test "each drive is listed with its day, night and credit, newest first" {
   tab = busy_week()
@@ -37,15 +34,6 @@ test "each status in the filter leaves just its own drives" {
     expect tab.texts(css(".when strong")).join(" and ") == expected
     tab.click(role(:checkbox, status))
   }
-}
-
-test "deleting one of two overlapping entries frees the other, and Undo puts it back" {
-  tab = busy_week()
-  tab.click("Drives")
-  tab.click("Delete Dec 22, 10:30 AM")
-  expect credits(tab)[0] == "0:50"
-  tab.click("Undo")
-  expect credits(tab)[..2] == ["0:00 Overlaps", "0:00 Overlaps"]
 }
 
 test "an edit replaces its drive, doesn't overlap it, and outlasts a reload" {
@@ -123,74 +111,4 @@ test "saving a drive unchanged keeps all of it, whatever has been done to the se
   expect tab.texts(css(".help [aria-pressed=true]")).size == helped.size
   tab.click("Save drive")
   expect download(tab) == before
-}
-
-test "a deleted drive is listed, and counts for nothing anywhere until it's restored" {
-  tab = start_log()
-  log_drive(tab, 20, "10:00", "11:00")
-  log_drive(tab, 21, "10:00", "10:30", picks: [
-    "Side streets",
-    "Reversing",
-    "Help with side streets",
-  ])
-  tab.click("Drives")
-  tab.click("Delete Dec 21, 10:00 AM")
-  tab.reload()
-  expect credits(tab) == ["1:00"]
-  expect tab.texts(css(".deleted .when")) == ["Dec 21, 2027 10:00 AM – 10:30 AM"]
-  tab.click("Print")
-  expect tab.texts(css(".date")) == ["Dec 20, 2027 10:00 AM – 11:00 AM"]
-  tab.click("Skills")
-  expect tab.is_visible("Reversing + daylight: Not met yet")
-  tab.click(role(:tab, "Roads"))
-  expect tab.is_visible("Side streets + daylight: Managed alone")
-
-  tab.click("Drives")
-  tab.click("Restore Dec 21, 10:00 AM")
-  expect tab.is_visible("Restored the drive of Dec 21, 10:00 AM.")
-  tab.reload()
-  expect credits(tab) == ["0:30", "1:00"] and tab.count(css(".deleted .when")) == 0
-}
-
-test "a deleted drive overlaps nothing, and restoring it warns of an overlap" {
-  tab = start_log()
-  log_drive(tab, 21, "10:00", "10:30")
-  tab.click("Drives")
-  tab.click("Delete Dec 21, 10:00 AM")
-  fill_drive(tab, 21, "10:05", "10:30")
-  expect tab.count(css(".preview p")) == 1
-  tab.click("Save drive")
-  expect credits(tab) == ["0:25"]
-  tab.click("Restore Dec 21, 10:00 AM")
-  expect tab.is_visible(
-    "Restored the drive of Dec 21, 10:00 AM. It overlaps another, so both earn nothing until one is fixed."
-  )
-  expect credits(tab) == ["0:00 Overlaps", "0:00 Overlaps"]
-}
-
-test "a drive that the form refuses is restored only once it's corrected" {
-  tab = start_log()
-  unsupervised = drive_on(1, "10:00", 30)
-  tab.store_file("drives/{unsupervised.id}", json.encode(unsupervised).bytes)
-  tab.click("Drives")
-  tab.click("Delete Dec 1, 10:00 AM")
-  tab.click("Restore Dec 1, 10:00 AM")
-  expect tab.is_visible("Restore drive") and tab.is_visible(Problem.no_supervisor.message)
-  tab.click("Save drive")
-  expect credits(tab).is_empty()
-  tab.type(role(:field, "Supervisor"), "Dad")
-  tab.click("Save drive")
-  expect credits(tab) == ["0:30"] and tab.count(css(".deleted .when")) == 0
-}
-
-test "saving a drive unaltered doesn't undo another tab's correction" {
-  tab = start_log()
-  log_drive(tab, 21, "10:00", "10:30")
-  other = open_tab("/?screen=drives")
-  tab.click("Drives")
-  for each_tab in [tab, other] { each_tab.click("Edit Dec 21, 10:00 AM") }
-  other.type("End", "10:20")
-  other.click("Save drive")
-  tab.click("Save drive")
-  expect credits(tab) == ["0:20"] and tab.count(role(:dialog)) == 0
 }

@@ -1,14 +1,13 @@
 // Erasing deleted drives, as the family does it.
 import json
 import test_tabs { BrowserTab, css, open_tab, role, wait }
-import ./family {
+import ../family {
   agree, book_in, delete, deleted, download, edit_june, erase, fill_drive, has_nothing_new, listed,
   log_june, log_on, look_at, open, open_page, outcome, phone_from, total, usual_log,
 }
-import ./rules/book { Book }
-import ./rules/drive { Drive }
-import ./rules/examples { days_later }
-import ./rules/moments { Stamp }
+import ../rules/book { Book }
+import ../rules/drive { Drive }
+import ../rules/examples { days_later }
 
 with test_tabs
 
