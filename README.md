@@ -169,7 +169,7 @@ A disk that's really full or damaged is untested, and so is every browser but Ch
     stet prove
     stet release        # writes a site for any file host to site/dist
 
-The page is in site/src, and each file's tests are beside it.
+The page is in site/src, and its tests are beside the code for their subject.
 
 - rules/ has plain functions and their claims, with no state or views. A backup's format is in book.stet.
 - logbook.stet has the open log, and all that the family can do to it.
